@@ -1,0 +1,67 @@
+// Reads a pose off the screen as a scout would, from where the flags' colors are. It knows nothing
+// of how the figure is drawn, apart from those colors.
+import extra/tui { Color, Frame }
+import ./standard
+
+// A part of the screen that holds one figure, in its middle and at its full height.
+pub data Area { left: Int, top: Int, columns: Int, rows: Int }
+
+fn is_cloth(color: Color) -> Bool { color is :numbered(196) | :numbered(220) }
+
+// Returns the pixels of cloth in the area, as offsets from its middle in picture heights.
+fn cloth_in(frame: Frame, area: Area) -> List<(F64, F64)> {
+  var found = List<(F64, F64)>()
+  height = F64(2 * area.rows)
+  for row, runs in frame.runs()[area.top..area.top + area.rows] {
+    var column = -area.left
+    for run in runs {
+      for char in run.text.chars {
+        upper = char is '▀' | '█' and is_cloth(run.style.color)
+        lower = is_cloth(if char is '▄' | '█' { run.style.color } else { run.style.background })
+        for half, is_set in [upper, lower] {
+          if is_set and 0 <= column < area.columns {
+            x = F64(column) + 0.5 - F64(area.columns) / 2.0
+            found.push((x / height, (F64(2 * row + half) + 0.5) / height - 0.5))
+          }
+        }
+
+        column += 1
+      }
+    }
+  }
+
+  found
+}
+
+// Roughly where a flag's cloth is for each position, going clockwise from straight down.
+const places = [
+  (0.0, 0.37),
+  (-0.25, 0.3),
+  (-0.43, 0.06),
+  (-0.36, -0.22),
+  (0.0, -0.42),
+  (0.36, -0.22),
+  (0.43, 0.06),
+  (0.25, 0.3),
+]
+
+// Returns the letter that's shown, _ for the rest position, or ? for anything else.
+pub fn read_pose(frame: Frame, area: Area) -> Text {
+  cloth = cloth_in(frame, area)
+  var votes = [0; 8]
+  for (x, y) in cloth {
+    nearest = places.find_min_by(place => (place.0 - x).hypot(place.1 - y)) else panic("no places")
+    votes[nearest] += 1
+  }
+
+  var flags = List<Int>()
+  for position, count in votes {
+    if count * 4 > cloth.size { flags.push(position) }
+  }
+
+  match flags {
+    [only] => standard.meaning(only, only)
+    [one, other] => standard.meaning(one, other)
+    else => "?"
+  }
+}
