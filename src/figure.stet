@@ -49,6 +49,16 @@ pub fn Arms.holding(pose: Pose) -> Arms {
   Arms { right: angle_of(pose.right_hand, right_side), left: angle_of(pose.left_hand, left_side) }
 }
 
+// A swing starts and ends gently, as an arm does. `progress` goes from 0 to 1.
+pub fn Arms.swinging(from: Pose, to: Pose, progress: F64) -> Arms {
+  (start, end) = (Arms.holding(from), Arms.holding(to))
+  eased = progress * progress * (3.0 - 2.0 * progress)
+  Arms {
+    right: start.right * (1.0 - eased) + end.right * eased,
+    left: start.left * (1.0 - eased) + end.left * eased,
+  }
+}
+
 data Point { x: F64, y: F64 }
 
 // An arm with its flag. The cloth hangs to one side of the pole, and `spread` is how far, with its

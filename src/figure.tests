@@ -34,3 +34,10 @@ test "the largest picture for a space fits in it" (columns: u8, rows: u8) {
   expect fitted <= rows and columns_for(fitted) <= columns
   expect fitted == rows or columns_for(fitted + 1) > columns
 }
+
+test "a swing goes from one pose to the other, by the arm's own side" {
+  up = Letter.d.pose()
+  expect Arms.swinging(rest, up, 0.0) == Arms.holding(rest)
+  expect Arms.swinging(rest, up, 0.5) == Arms.holding(Letter.b.pose())
+  expect Arms.swinging(rest, up, 1.0) == Arms.holding(up)
+}

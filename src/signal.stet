@@ -1,0 +1,120 @@
+// Sends one word, a frame at a time.
+//
+// The signal counts frames and doesn't follow the clock. So if the terminal stalls, the word takes
+// longer, but no pose is skipped or cut short.
+import ./alphabet { Letter, Pose, look_alike, rest }
+import ./pace { Pace, per_minute }
+
+pub const frame_time = 20ms
+const frames_per_minute = 3000
+
+// Lengths in frames.
+const lead_in = 50
+const longest_swing = 20
+const shortest_hold = 6
+
+// The flags swing to a letter, or down to rest if there's none, and then hold still.
+pub data Cue { letter: Letter?, swing: Int, hold: Int }
+
+pub fn Cue.pose(self) -> Pose {
+  if @letter is some(letter) { letter.pose() } else { rest }
+}
+
+// The flags come down between doubled letters. That takes time of its own, so both letters are held
+// for as long as any other.
+fn cues_for(word: [Letter], pace: Pace) -> List<Cue> {
+  require not word.is_empty()
+
+  // The cues are the word, each looks different from the one before it, and each is held still for
+  // at least 120 ms.
+  claim result.filter_map(cue => cue.letter) == word
+  claim every at in 1..result.size { not look_alike(result[at - 1].pose(), result[at].pose()) }
+  claim every cue in result { cue.hold * frame_time.ms() >= 120 }
+
+  // A letter never gets more time than the pace says.
+  claim every cue in result {
+    if cue.letter is not none {
+      (cue.swing + cue.hold) * frame_time.ms() * per_minute(pace) <= 60_000
+    }
+  }
+
+  frames = frames_per_minute / per_minute(pace)
+  swing = min(frames / 3, longest_swing)
+  pause = Cue { letter: none, swing, hold: max(swing, shortest_hold) }
+  var cues: List<Cue> = [Cue { letter: none, swing: 0, hold: lead_in }]
+  for at, letter in word {
+    invariant cues.size > 0
+    invariant cues[cues.size - 1].letter == if at > 0 { word[at - 1] } else { none }
+    invariant every i in 1..cues.size { cues[i - 1].letter != cues[i].letter }
+
+    if at > 0 and word[at - 1] == letter { cues.push(pause) }
+    cues.push(Cue { letter, swing, hold: frames - swing })
+  }
+
+  cues.push(pause)
+  cues
+}
+
+pub type Signal {
+  cues: List<Cue>,
+  // The cue that's on the screen, and how many of its frames came before this one.
+  at: Size = 0,
+  frame: Size = 0,
+  // When the first letter began, and how long the frames since then should have taken and did take.
+  began: Duration = 0s,
+  planned: Duration = 0s,
+  taken: Duration = 0s,
+}
+
+pub fn Signal.new(word: [Letter], pace: Pace) -> Signal {
+  require not word.is_empty()
+
+  Signal { cues: cues_for(word, pace) }
+}
+
+pub fn Signal.is_finished(self) -> Bool { @at >= @cues.size }
+
+// Moves on by one frame, however long it's been since the last.
+pub fn Signal.tick(edit self, now: Duration) {
+  claim @cues == old @cues
+  claim if (old self).is_finished() {
+    identical(self, old self)
+  } else if old @frame + 1 < @cues[old @at].swing + @cues[old @at].hold {
+    @at == old @at and @frame == old @frame + 1
+  } else {
+    @at == old @at + 1 and @frame == 0
+  }
+
+  cue = @cues.get(@at) else return
+  if @at == 0 {
+    @began = now
+  } else if @at < @cues.size - 1 {
+    @planned += frame_time
+    @taken = now - @began
+  }
+
+  @frame += 1
+  if @frame >= cue.swing + cue.hold { (@at, @frame) = (@at + 1, 0) }
+}
+
+// Whether the flags have reached the last letter, so that there's nothing more to see.
+pub fn Signal.has_shown_word(self) -> Bool {
+  last = @cues.size - 2
+  @at > last or (@at == last and @frame >= @cues[last].swing)
+}
+
+// Whether the letters took a tenth longer than the pace says. Reading them then doesn't show that
+// the scout can follow that pace.
+pub fn Signal.was_held_up(self) -> Bool { @taken > @planned + @planned / 10 }
+
+// The flags are on their way between two poses. `progress` is 1 once they've arrived.
+pub data Motion { from: Pose, to: Pose, progress: F64 }
+
+pub fn Signal.motion(self) -> Motion {
+  cue = @cues.get(@at) else return Motion { from: rest, to: rest, progress: 1.0 }
+  Motion {
+    from: if @at == 0 { rest } else { @cues[@at - 1].pose() },
+    to: cue.pose(),
+    progress: if @frame < cue.swing { F64(@frame + 1) / F64(cue.swing + 1) } else { 1.0 },
+  }
+}
