@@ -1,0 +1,107 @@
+// Compares what the scout typed with what was sent.
+import ./alphabet { Letter }
+import ./pace { Grade }
+
+// A scout who sees a pose and doesn't know it can type a blank, which is none.
+pub type Answer = List<Letter?>
+
+pub type Mark =
+  | right(Letter)
+  | mistaken(sent: Letter, typed: Letter)
+  | skipped(Letter)  // sent, with nothing typed for it
+  | extra(Letter)    // typed, with nothing sent for it
+
+pub fn Mark.sent(self) -> Letter? {
+  match self {
+    :right(letter) | :mistaken(letter, _) | :skipped(letter) => letter
+    :extra(_) => none
+  }
+}
+
+pub fn Mark.typed(self) -> Letter? {
+  match self {
+    :right(letter) | :mistaken(_, letter) | :extra(letter) => letter
+    :skipped(_) => none
+  }
+}
+
+pub fn Mark.is_mistake(self) -> Bool { self is not :right(_) }
+
+// Poses are easy to confuse if they share a flag, or if one is the other's mirror image.
+fn are_similar(one: Letter, other: Letter) -> Bool {
+  flags = [one.right_hand, one.left_hand]
+  other_flags = [other.right_hand, other.left_hand]
+  flags.any(flag => other_flags.has(flag))
+    or flags.all(flag => other_flags.any(image => image.x == -flag.x and image.y == flag.y))
+}
+
+// How unlikely each kind of mistake is.
+const blank_cost = 1
+const similar_cost = 3
+const usual_cost = 4
+
+// One way to account for the next letter that was sent, the next key that was typed, or both.
+data Step { mark: Mark?, letters: Size, keys: Size, cost: Int }
+
+fn pair(sent: Letter, key: Letter?) -> Step {
+  typed = key else return Step { mark: :skipped(sent), letters: 1, keys: 1, cost: blank_cost }
+  if typed == sent {
+    return Step { mark: :right(sent), letters: 1, keys: 1, cost: 0 }
+  }
+
+  cost = if are_similar(sent, typed) { similar_cost } else { usual_cost }
+  Step { mark: :mistaken(sent, typed), letters: 1, keys: 1, cost }
+}
+
+// A blank that stands for no letter isn't a mistake.
+fn first_steps(word: [Letter], answer: [Letter?]) -> List<Step> {
+  var steps = List<Step>()
+  if not word.is_empty() and not answer.is_empty() { steps.push(pair(word[0], answer[0])) }
+  if word.first() is some(sent) {
+    steps.push(Step { mark: :skipped(sent), letters: 1, keys: 0, cost: usual_cost })
+  }
+
+  if not answer.is_empty() {
+    steps.push(match answer[0] {
+      some(typed) => Step { mark: :extra(typed), letters: 0, keys: 1, cost: usual_cost }
+      none => Step { mark: none, letters: 0, keys: 1, cost: 0 }
+    })
+  }
+
+  steps
+}
+
+// Lines the answer up with the word in the likeliest way, so that one dropped letter doesn't make
+// all of those after it wrong.
+pub fn mark(word: [Letter], answer: [Letter?]) -> List<Mark> {
+  // costs[i][j] is the least cost of lining up word[i..] with answer[j..].
+  var costs = List.filled(word.size + 1, List.filled(answer.size + 1, 0))
+  for i in reverse 0..word.size + 1 {
+    for j in reverse 0..answer.size + 1 {
+      if best_step(word, answer, costs, i, j) is some(step) {
+        costs[i][j] = step.cost + costs[i + step.letters][j + step.keys]
+      }
+    }
+  }
+
+  var marks = List<Mark>(), letters = 0, keys = 0
+  while best_step(word, answer, costs, letters, keys) is some(step) {
+    if step.mark is some(next) { marks.push(next) }
+    (letters, keys) = (letters + step.letters, keys + step.keys)
+  }
+
+  marks
+}
+
+// Returns none at the end of both the word and the answer.
+fn best_step(word: [Letter], answer: [Letter?], costs: [List<Int>], i: Int, j: Int) -> Step? {
+  steps = first_steps(word[i..], answer[j..])
+  steps.min_by(step => step.cost + costs[i + step.letters][j + step.keys])
+}
+
+pub fn grade(word: [Letter], answer: [Letter?]) -> Grade {
+  claim (result == :clean) == (answer.filter_map(key => key) == word)
+
+  if answer.filter_map(key => key) == word { return :clean }
+  if mark(word, answer).count(each => each.is_mistake()) * 2 > word.size { :lost } else { :slip }
+}

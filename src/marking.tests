@@ -1,0 +1,63 @@
+import ./alphabet { spell }
+
+// _ is a blank.
+fn answer_of(keys: Str) -> Answer { keys.char_list().map(char => Letter.from_char(char)) }
+
+fn mistakes(word: Str, keys: Str) -> List<Mark> {
+  mark(spell(word), answer_of(keys)).filter(found => found.is_mistake())
+}
+
+expect mistakes("camp", "camp") == []
+expect mistakes("camp", "cgmp") == [:mistaken(:a, :g)]
+expect mistakes("cab", "") == [:skipped(:c), :skipped(:a), :skipped(:b)]
+expect mistakes("camp", "clamp") == [:extra(:l)]
+
+test "a dropped letter doesn't spoil the ones after it" {
+  expect mistakes("scout", "sout") == [:skipped(:c)]
+  expect mistakes("apple", "aple") == [:skipped(:p)]
+}
+
+test "a wrong letter goes with the pose that it's most like" {
+  expect mistakes("tub", "tf") == [:skipped(:u), :mistaken(:b, :f)]
+  expect mistakes("hut", "zt") == [:mistaken(:h, :z), :skipped(:u)]
+}
+
+test "a blank says which letter was missed, and a spare one is ignored" {
+  expect mistakes("tub", "tf_") == [:mistaken(:u, :f), :skipped(:b)]
+  expect mistakes("tub", "_tub_") == []
+}
+
+test "a word is lost if more than half of it is wrong" {
+  grades =
+    ["camp", "camp_", "cam", "ca", "c", "camps"].map(keys => grade(spell("camp"), answer_of(keys)))
+  expect grades == [:clean, :clean, :slip, :slip, :lost, :slip]
+}
+
+test "the marks spell out the word and the answer" (word: List<Letter>, answer: Answer) {
+  marks = mark(word, answer)
+  expect marks.filter_map(found => found.sent()) == word
+  expect marks.filter_map(found => found.typed()) == answer.filter_map(key => key)
+  expect marks.all(found => found.is_mistake() == (found.sent() != found.typed()))
+  expect marks.any(found => found.is_mistake()) == (grade(word, answer) != :clean)
+}
+
+test "one wrong key blames just that letter" (
+  before: List<Letter>,
+  sent: Letter,
+  typed: Letter,
+  after: List<Letter>,
+) {
+  answer: Answer = (before + [typed] + after).map(letter => some(letter))
+  blamed = mark(before + [sent] + after, answer).filter(found => found.is_mistake())
+  expect blamed == if sent == typed { [] } else { [Mark.mistaken(sent, typed)] }
+}
+
+test "one dropped key blames just that letter" (
+  before: List<Letter>,
+  sent: Letter,
+  after: List<Letter>,
+) {
+  answer: Answer = (before + after).map(letter => some(letter))
+  expect mark(before + [sent] + after, answer).filter(found => found.is_mistake())
+    == [:skipped(sent)]
+}
