@@ -1,0 +1,69 @@
+// Keeps track of which letters give the scout trouble.
+import ./alphabet { Letter }
+import ./marking { Mark }
+
+// A miss takes four right readings to work off. Trouble has a ceiling, so that a letter stops being
+// drilled soon after it's learned, however badly it began.
+const trouble_for_miss = 4
+const trouble_for_mix_up = 2
+const max_trouble = 12
+
+pub data Record {
+  sent: Int = 0,
+  missed: Int = 0,
+  // What was typed in its place, each time.
+  read_as: List<Letter> = [],
+  trouble: Int = 0,
+}
+
+fn Record.add_trouble(edit self, amount: Int) { @trouble = min(@trouble + amount, max_trouble) }
+
+fn Record.add_miss(edit self) {
+  @sent += 1
+  @missed += 1
+  @add_trouble(trouble_for_miss)
+}
+
+// Returns the letter that this one was most often read as.
+pub fn Record.usual_mix_up(self) -> Letter? {
+  @read_as.max_by(letter => @read_as.count(other => other == letter))
+}
+
+pub type Tally { records: List<Record> } where records.size == 26
+
+pub fn Tally.new() -> Tally { Tally { records: List.filled(26, Record {}) } }
+
+pub fn Tally.of(self, letter: Letter) -> Record { @records[Int(letter)] }
+
+// Both letters of a mix-up are practiced more, since the scout has to learn to tell them apart.
+pub fn Tally.add(edit self, mark: Mark) {
+  // Only a letter that was sent and not read is counted as missed.
+  claim every letter: Letter {
+    @of(letter).missed
+      == (old self).of(letter).missed
+        + if mark.sent() == letter and mark.is_mistake() { 1 } else { 0 }
+  }
+
+  match mark {
+    :right(letter) => {
+      edit record = @records[Int(letter)]
+      record.sent += 1
+      if record.trouble > 0 { record.trouble -= 1 }
+    }
+    :mistaken(sent, typed) => {
+      @records[Int(sent)].add_miss()
+      @records[Int(sent)].read_as.push(typed)
+      @records[Int(typed)].add_trouble(trouble_for_mix_up)
+    }
+    :skipped(sent) => @records[Int(sent)].add_miss()
+    :extra(_) => {}
+  }
+}
+
+// Returns the letters that were missed and haven't been worked off, with the worst first.
+pub fn Tally.needing_work(self) -> List<Letter> {
+  claim every letter in result { @of(letter).missed > 0 }
+
+  letters = Letter.all.filter(letter => @of(letter).missed > 0 and @of(letter).trouble > 0)
+  letters.sorted_by(letter => (-@of(letter).trouble, -@of(letter).missed))
+}
