@@ -1,0 +1,32 @@
+// Chooses the words to send.
+import random
+import ./lesson { Lesson, Word }
+import ./tally { Tally }
+
+// After one miss, a letter is chosen nine times as often as one that gives no trouble.
+const weight_for_trouble = 2
+
+data Card { word: Word, times_sent: Int = 0 }
+
+pub type Deck { lesson: Lesson, cards: List<Card>, last: Word? = none, rng: random.Rng }
+
+pub fn Deck.new(lesson: Lesson, seed: u64) -> Deck {
+  Deck { lesson, cards: lesson.words().map(word => Card { word }), rng: random.new(seed) }
+}
+
+// Chooses a letter first, and then a word for it, so that a letter in few words still gets its
+// share of practice. The word is one of those that have been sent least, since a word that the
+// scout remembers can be guessed without being read.
+pub fn Deck.draw(edit self, tally: Tally) -> Word {
+  letters = @lesson.letters()
+  weights = letters.map(letter => F64(1 + weight_for_trouble * tally.of(letter).trouble))
+  letter = letters[@rng.weighted(weights) else panic("every letter has a weight")]
+
+  @rng.shuffle(edit @cards)
+  chosen =
+    @cards.find_min_by(card => (not card.word.has(letter), card.word == @last, card.times_sent))
+  edit card = @cards[chosen else panic("every lesson has words")]
+  card.times_sent += 1
+  @last = card.word
+  card.word
+}
