@@ -52,3 +52,75 @@ pub fn next_pace(earlier: [Reading], latest: Reading) -> Pace {
     :lost => slower(slower(latest.pace))
   }
 }
+
+fn Reading.is_clean_at(self, pace: Pace) -> Bool { @grade == :clean and @pace >= pace }
+
+// A pace is sustained by a run of clean words at that pace or faster. In a long session a run can
+// come by chance, so there must also be that many such words for each one that was missed at this
+// pace.
+fn is_sustained(readings: [Reading], pace: Pace) -> Bool {
+  claim result == meets_standard(readings, pace)
+
+  var run = 0, has_run = false
+  for at, reading in readings {
+    invariant 0 <= run <= at
+    invariant (run >= 1) == (at >= 1 and kept_up(readings[at - 1], pace))
+    invariant (run >= 2) == (run >= 1 and at >= 2 and kept_up(readings[at - 2], pace))
+    invariant has_run == has_three_in_a_row(readings, at, pace)
+
+    run = if reading.is_clean_at(pace) { run + 1 } else { 0 }
+    if run >= run_needed { has_run = true }
+  }
+
+  clean = readings.count(reading => reading.is_clean_at(pace))
+  missed = readings.count(reading => reading.grade != :clean and reading.pace == pace)
+  has_run and clean >= run_needed * missed
+}
+
+spec fn kept_up(reading: Reading, pace: Int) -> Bool {
+  reading.grade == :clean and reading.pace >= pace
+}
+
+spec fn has_three_in_a_row(readings: [Reading], end: Int, pace: Int) -> Bool {
+  any at in 2..min(end, readings.size) {
+    kept_up(readings[at - 2], pace)
+      and kept_up(readings[at - 1], pace)
+      and kept_up(readings[at], pace)
+  }
+}
+
+spec fn meets_standard(readings: [Reading], pace: Int) -> Bool {
+  has_three_in_a_row(readings, readings.size, pace)
+    and readings.count(reading => kept_up(reading, pace))
+      >= 3 * readings.count(reading => reading.pace == pace and reading.grade != :clean)
+}
+
+// Returns the fastest pace that the readings show the scout can sustain, if there is one.
+pub fn sustained(readings: [Reading]) -> Pace? {
+  claim if result is some(pace) { meets_standard(readings, pace) }
+  claim every other: Pace {
+    if meets_standard(readings, other) { result is some(pace) and pace >= other }
+  }
+
+  // Whichever word was the lucky one, two others were read perfectly at that pace or faster.
+  claim if result is some(pace) {
+    every lucky in 0..readings.size {
+      any one in 0..readings.size {
+        any other in 0..one {
+          one != lucky
+            and other != lucky
+            and readings[one].grade == :clean
+            and readings[one].pace >= pace
+            and readings[other].grade == :clean
+            and readings[other].pace >= pace
+        }
+      }
+    }
+  }
+
+  for pace in reverse slowest..fastest + 1 {
+    if is_sustained(readings, pace) { return pace }
+  }
+
+  none
+}

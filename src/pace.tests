@@ -27,3 +27,37 @@ test "the pace stays on the ladder" {
   expect paces_after(1, [:lost, :slip]) == [slowest, slowest]
   expect paces_after(fastest, [:clean]) == [fastest]
 }
+
+fn clean(pace: Pace) -> Reading { Reading { pace, grade: :clean } }
+fn slip(pace: Pace) -> Reading { Reading { pace, grade: :slip } }
+
+test "there's no pace to report without three clean words in a row" {
+  expect sustained([]) is none
+  expect sustained([clean(5), clean(6)]) is none
+  expect sustained([clean(5), clean(6), slip(7), clean(6), clean(6), slip(6)]) is none
+}
+
+test "a run counts at the pace of its slowest word" {
+  expect sustained([clean(5), clean(6), clean(7)]) == 5
+  expect sustained([clean(5), clean(6), clean(7), slip(8), clean(7), clean(7), clean(7)]) == 7
+}
+
+test "one lucky word changes nothing" {
+  expect sustained([clean(4), clean(4), clean(4), clean(fastest)]) == 4
+}
+
+test "a lucky run doesn't count at a pace that was usually missed" {
+  expect sustained([slip(9), slip(9), clean(9), clean(9), clean(9)]) == 8
+}
+
+test "a scout with a firm limit is told exactly that limit" {
+  limit: Pace = each(slowest..=fastest)
+  var readings = List<Reading>(), pace: Pace = usual_start
+  for _ in 0..20 {
+    latest = if pace <= limit { clean(pace) } else { slip(pace) }
+    pace = next_pace(readings, latest)
+    readings.push(latest)
+  }
+
+  expect sustained(readings) == limit
+}
