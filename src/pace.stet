@@ -36,20 +36,24 @@ pub fn clean_run(readings: [Reading]) -> Int {
 }
 
 // Until the first mistake, each clean word speeds the signaler up, so that the scout's limit is
-// found quickly. After a mistake it takes a run of them, so that most words are sent at a pace that
-// the scout can follow, and there's time to show it.
+// found quickly. After one, the next two steps each take a whole run, which gives the scout time to
+// show what they can sustain. If both runs are clean, the limit is higher, and the search resumes.
 pub fn next_pace(earlier: [Reading], latest: Reading) -> Pace {
   claim if latest.grade == :clean { latest.pace <= result <= latest.pace + 1 }
   claim if latest.grade != :clean { result < latest.pace or result == slowest }
-  claim if latest.grade == :clean and latest.pace < fastest {
-    (result > latest.pace) == earlier.last_items(2).all(reading => reading.grade == :clean)
+  claim if latest.grade == :clean
+      and earlier.last_items(5).all(reading => reading.grade == :clean) {
+    result > latest.pace or result == fastest
   }
 
+  run = clean_run(earlier)
+  is_searching = run == earlier.size or run + 1 >= 2 * run_needed
+  is_struggling = run == 0 and not earlier.is_empty()
   match latest.grade {
-    :clean if clean_run(earlier) >= min(earlier.size, run_needed - 1) => faster(latest.pace)
+    :clean if is_searching or run + 1 == run_needed => faster(latest.pace)
     :clean => latest.pace
-    :slip => slower(latest.pace)
-    :lost => slower(slower(latest.pace))
+    :lost if is_struggling => slower(slower(latest.pace))
+    :slip | :lost => slower(latest.pace)
   }
 }
 

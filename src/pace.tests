@@ -15,12 +15,12 @@ test "each clean word speeds the signaler up until the first mistake" {
   expect paces_after(5, [:clean, :clean, :clean, :slip]) == [6, 7, 8, 7]
 }
 
-test "after a mistake, it takes three clean words to start speeding up again" {
-  expect paces_after(5, [:slip, :clean, :clean, :clean, :clean]) == [4, 4, 4, 5, 6]
+test "after a mistake, two steps take three clean words each, and the rest take one" {
+  expect paces_after(5, [Grade.slip] + List.filled(8, Grade.clean)) == [4, 4, 4, 5, 5, 5, 6, 7, 8]
 }
 
-test "a lost word eases off twice as far as a slip" {
-  expect paces_after(5, [:lost, :slip]) == [3, 2]
+test "a lost word straight after another mistake eases off twice as far" {
+  expect paces_after(9, [:lost, :lost, :slip, :clean, :lost]) == [8, 6, 5, 5, 4]
 }
 
 test "the pace stays on the ladder" {
@@ -52,9 +52,10 @@ test "a lucky run doesn't count at a pace that was usually missed" {
 
 test "a scout with a firm limit is told exactly that limit" {
   limit: Pace = each(slowest..=fastest)
+  beyond: Grade = each(:slip, :lost)
   var readings = List<Reading>(), pace: Pace = usual_start
   for _ in 0..20 {
-    latest = if pace <= limit { clean(pace) } else { slip(pace) }
+    latest = if pace <= limit { clean(pace) } else { Reading { pace, grade: beyond } }
     pace = next_pace(readings, latest)
     readings.push(latest)
   }

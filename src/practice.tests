@@ -1,0 +1,109 @@
+import random
+import ./pace { sustained }
+import ./signal { frame_time }
+
+// Plays the whole word with this long between frames, and returns the time at its end.
+fn Practice.watch(edit self, gap: Duration = frame_time) -> Duration {
+  var now = 0s
+  while not @signal.is_finished() {
+    now += gap
+    @tick(now)
+  }
+
+  now
+}
+
+fn Practice.type_word(edit self) {
+  for letter in copy @word { @type_key(letter) }
+}
+
+test "a clean word speeds the next one up, and a mistake slows it down" {
+  var practice = Practice.new(:whole, 12, 1)
+  _ = practice.watch()
+  practice.type_word()
+  practice.check()
+  expect practice.verdict?.grade == :clean and practice.pace == 13
+
+  practice.next_word()
+  expect practice.signal == Signal.new(practice.word, 13) and practice.answer.is_empty()
+  _ = practice.watch()
+  practice.type_word()
+  practice.erase_key()
+  practice.check()
+  expect practice.verdict?.grade == :slip and practice.pace == 12
+  expect practice.tally.needing_work() == practice.word.last_items(1)
+  expect (practice.words_checked, practice.words_clean) == (2, 1)
+}
+
+test "a word can't be checked early, checked twice or passed over" {
+  var practice = Practice.new(:first, 12, 1)
+  practice.type_word()
+  typed = copy practice
+  practice.check()
+  practice.next_word()
+  expect practice.verdict is none
+    and practice.word == typed.word
+    and practice.answer == typed.answer
+
+  _ = practice.watch()
+  practice.check()
+  practice.check()
+  expect practice.readings.size == 1
+}
+
+test "a word that the terminal slowed down can't raise the pace, but a mistake still eases it" {
+  var practice = Practice.new(:whole, 12, 1)
+  _ = practice.watch(2 * frame_time)
+  practice.type_word()
+  practice.check()
+  expect practice.verdict?.is_counted == false
+    and practice.readings.is_empty()
+    and practice.pace == 12
+
+  practice.next_word()
+  _ = practice.watch(2 * frame_time)
+  practice.check()
+  expect practice.pace == 11
+}
+
+// Returns a session in which the scout waits this long before each key.
+fn session_with_delay(is_right: [Bool], delay: Duration) -> Practice {
+  var practice = Practice.new(:first, 14, 1)
+  for right in is_right {
+    var now = practice.watch()
+    for letter in copy practice.word {
+      now += delay
+      practice.tick(now)
+      practice.type_key(letter)
+    }
+
+    if not right { practice.erase_key() }
+    practice.check()
+    practice.next_word()
+  }
+
+  practice
+}
+
+test "an hour between keys gives the same session as no time at all" (is_right: [Bool; 8]) {
+  (quick, slow) = (session_with_delay(is_right, 0s), session_with_delay(is_right, 1h))
+  expect quick.readings == slow.readings and quick.tally == slow.tally and quick.pace == slow.pace
+}
+
+test "a scout who's sure up to a limit, and gets a third of the words beyond it, is seldom told more" {
+  var told = List<Int>()
+  for seed in 0..40 {
+    var practice = Practice.new(:first, 12, u64(seed)), luck = random.new(seed)
+    for _ in 0..25 {
+      _ = practice.watch()
+      if practice.pace <= 14 or luck.below(3) == 0 { practice.type_word() }
+      practice.check()
+      practice.next_word()
+    }
+
+    told.push(sustained(practice.readings) else panic("the scout is sure of slow words"))
+  }
+
+  // Six lucky words in a row do happen, and can't be told from skill.
+  expect told.all(pace => pace >= 14) and told.count(pace => pace == 14) >= 36
+}
