@@ -1,4 +1,7 @@
 // The state of the interface. There are no ports here.
-import ./alphabet { Letter }
+import ./pace { usual_start }
+import ./practice { Practice }
 
-pub data App { letter: Letter = :r }
+pub data App { practice: Practice }
+
+pub fn App.new(seed: u64) -> App { App { practice: Practice.new(:whole, usual_start, seed) } }

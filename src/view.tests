@@ -1,8 +1,102 @@
-// A Session runs the view with no terminal.
+// These tests play the program as a scout would, by looking at the screen and pressing keys.
+import extra/tui { Frame }
+import ./alphabet { capitals }
+import ./pace { Pace, fastest }
+import ./practice { Practice }
+import ./reader { Area }
 
-test "a key shows its letter's pose" {
-  var app = App {}, session = ui.Session.new((80, 24))
-  session.send_keys("j")
-  frame = session.render((edit provider) => with ui.View = edit provider { show(edit app) })
-  expect frame.text().contains("J: up and right")
+type Scout { app: App, session: ui.Session }
+
+fn Scout.practicing(pace: Pace, seed: u64 = 1) -> Scout {
+  app = App { ..App.new(seed), practice: Practice.new(:first, pace, seed) }
+  Scout { app, session: ui.Session.new((80, 24)) }
+}
+
+fn Scout.look(edit self) -> Frame {
+  edit app = @app
+  @session.render((edit provider) => with ui.View = edit provider { show(edit app) })
+}
+
+fn Scout.press(edit self, keys: Str) -> Text {
+  @session.send_keys(keys)
+  @look().text()
+}
+
+fn Scout.word(self) -> Text { capitals(@app.practice.word) }
+
+// Watches until the signaler stops, and returns each letter that stood still for six frames.
+fn Scout.watch(edit self, gap: Duration = 20ms) -> Text {
+  var seen = "", last = @look(), still = 1
+  while @session.next_timeout() is not none {
+    @session.advance(gap)
+    frame = @look()
+    still = if frame.runs()[1..22] == last.runs()[1..22] { still + 1 } else { 1 }
+    if still == 6 {
+      seen += reader.read_pose(frame, Area { left: 0, top: 1, columns: 80, rows: 21 })
+    }
+
+    last = frame
+  }
+
+  seen.replace("_", "")
+}
+
+test "a word with a doubled letter can be read off the screen at top speed, even if it stalls" {
+  var scout = Scout.practicing(fastest)
+  for seed in 0..100 {
+    scout = Scout.practicing(fastest, u64(seed))
+    if scout.word().contains("EE") { break }
+  }
+
+  expect scout.word().contains("EE")
+  expect scout.watch(each(20ms, 3s)) == scout.word()
+}
+
+test "a clean reading speeds the signaler up, and a mistake eases off" {
+  var scout = Scout.practicing(15)
+  expect scout.press("").starts_with("Word 1  150 letters a minute")
+  word = scout.watch()
+  expect scout.press("{word.lower_ascii()}\r").contains("{word} is right! Speeding up to 175.")
+  expect scout.press("\r").starts_with("Word 2  175 letters a minute")
+  _ = scout.watch()
+  expect scout.press("q\r").contains("Easing off to 150.")
+}
+
+test "keys appear as they're pressed, and can be erased" {
+  var scout = Scout.practicing(15)
+  expect scout.press("aB 1!qc\x7f").lines()[22].trim() == "A B _ Q"
+  expect scout.press("x".repeat(200) + "y").lines()[22].trim().ends_with("X X Y")
+}
+
+test "Enter does nothing until the whole word has been shown" {
+  var scout = Scout.practicing(15)
+  _ = scout.press("\r\r\r")
+  word = scout.watch()
+  expect scout.press("{word}\r").contains("is right!")
+}
+
+test "a scout can take an hour over each key" {
+  var scout = Scout.practicing(15)
+  for key in scout.watch().char_list() {
+    scout.session.advance(1h)
+    _ = scout.press("{key}")
+  }
+
+  expect scout.press("\r").contains("is right! Speeding up")
+}
+
+test "a word that was held up says so" {
+  var scout = Scout.practicing(fastest)
+  word = scout.watch(50ms)
+  expect scout.press("{word}\r").contains("doesn't count toward your pace")
+}
+
+test "the word waits while the window is too small" {
+  var scout = Scout.practicing(15)
+  scout.session.resize((60, 10))
+  expect scout.press("").contains("Make the window larger") and scout.session.next_timeout() is none
+  scout.session.advance(1m)
+  scout.session.resize((80, 24))
+  word = scout.watch()
+  expect scout.press("{word}\r").contains("is right! Speeding up")
 }

@@ -29,9 +29,9 @@ fn main() {
   :started(child) = exec.start(program, options) else panic("it didn't start")
   terminal = Exec.stream(child, :input) else panic("it has no terminal")
   var screen = tui.Pane.new(80, 24, 0)
-  wait_for(terminal, edit screen, "R:")
-  terminal.add("j".bytes)
-  wait_for(terminal, edit screen, "J:")
+  wait_for(terminal, edit screen, "Word 1")
+  terminal.add("jq".bytes)
+  wait_for(terminal, edit screen, "J Q")
   terminal.add("\x1b".bytes)
 
   // Read to the end, since it can't end while the terminal's buffer is full.

@@ -1,0 +1,98 @@
+// The screen on which words are sent, typed and checked.
+import extra/term_ui as ui
+import extra/tui { Run }
+import ./alphabet { Letter, capitals, rest }
+import ./figure { Arms }
+import ./pace { per_minute, sustained }
+import ./practice { Practice, Verdict }
+import ./signal { frame_time }
+import ./widgets { bad, good, muted, pace_text, signaler, strong }
+
+pub fn status_line(practice: Practice) {
+  number = practice.words_checked + if practice.verdict is none { 1 } else { 0 }
+  pace = practice.verdict?.sent_at else practice.pace
+  ui.row(gap: 2, () => {
+    ui.label("Word {number}", style: strong)
+    ui.label(pace_text(pace))
+    ui.spacer()
+    if sustained(practice.readings) is some(best) {
+      ui.label("Sustained: {per_minute(best)}", style: good)
+    }
+  })
+}
+
+pub fn show(edit practice: Practice) {
+  if practice.verdict is some(verdict) {
+    show_verdict(practice, verdict)
+    if ui.is_pressed(:enter, help: "next word") { practice.next_word() }
+  } else {
+    show_signal(edit practice)
+    read_keys(edit practice)
+  }
+}
+
+fn show_signal(edit practice: Practice) {
+  ui.with_size((columns, rows) => {
+    // The word waits while it can't be seen.
+    if figure.rows_within(columns, rows - 1) < figure.min_rows {
+      return ui.text("Make the window larger to see the signaler.", align: :center)
+    }
+
+    if not practice.signal.is_finished() and ui.every("frame", frame_time) {
+      practice.tick(ui.elapsed())
+    }
+
+    motion = practice.signal.motion()
+    signaler(Arms.swinging(motion.from, motion.to, motion.progress))
+    answer_line(practice, columns)
+  })
+}
+
+// Nothing here gives away how long the word is, or whether a letter is right.
+fn answer_line(practice: Practice, columns: Int) {
+  if practice.answer.is_empty() {
+    hint = if practice.signal.is_finished() {
+      "Type the word. Take your time."
+    } else {
+      "Type as you read, or afterward."
+    }
+
+    return ui.label(hint, style: muted, align: :center)
+  }
+
+  keys = practice.answer.last_items(columns / 2).map(key => key?.capital() else "_")
+  ui.label(keys.join(" "), style: strong, align: :center)
+}
+
+fn read_keys(edit practice: Practice) {
+  if ui.is_pressed(:enter, help: "check") { practice.check() }
+  if ui.is_pressed(:char(' '), help: "don't know") { practice.type_key(none) }
+  if ui.is_pressed(:backspace, help: "erase") { practice.erase_key() }
+  ui.on_event(event => {
+    :key(:char(char), :plain) = event else return false
+    practice.type_key(Letter.from_char(char) else return false)
+    true
+  })
+}
+
+fn show_verdict(practice: Practice, verdict: Verdict) {
+  signaler(Arms.holding(rest))
+  word = capitals(practice.word)
+  outcome = if verdict.grade == :clean {
+    Run { text: "{word} is right!", style: good }
+  } else {
+    Run { text: "It was {word}.", style: bad }
+  }
+
+  ui.styled_text([outcome, Run { text: " {what_comes_next(practice, verdict)}" }], align: :center)
+}
+
+fn what_comes_next(practice: Practice, verdict: Verdict) -> Text {
+  if not verdict.is_counted {
+    return "The word was held up, so it doesn't count toward your pace."
+  }
+
+  if practice.pace > verdict.sent_at { return "Speeding up to {per_minute(practice.pace)}." }
+  if practice.pace < verdict.sent_at { return "Easing off to {per_minute(practice.pace)}." }
+  "Staying at {per_minute(practice.pace)}."
+}

@@ -1,0 +1,21 @@
+// Styles and pieces that several screens use.
+import extra/term_ui as ui
+import extra/tui { Style }
+import ./figure { Arms }
+import ./pace { Pace, per_minute }
+
+pub const strong = Style { bold: true }
+pub const muted = Style { dim: true }
+pub const good = Style { color: :green, bold: true }
+pub const bad = Style { color: :red, bold: true }
+
+pub fn pace_text(pace: Pace) -> Text { "{per_minute(pace)} letters a minute" }
+
+// Fills its space with the signaler, who stands on the bottom row.
+pub fn signaler(arms: Arms) {
+  ui.canvas((edit frame) => {
+    rows = figure.rows_within(frame.columns, frame.rows)
+    left = (frame.columns - figure.columns_for(rows)) / 2
+    figure.draw(edit frame, left, frame.rows - rows, rows, arms)
+  })
+}
