@@ -2,6 +2,10 @@
 import ./pace { usual_start }
 import ./practice { Practice }
 
-pub data App { practice: Practice }
+pub data App {
+  practice: Practice,
+  // Which of the checked word's mistakes is on the screen.
+  shown_mistake: Size = 0,
+}
 
 pub fn App.new(seed: u64) -> App { App { practice: Practice.new(:whole, usual_start, seed) } }

@@ -3,6 +3,7 @@ import extra/term_ui as ui
 import extra/tui { Run }
 import ./alphabet { Letter, capitals, rest }
 import ./figure { Arms }
+import ./mistakes_view
 import ./pace { per_minute, sustained }
 import ./practice { Practice, Verdict }
 import ./signal { frame_time }
@@ -21,10 +22,13 @@ pub fn status_line(practice: Practice) {
   })
 }
 
-pub fn show(edit practice: Practice) {
+pub fn show(edit practice: Practice, edit shown_mistake: Size) {
   if practice.verdict is some(verdict) {
-    show_verdict(practice, verdict)
-    if ui.is_pressed(:enter, help: "next word") { practice.next_word() }
+    show_verdict(practice, verdict, edit shown_mistake)
+    if ui.is_pressed(:enter, help: "next word") {
+      practice.next_word()
+      shown_mistake = 0
+    }
   } else {
     show_signal(edit practice)
     read_keys(edit practice)
@@ -75,12 +79,13 @@ fn read_keys(edit practice: Practice) {
   })
 }
 
-fn show_verdict(practice: Practice, verdict: Verdict) {
-  signaler(Arms.holding(rest))
+fn show_verdict(practice: Practice, verdict: Verdict, edit shown_mistake: Size) {
   word = capitals(practice.word)
   outcome = if verdict.grade == :clean {
+    signaler(Arms.holding(rest))
     Run { text: "{word} is right!", style: good }
   } else {
+    mistakes_view.show(verdict.marks, edit shown_mistake)
     Run { text: "It was {word}.", style: bad }
   }
 

@@ -6,7 +6,7 @@ import ./practice_view
 // This runs again after every key or timer, so the state changes only inside handlers.
 pub fn show(edit app: App) {
   practice_view.status_line(app.practice)
-  practice_view.show(edit app.practice)
+  practice_view.show(edit app.practice, edit app.shown_mistake)
   if ui.is_pressed(:escape, help: "quit") { ui.quit() }
   ui.key_help()
 }

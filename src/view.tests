@@ -100,3 +100,39 @@ test "the word waits while the window is too small" {
   word = scout.watch()
   expect scout.press("{word}\r").contains("is right! Speeding up")
 }
+
+const left = "\x1b[D"
+const right = "\x1b[C"
+
+// Returns the two poses that are side by side after a mistake.
+fn Scout.compared_poses(edit self) -> (Text, Text) {
+  frame = @look()
+  half = Area { left: 0, top: 1, columns: 40, rows: 18 }
+  (reader.read_pose(frame, half), reader.read_pose(frame, Area { ..half, left: 40 }))
+}
+
+test "each missed pose is shown beside the one it was mistaken for" {
+  var scout = Scout.practicing(15)
+  word = scout.watch()
+  (first, last) = (word[..1], word[word.size - 1..])
+  screen = scout.press("q{word[1..word.size - 1]}w\r")
+  expect screen.contains("Sent {first}") and screen.contains("You typed Q")
+  expect screen.contains("It was {word}.") and screen.contains("1 of 2")
+  expect scout.compared_poses() == (first, "Q")
+  expect scout.press(right).contains("2 of 2") and scout.compared_poses() == (last, "W")
+  expect scout.press(right).contains("1 of 2") and scout.press(left).contains("2 of 2")
+
+  // The next word's mistakes start from the first again.
+  _ = scout.press("\r")
+  next = scout.watch()
+  _ = scout.press("z{next[1..]}\r")
+  expect scout.compared_poses() == (next[..1], "Z")
+}
+
+test "a letter that was left out, or added, is shown by itself" {
+  var scout = Scout.practicing(15)
+  word = scout.watch()
+  expect scout.press(" {word[1..]}z\r").contains("You typed nothing here")
+  expect scout.compared_poses() == (word[..1], "?")
+  expect scout.press(right).contains("Sent nothing here") and scout.compared_poses() == ("?", "Z")
+}
