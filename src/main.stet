@@ -7,6 +7,7 @@ import screen_io { ScreenIo }
 import terminal
 import extra/term_ui as ui
 import ./app { App }
+import ./report
 import ./view
 
 // Practice reading flag semaphore from an animated signaler.
@@ -36,6 +37,11 @@ fn main() -> u8 {
   var app = App.new(Random.bytes(8).load_le64(0))
   ending = run_on_screen(edit app) catch e {
     return io.report(1, "semaphore: can't use the terminal: {e}")
+  }
+
+  // The report stays on the terminal, however the program ended.
+  if app.practice.words_checked > 0 {
+    for line in report.lines(app.practice) { Console.print(line) }
   }
 
   match ending {

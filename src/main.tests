@@ -13,16 +13,18 @@ with Env = FakeEnv.new(),
 test "Esc quits, and the terminal is put back" {
   // If the Esc were lost, the program would rightly keep running.
   run_as_written()
-  Stdin.after(1s, "j")
+  Stdin.after(1s, "\x1b")
   Stdin.after(2s, "\x1b")
   expect main() == 0 and Terminal.mode is :normal
   expect Stdout.out.contains("quit")
 }
 
-test "Ctrl-C isn't a success" {
+test "Ctrl-C isn't a success, but the report is still printed" {
   run_as_written()
-  Stdin.after(1s, "\x03")
+  Stdin.after(30s, "\r")
+  Stdin.after(31s, "\x03")
   expect main() == 130
+  expect Stdout.out.contains("0 of 1 word read cleanly, using 26 letters.\nLetters to work on: ")
 }
 
 test "the terminal is put back after SIGTERM" {

@@ -136,3 +136,36 @@ test "a letter that was left out, or added, is shown by itself" {
   expect scout.compared_poses() == (word[..1], "?")
   expect scout.press(right).contains("Sent nothing here") and scout.compared_poses() == ("?", "Z")
 }
+
+const escape = "\x1b"
+
+fn Scout.read_words(edit self, count: Int) {
+  for _ in 0..count {
+    word = @watch()
+    _ = @press("{word}\r\r")
+  }
+}
+
+test "a session ends with the pace that was sustained, and the letters that need work" {
+  var scout = Scout.practicing(14)
+  scout.read_words(4)
+  expect scout.press("").lines()[0].ends_with("Sustained: 150")
+  word = scout.watch()
+  _ = scout.press("z{word[1..]}\r")
+
+  screen = scout.press(escape)
+  expect screen.contains("Sustained pace: 150 letters a minute")
+  expect screen.contains("4 of 5 words read cleanly, using 7 letters.")
+  expect screen.contains("Letters to work on: {word[..1]}\n") and screen.contains("read as Z")
+  expect not scout.session.has_quit()
+  _ = scout.press(escape)
+  expect scout.session.has_quit()
+}
+
+test "two clean words aren't a pace, and the word that was under way isn't a miss" {
+  var scout = Scout.practicing(fastest)
+  scout.read_words(2)
+  screen = scout.press(escape)
+  expect screen.contains("No sustained pace yet") and screen.contains("2 of 2 words")
+  expect screen.contains("No letters stood out")
+}

@@ -33,6 +33,8 @@ fn main() {
   terminal.add("jq".bytes)
   wait_for(terminal, edit screen, "J Q")
   terminal.add("\x1b".bytes)
+  wait_for(terminal, edit screen, "No sustained pace yet")
+  terminal.add("\x1b".bytes)
 
   // Read to the end, since it can't end while the terminal's buffer is full.
   while tasks.limit_waits(10s, () => terminal.next()) is not none {}

@@ -1,0 +1,45 @@
+// What the scout is told at the end of a session.
+import ./alphabet { Letter, capitals }
+import ./pace { per_minute, sustained }
+import ./practice { Practice }
+import ./tally { Tally }
+
+pub fn pace_line(practice: Practice) -> Text {
+  if sustained(practice.readings) is some(pace) {
+    "Sustained pace: {per_minute(pace)} letters a minute"
+  } else {
+    "No sustained pace yet. It takes three clean words in a row, and few misses."
+  }
+}
+
+pub fn words_line(practice: Practice) -> Text {
+  words = practice.words_checked.with_noun("word", "words")
+  "{practice.words_clean} of {words} read cleanly, using {practice.lesson.letters().size} letters."
+}
+
+pub fn letters_line(tally: Tally) -> Text {
+  letters = tally.needing_work()
+  if letters.is_empty() {
+    "No letters stood out as needing work."
+  } else {
+    "Letters to work on: {capitals(letters, " ")}"
+  }
+}
+
+// Returns a phrase or two about how a letter went.
+pub fn details(tally: Tally, letter: Letter) -> List<Text> {
+  record = tally.of(letter)
+  var phrases: List<Text> = ["missed {record.missed} of {record.sent}"]
+  if record.usual_mix_up() is some(other) { phrases.push("read as {other.capital()}") }
+  phrases
+}
+
+// The whole report, for leaving on the terminal.
+pub fn lines(practice: Practice) -> List<Text> {
+  var all: List<Text> = [pace_line(practice), words_line(practice), letters_line(practice.tally)]
+  for letter in practice.tally.needing_work() {
+    all.push("  {letter.capital()}: {details(practice.tally, letter).join(", ")}")
+  }
+
+  all
+}

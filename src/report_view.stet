@@ -1,0 +1,42 @@
+// The screen at the end of a session.
+import extra/term_ui as ui
+import ./alphabet { Letter, rest }
+import ./figure { Arms }
+import ./practice { Practice }
+import ./report
+import ./tally { Tally }
+import ./widgets { good, muted, signaler, strong }
+
+pub fn show(practice: Practice) {
+  ui.column(height: :fill, gap: 1, padding: (0, 1), () => {
+    ui.column(() => {
+      ui.text(report.pace_line(practice), style: good, align: :center)
+      ui.text(report.words_line(practice), align: :center)
+    })
+
+    ui.text(report.letters_line(practice.tally), style: strong, align: :center)
+    ui.with_size((columns, rows) => {
+      // The letters that need most work are drawn, as many as there's room for.
+      room = columns / figure.columns_for(figure.min_rows)
+      worst = practice.tally.needing_work()
+      if room == 0 or rows < figure.min_rows + caption_rows { return }
+      if worst.is_empty() { return signaler(Arms.holding(rest)) }
+      ui.row(
+        height: :fill,
+        () => for letter in worst.first_items(room) { letter_card(practice.tally, letter) },
+      )
+    })
+  })
+}
+
+const caption_rows = 3
+
+fn letter_card(tally: Tally, letter: Letter) {
+  ui.column(width: :fill, () => {
+    signaler(Arms.holding(letter.pose()))
+    ui.column(height: :fixed(caption_rows), () => {
+      ui.label(letter.capital(), style: strong, align: :center)
+      for phrase in report.details(tally, letter) { ui.label(phrase, style: muted, align: :center) }
+    })
+  })
+}
