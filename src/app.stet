@@ -1,17 +1,41 @@
 // The state of the interface. There are no ports here.
-import ./pace { usual_start }
+import random
+import ./lesson { Lesson }
+import ./pace { Pace, sustained, usual_start }
 import ./practice { Practice }
+import ./report
 
-pub type Screen = practice | report
+pub type Screen = menu | practice(Practice) | report(Practice)
 
 pub data App {
-  screen: Screen = :practice,
-  practice: Practice,
+  screen: Screen = :menu,
+  // What's chosen on the menu.
+  lesson: Lesson = :first,
+  starting_pace: Pace = usual_start,
   // Which of the checked word's mistakes is on the screen.
   shown_mistake: Size = 0,
+  // The report of the latest session in which a word was checked.
+  last_report: List<Text> = [],
+  rng: random.Rng,
 }
 
-pub fn App.new(seed: u64) -> App { App { practice: Practice.new(:whole, usual_start, seed) } }
+pub fn App.new(seed: u64) -> App { App { rng: random.new(seed) } }
 
-// A word that hasn't been checked is left out of the report.
-pub fn App.finish(edit self) { @screen = :report }
+// Each session starts afresh, so that a pace on easy letters isn't reported for harder ones.
+pub fn App.start(edit self) {
+  @screen = :practice(Practice.new(@lesson, @starting_pace, @rng.next()))
+  @shown_mistake = 0
+}
+
+// Ends the session, if one is under way. A word that hasn't been checked is left out of the report.
+pub fn App.finish(edit self) {
+  :practice(practice) = copy @screen else return
+  if practice.words_checked == 0 {
+    @screen = :menu
+    return
+  }
+
+  @last_report = report.lines(practice)
+  if sustained(practice.readings) is some(pace) { @starting_pace = pace }
+  @screen = :report(practice)
+}

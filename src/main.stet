@@ -7,7 +7,6 @@ import screen_io { ScreenIo }
 import terminal
 import extra/term_ui as ui
 import ./app { App }
-import ./report
 import ./view
 
 // Practice reading flag semaphore from an animated signaler.
@@ -40,9 +39,8 @@ fn main() -> u8 {
   }
 
   // The report stays on the terminal, however the program ended.
-  if app.practice.words_checked > 0 {
-    for line in report.lines(app.practice) { Console.print(line) }
-  }
+  app.finish()
+  for line in app.last_report { Console.print(line) }
 
   match ending {
     :quit => 0

@@ -13,7 +13,6 @@ with Env = FakeEnv.new(),
 test "Esc quits, and the terminal is put back" {
   // If the Esc were lost, the program would rightly keep running.
   run_as_written()
-  Stdin.after(1s, "\x1b")
   Stdin.after(2s, "\x1b")
   expect main() == 0 and Terminal.mode is :normal
   expect Stdout.out.contains("quit")
@@ -21,10 +20,11 @@ test "Esc quits, and the terminal is put back" {
 
 test "Ctrl-C isn't a success, but the report is still printed" {
   run_as_written()
+  Stdin.after(1s, "\r")
   Stdin.after(30s, "\r")
   Stdin.after(31s, "\x03")
   expect main() == 130
-  expect Stdout.out.contains("0 of 1 word read cleanly, using 26 letters.\nLetters to work on: ")
+  expect Stdout.out.contains("0 of 1 word read cleanly, using 7 letters.\nLetters to work on: ")
 }
 
 test "the terminal is put back after SIGTERM" {

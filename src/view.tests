@@ -7,8 +7,10 @@ import ./reader { Area }
 
 type Scout { app: App, session: ui.Session }
 
+fn Scout.new() -> Scout { Scout { app: App.new(1), session: ui.Session.new((80, 24)) } }
+
 fn Scout.practicing(pace: Pace, seed: u64 = 1) -> Scout {
-  app = App { ..App.new(seed), practice: Practice.new(:first, pace, seed) }
+  app = App { ..App.new(seed), screen: :practice(Practice.new(:first, pace, seed)) }
   Scout { app, session: ui.Session.new((80, 24)) }
 }
 
@@ -22,7 +24,10 @@ fn Scout.press(edit self, keys: Str) -> Text {
   @look().text()
 }
 
-fn Scout.word(self) -> Text { capitals(@app.practice.word) }
+fn Scout.word(self) -> Text {
+  :practice(practice) = @app.screen else panic("no session is under way")
+  capitals(practice.word)
+}
 
 // Watches until the signaler stops, and returns each letter that stood still for six frames.
 fn Scout.watch(edit self, gap: Duration = 20ms) -> Text {
@@ -168,4 +173,28 @@ test "two clean words aren't a pace, and the word that was under way isn't a mis
   screen = scout.press(escape)
   expect screen.contains("No sustained pace yet") and screen.contains("2 of 2 words")
   expect screen.contains("No letters stood out")
+}
+
+const up = "\x1b[A"
+const down = "\x1b[B"
+
+test "the menu starts on the first seven letters, and chooses the letters and the pace" {
+  var scout = Scout.new()
+  expect scout.press(up).contains(">  7 letters: A B C D E F G")
+  expect scout.press(down.repeat(9) + up).contains("> 21 letters: add Q T U Y")
+  expect scout.press(left.repeat(30)).contains("10 letters a minute")
+  expect scout.press(right.repeat(30) + left + "\r").starts_with("Word 1  200 letters a minute")
+  scout.read_words(1)
+  expect scout.press(escape).contains("using 21 letters")
+}
+
+test "the next session starts afresh, at the pace that was sustained" {
+  var scout = Scout.practicing(15)
+  scout.read_words(3)
+  _ = scout.press(escape)
+  expect scout.press("\r\r").lines()[0].trim() == "Word 1  150 letters a minute"
+
+  // With no word checked, there's nothing new to report.
+  expect scout.press(escape).contains("Starting pace")
+  expect scout.app.last_report[0] == "Sustained pace: 150 letters a minute"
 }

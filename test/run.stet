@@ -29,11 +29,13 @@ fn main() {
   :started(child) = exec.start(program, options) else panic("it didn't start")
   terminal = Exec.stream(child, :input) else panic("it has no terminal")
   var screen = tui.Pane.new(80, 24, 0)
+  wait_for(terminal, edit screen, "Starting pace")
+  terminal.add("\r".bytes)
   wait_for(terminal, edit screen, "Word 1")
   terminal.add("jq".bytes)
   wait_for(terminal, edit screen, "J Q")
   terminal.add("\x1b".bytes)
-  wait_for(terminal, edit screen, "No sustained pace yet")
+  wait_for(terminal, edit screen, "Starting pace")
   terminal.add("\x1b".bytes)
 
   // Read to the end, since it can't end while the terminal's buffer is full.

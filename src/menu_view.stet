@@ -1,0 +1,53 @@
+// The first screen, on which the scout chooses the letters and the starting pace.
+import extra/term_ui as ui
+import extra/tui { Style }
+import ./alphabet { Letter, capitals, spell }
+import ./app { App }
+import ./figure { Arms }
+import ./lesson { Lesson }
+import ./pace { faster, slower }
+import ./widgets { muted, pace_text, signaler, strong }
+
+const menu_width = 40
+
+pub fn show(edit app: App) {
+  ui.row(height: :fill, () => {
+    ui.column(width: :fixed(menu_width), padding: (1, 0), () => choices(app))
+
+    // R is the signal for "ready".
+    signaler(Arms.holding(Letter.r.pose()))
+  })
+
+  if ui.is_pressed(:enter, help: "start") { app.start() }
+  if ui.is_pressed(:up) and Int(app.lesson) > 0 { app.lesson = Lesson.all[Int(app.lesson) - 1] }
+  if ui.is_pressed(:down) and Lesson.all.get(Int(app.lesson) + 1) is some(next) {
+    app.lesson = next
+  }
+
+  if ui.is_pressed(:left) { app.starting_pace = slower(app.starting_pace) }
+  if ui.is_pressed(:right) { app.starting_pace = faster(app.starting_pace) }
+}
+
+fn choices(app: App) {
+  ui.spacer()
+  ui.label("Semaphore Reading Practice", style: strong)
+  ui.text("Watch the flags and type the word. They dip between doubled letters.", style: muted)
+  ui.spacer()
+  ui.label("Letters (↑ ↓)", style: strong)
+  for lesson in Lesson.all {
+    is_chosen = lesson == app.lesson
+    marker = if is_chosen { ">" } else { " " }
+    ui.label("{marker} {describe(lesson)}", style: Style { reverse: is_chosen })
+  }
+
+  ui.spacer()
+  ui.label("Starting pace (← →)", style: strong)
+  ui.label("  {pace_text(app.starting_pace)}")
+  ui.spacer()
+}
+
+fn describe(lesson: Lesson) -> Text {
+  count = "{lesson.letters().size}".pad_start(2)
+  added = capitals(spell(lesson.new_letters), " ")
+  if lesson == :first { "{count} letters: {added}" } else { "{count} letters: add {added}" }
+}
