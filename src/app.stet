@@ -12,6 +12,7 @@ pub data App {
   // What's chosen on the menu.
   lesson: Lesson = :first,
   starting_pace: Pace = usual_start,
+  is_chart_open: Bool = false,
   // Which of the checked word's mistakes is on the screen.
   shown_mistake: Size = 0,
   // The report of the latest session in which a word was checked.
@@ -23,8 +24,15 @@ pub fn App.new(seed: u64) -> App { App { rng: random.new(seed) } }
 
 // Each session starts afresh, so that a pace on easy letters isn't reported for harder ones.
 pub fn App.start(edit self) {
-  @screen = :practice(Practice.new(@lesson, @starting_pace, @rng.next()))
+  var practice = Practice.new(@lesson, @starting_pace, @rng.next())
+  practice.note_chart(@is_chart_open)
+  @screen = :practice(practice)
   @shown_mistake = 0
+}
+
+pub fn App.toggle_chart(edit self) {
+  @is_chart_open = not @is_chart_open
+  if edit @screen is :practice(practice) { practice.note_chart(@is_chart_open) }
 }
 
 // Ends the session, if one is under way. A word that hasn't been checked is left out of the report.

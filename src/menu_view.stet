@@ -15,7 +15,7 @@ pub fn show(edit app: App) {
     ui.column(width: :fixed(menu_width), padding: (1, 0), () => choices(app))
 
     // R is the signal for "ready".
-    signaler(Arms.holding(Letter.r.pose()))
+    if not app.is_chart_open { signaler(Arms.holding(Letter.r.pose())) }
   })
 
   if ui.is_pressed(:enter, help: "start") { app.start() }

@@ -23,6 +23,9 @@ pub type Practice {
   pub readonly readings: List<Reading> = [],
   pub readonly words_checked: Int = 0,
   pub readonly words_clean: Int = 0,
+  pub readonly words_with_chart: Int = 0,
+  is_chart_open: Bool = false,
+  has_chart_helped: Bool = false,
   // The pace of the word that's being sent, or of the next one once it's been checked.
   pub readonly pace: Pace,
   pub readonly word: Word,
@@ -56,6 +59,11 @@ pub fn Practice.erase_key(edit self) {
   if @verdict is none { _ = @answer.pop() }
 }
 
+pub fn Practice.note_chart(edit self, is_open: Bool) {
+  @is_chart_open = is_open
+  if is_open { @has_chart_helped = true }
+}
+
 // A word that's guessed from its first letters, and cut short, wouldn't have been read at its pace.
 pub fn Practice.can_check(self) -> Bool { @verdict is none and @signal.has_shown_word() }
 
@@ -86,6 +94,7 @@ pub fn Practice.check(edit self) {
   for mark in marks { @tally.add(mark) }
   @words_checked += 1
   if grade == :clean { @words_clean += 1 }
+  if @has_chart_helped { @words_with_chart += 1 }
 
   is_counted = grade != :clean or not @signal.was_held_up()
   @verdict = Verdict { marks, grade, sent_at: @pace, is_counted }
@@ -103,4 +112,5 @@ pub fn Practice.next_word(edit self) {
   @signal = Signal.new(@word, @pace)
   @answer = []
   @verdict = none
+  @has_chart_helped = @is_chart_open
 }

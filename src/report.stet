@@ -14,7 +14,10 @@ pub fn pace_line(practice: Practice) -> Text {
 
 pub fn words_line(practice: Practice) -> Text {
   words = practice.words_checked.with_noun("word", "words")
-  "{practice.words_clean} of {words} read cleanly, using {practice.lesson.letters().size} letters."
+  letters = practice.lesson.letters().size
+  line = "{practice.words_clean} of {words} read cleanly, using {letters} letters."
+  if practice.words_with_chart == 0 { return line }
+  "{line} The chart was open for {practice.words_with_chart}."
 }
 
 pub fn letters_line(tally: Tally) -> Text {

@@ -1,26 +1,59 @@
 // What the screen shows, and what each key does.
 import extra/term_ui as ui
 import ./app { App }
+import ./chart
+import ./figure
 import ./menu_view
 import ./practice_view
 import ./report_view
 
 // This runs again after every key or timer, so the state changes only inside handlers.
 pub fn show(edit app: App) {
-  if edit app.screen is :practice(practice) {
-    practice_view.status_line(practice)
-    practice_view.show(edit practice, edit app.shown_mistake)
-    if ui.is_pressed(:escape, help: "finish") { app.finish() }
-  } else {
-    if app.screen is :report(practice) {
-      report_view.show(practice)
-      if ui.is_pressed(:enter, help: "practice again") { app.screen = :menu }
-    } else {
-      menu_view.show(edit app)
-    }
+  if app.screen is :practice(practice) { practice_view.status_line(practice) }
+  ui.with_size((columns, rows) => show_with_chart(edit app, columns, rows))
 
-    if ui.is_pressed(:escape, help: "quit") or ui.is_pressed(:char('q')) { ui.quit() }
+  chart_help = if app.is_chart_open { "hide chart" } else { "chart" }
+  if ui.is_pressed(:char('?'), help: chart_help) { app.toggle_chart() }
+  if app.screen is :practice(_) {
+    if ui.is_pressed(:escape, help: "finish") { app.finish() }
+  } else if ui.is_pressed(:escape, help: "quit") or ui.is_pressed(:char('q')) {
+    ui.quit()
   }
 
   ui.key_help()
+}
+
+// The chart goes beside the screen if both fit, so that a beginner can look poses up while a word
+// is being sent. Otherwise it covers the screen, and the word waits.
+fn show_with_chart(edit app: App, columns: Int, rows: Int) {
+  letters = app.lesson.letters()
+  var chart_width = 0
+  if app.is_chart_open {
+    needed = chart.columns_needed(letters.size, rows) else return ask_for_room()
+    if needed > columns { return ask_for_room() }
+    chart_width = max(needed, columns * 9 / 20)
+    if columns - chart_width < 2 * figure.columns_for(figure.min_rows) { chart_width = columns }
+  }
+
+  ui.row(height: :fill, () => {
+    if chart_width < columns { ui.column(width: :fill, () => show_screen(edit app)) }
+    if chart_width > 0 {
+      ui.canvas(width: :fixed(chart_width), (edit frame) => chart.draw(edit frame, letters))
+    }
+  })
+}
+
+fn ask_for_room() {
+  ui.text("Make the window larger to see the chart.", align: :center)
+}
+
+fn show_screen(edit app: App) {
+  if edit app.screen is :practice(practice) {
+    practice_view.show(edit practice, edit app.shown_mistake)
+  } else if app.screen is :report(practice) {
+    report_view.show(practice)
+    if ui.is_pressed(:enter, help: "practice again") { app.screen = :menu }
+  } else {
+    menu_view.show(edit app)
+  }
 }

@@ -198,3 +198,67 @@ test "the next session starts afresh, at the pace that was sustained" {
   expect scout.press(escape).contains("Starting pace")
   expect scout.app.last_report[0] == "Sustained pace: 150 letters a minute"
 }
+
+test "? calls up a chart of the chosen letters, and hides it again" {
+  var scout = Scout.new()
+  screen = scout.press("?")
+  expect screen.contains("──B") and screen.contains("F──") and not screen.contains("R──")
+  expect scout.press(down.repeat(4)).contains("──R──")
+  expect not scout.press("?").contains("──")
+}
+
+test "the word goes on beside the chart, and the report says how often that was open" {
+  var scout = Scout.practicing(fastest)
+  expect scout.press("?").contains("──B")
+  _ = scout.watch()
+  expect scout.press("{scout.word()}\r").contains("is right!")
+
+  // A look at the chart between words doesn't help with the next one.
+  _ = scout.press("???\r")
+  scout.read_words(2)
+  screen = scout.press(escape)
+  expect screen.contains("Sustained pace: 250") and screen.contains("The chart was open for 1.")
+}
+
+test "in a small window the chart covers the signaler, who waits" {
+  var scout = Scout.practicing(15)
+  scout.session.resize((40, 14))
+  expect scout.press("?").contains("──B") and scout.session.next_timeout() is none
+  _ = scout.press("?")
+  expect scout.session.next_timeout() is not none
+}
+
+type Action =
+  | enter
+  | letter(u8)
+  | blank
+  | erase
+  | chart
+  | finish
+  | arrow(Bool, Bool)
+  | wait
+  | resize(u8, u8)
+
+test "no keys or window sizes break the screen" (actions: List<Action>) {
+  var scout = Scout.practicing(fastest)
+  for action in actions {
+    match action {
+      :enter => scout.session.send_keys("\r")
+      :letter(code) => scout.session.send_keys("{Char('a' + code % 26)}")
+      :blank => scout.session.send_keys(" ")
+      :erase => scout.session.send_keys("\x7f")
+      :chart => scout.session.send_keys("?")
+      :finish => scout.session.send_keys(escape)
+      :arrow(is_vertical, is_forward) => {
+        arrows = if is_vertical { [up, down] } else { [left, right] }
+        scout.session.send_keys(arrows[if is_forward { 1 } else { 0 }])
+      }
+      :wait => if edit scout.app.screen is :practice(practice) {
+        while not practice.signal.is_finished() { practice.tick(0s) }
+      }
+      :resize(columns, rows) => scout.session.resize((Int(columns) / 2, Int(rows) / 6))
+    }
+
+    _ = scout.look()
+  }
+}
