@@ -1,6 +1,4 @@
 // Types into the built program, PROGRAM, on a terminal of its own, and checks what it draws.
-//
-// Keep this to starting, a key or two and quitting. Test whole screens with a ui.Session.
 import exec
 import net
 import settings
@@ -20,23 +18,31 @@ fn main() {
   options = exec.Start {
     input: :terminal,
     output: :terminal,
-    rows: 24,
-    columns: 80,
+    rows: 60,
+    columns: 200,
     input_permit: exec.any_input(),
   }
 
-  // To pass arguments, write "{program} ARG" in place of `program`.
   :started(child) = exec.start(program, options) else panic("it didn't start")
   terminal = Exec.stream(child, :input) else panic("it has no terminal")
-  var screen = tui.Pane.new(80, 24, 0)
+  var screen = tui.Pane.new(200, 60, 0)
   wait_for(terminal, edit screen, "Starting pace")
-  terminal.add("\r".bytes)
-  wait_for(terminal, edit screen, "Word 1")
-  terminal.add("jq".bytes)
-  wait_for(terminal, edit screen, "J Q")
+
+  // Read one word wrongly at top speed, with the chart open. J and Q aren't in the first lesson.
+  terminal.add(("\x1b[C".repeat(20) + "?\r").bytes)
+  wait_for(terminal, edit screen, "Word 1  250 letters a minute")
+  terminal.add("jqj".bytes)
+  wait_for(terminal, edit screen, "J Q J")
+  terminal.add("\x7f\x7f\x7f".bytes)
+  wait_for(terminal, edit screen, "Take your time")
+  terminal.add("jqjqjqj\r".bytes)
+  wait_for(terminal, edit screen, "Easing off to 200")
   terminal.add("\x1b".bytes)
-  wait_for(terminal, edit screen, "Starting pace")
-  terminal.add("\x1b".bytes)
+  wait_for(terminal, edit screen, "Letters to work on")
+
+  // Only the report that's left behind has a letter's details on one line.
+  terminal.add("q".bytes)
+  wait_for(terminal, edit screen, ": missed ")
 
   // Read to the end, since it can't end while the terminal's buffer is full.
   while tasks.limit_waits(10s, () => terminal.next()) is not none {}
