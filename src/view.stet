@@ -2,10 +2,12 @@
 import extra/term_ui as ui
 import ./app { App }
 import ./chart
-import ./figure
 import ./menu_view
 import ./practice_view
 import ./report_view
+
+// Enough for the menu, or for two of the smallest figures side by side.
+const min_screen_width = 40
 
 // This runs again after every key or timer, so the state changes only inside handlers.
 pub fn show(edit app: App) {
@@ -31,8 +33,8 @@ fn show_with_chart(edit app: App, columns: Int, rows: Int) {
   if app.is_chart_open {
     needed = chart.columns_needed(letters.size, rows) else return ask_for_room()
     if needed > columns { return ask_for_room() }
-    chart_width = max(needed, columns * 9 / 20)
-    if columns - chart_width < 2 * figure.columns_for(figure.min_rows) { chart_width = columns }
+    chart_width = max(needed, min(columns * 9 / 20, columns - min_screen_width))
+    if columns - chart_width < min_screen_width { chart_width = columns }
   }
 
   ui.row(height: :fill, () => {

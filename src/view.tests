@@ -262,3 +262,10 @@ test "no keys or window sizes break the screen" (actions: List<Action>) {
     _ = scout.look()
   }
 }
+
+test "the chart narrows to leave room for the signaler" {
+  var scout = Scout.practicing(15)
+  scout.session.resize((60, 18))
+  screen = scout.press("?")
+  expect screen.contains("──B") and screen.contains("Type as you read")
+}
