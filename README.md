@@ -38,6 +38,7 @@ The flags dip to the rest position between doubled letters.
 ## What's only tested
 - That the poses are the standard ones, and not mirrored. The tests read the figure and the chart off the screen, and compare them with a separate description of the alphabet.
 - That the screen shows each planned pose, and that the report shows the pace that was worked out.
+- Which letters each lesson has, and that words are drawn from its list.
 - Which letters are blamed for a wrong answer, and that those come up more often.
 - Noticing a word that the terminal held up, and how quickly the pace settles on a scout's limit.
 - The keys and the layout. A script also plays a session through the built program.

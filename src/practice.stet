@@ -68,6 +68,8 @@ pub fn Practice.note_chart(edit self, is_open: Bool) {
 pub fn Practice.can_check(self) -> Bool { @verdict is none and @signal.has_shown_word() }
 
 pub fn Practice.check(edit self) {
+  claim @word == old @word and @answer == old @answer
+
   // A reading is added only for a whole word, and is clean only if that word was typed exactly.
   claim @readings == old @readings or {
     (old self).can_check()
