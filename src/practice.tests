@@ -1,5 +1,5 @@
 import random
-import ./pace { sustained }
+import ./pace { fastest, sustained }
 import ./signal { frame_time }
 
 // Plays the whole word with this long between frames, and returns the time at its end.
@@ -88,6 +88,50 @@ fn session_with_delay(is_right: [Bool], delay: Duration) -> Practice {
 test "an hour between keys gives the same session as no time at all" (is_right: [Bool; 8]) {
   (quick, slow) = (session_with_delay(is_right, 0s), session_with_delay(is_right, 1h))
   expect quick.readings == slow.readings and quick.tally == slow.tally and quick.pace == slow.pace
+}
+
+// A terminal whose frames come on time, except for one that's a second late.
+data Frames { late: Int, shown: Int = 0, now: Duration = 0s }
+
+fn Frames.show(edit self, edit practice: Practice, count: Int) {
+  for _ in 0..count {
+    @now += if @shown == @late { 1s } else { frame_time }
+    @shown += 1
+    practice.tick(@now)
+  }
+}
+
+// The scout starts typing when the word starts, and lets this many frames go by before each key.
+// Enter is pressed as soon after the last key as it works.
+fn Practice.type_along(edit self, keys: [Letter], frames_per_key: Int, late_frame: Int) {
+  var frames = Frames { late: late_frame }
+  for key in keys {
+    frames.show(edit self, frames_per_key)
+    @type_key(key)
+  }
+
+  while not @can_check() { frames.show(edit self, 1) }
+  @check()
+}
+
+test "typing along with the word ends the same at any speed, whichever frame is late" {
+  start = Practice.new(:first, fastest - 1, 1)
+  keys = each(copy start.word, start.word.reversed())
+  var counted = 0
+  for late_frame in 0..200 {
+    var quick = copy start
+    quick.type_along(keys, 0, late_frame)
+    counted += quick.readings.size
+    for frames_per_key in [1, 15, 20, 25, 200] {
+      var slow = copy start
+      slow.type_along(keys, frames_per_key, late_frame)
+      expect slow.verdict == quick.verdict and slow.readings == quick.readings
+      expect slow.tally == quick.tally and slow.pace == quick.pace
+    }
+  }
+
+  // Some of those frames held a clean word up, and some didn't.
+  expect if keys == start.word { 0 < counted < 200 } else { counted == 200 }
 }
 
 test "a scout who's sure up to a limit, and gets a third of the words beyond it, is seldom told more" {

@@ -88,7 +88,9 @@ pub fn Signal.tick(edit self, now: Duration) {
   cue = @cues.get(@at) else return
   if @at == 0 {
     @began = now
-  } else if @at < @cues.size - 1 {
+  } else if not @has_shown_word() {
+    // The timing stops as soon as the word can be checked. If it went on, a scout who pressed Enter
+    // later could lose a word that a quicker one kept.
     @planned += frame_time
     @taken = now - @began
   }
@@ -103,8 +105,8 @@ pub fn Signal.has_shown_word(self) -> Bool {
   @at > last or (@at == last and @frame >= @cues[last].swing)
 }
 
-// Whether the letters took a tenth longer than the pace says. Reading them then doesn't show that
-// the scout can follow that pace.
+// Whether the flags took over a tenth longer to reach the last letter than the pace says. Reading
+// the word then doesn't show that the scout can follow that pace.
 pub fn Signal.was_held_up(self) -> Bool { @taken > @planned + @planned / 10 }
 
 // The flags are on their way between two poses. `progress` is 1 once they've arrived.

@@ -30,10 +30,14 @@ test "a doubled letter is held twice, with a rest between, at any pace and on an
 
 test "letters are sent at the pace that's named, or up to 2% faster" {
   pace = each(slowest..=fastest)
-  var signal = Signal.new(spell("scout"), pace)
-  _ = play(edit signal, frame_time)
+  var signal = Signal.new(spell("scout"), pace), taken = 0s
+  while not signal.is_finished() {
+    if signal.motion().to != rest { taken += frame_time }
+    signal.tick(0s)
+  }
+
   named = 5m / per_minute(pace)
-  expect named * 98 / 100 <= signal.taken <= named
+  expect named * 98 / 100 <= taken <= named
 }
 
 test "a terminal that can't keep up is noticed" {

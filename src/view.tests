@@ -90,6 +90,36 @@ test "a scout can take an hour over each key" {
   expect scout.press("\r").contains("is right! Speeding up")
 }
 
+test "keys that are pressed between frames don't disturb the flags or the verdict" {
+  frames_per_key = each(1, 7, 19)
+  var idle = Scout.practicing(fastest - 1), scout = Scout.practicing(fastest - 1)
+  var keys = "{scout.word()}q\x7f".char_list().reversed(), frames = 0
+  (_, _) = (idle.look(), scout.look())
+  while idle.session.next_timeout() is not none or not keys.is_empty() {
+    frames += 1
+    scout.session.advance(13ms)
+    if frames % frames_per_key == 0 and keys.pop() is some(key) { _ = scout.press("{key}") }
+    scout.session.advance(7ms)
+    idle.session.advance(20ms)
+    expect scout.look().runs()[..22] == idle.look().runs()[..22]
+  }
+
+  expect scout.press("\r").contains("is right! Speeding up")
+}
+
+test "a stall on the last letter doesn't cost a slow typist the word" {
+  var scout = Scout.practicing(fastest - 1)
+  _ = scout.press(scout.word())
+  while scout.app.screen is :practice(practice) and not practice.can_check() {
+    scout.session.advance(20ms)
+    _ = scout.look()
+  }
+
+  scout.session.advance(each(0s, 300ms, 1h))
+  _ = scout.look()
+  expect scout.press("\r").contains("is right! Speeding up")
+}
+
 test "a word that was held up says so" {
   var scout = Scout.practicing(fastest)
   word = scout.watch(50ms)
