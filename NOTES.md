@@ -22,7 +22,7 @@
 - A word waits while the window is too small for the signaler, or the chart covers the signaler. That can hold it up.
 - A blank that stands for no letter isn't a mistake. A letter that wasn't sent is, but it isn't held against any letter.
 - A missed letter needs work until it's been read rightly four times for each miss, and two for each time it was typed in another's place, up to twelve in all. Both letters of a mix-up are sent more often, if they're in the lesson.
-- The same word is never sent twice running.
+- The same word is never sent twice running. Fresh words come first, and after that, one with a letter that needs work comes back sooner.
 - Esc drops a word that hasn't been checked. If none has been, it goes back to the menu with no report.
 - Each session starts afresh. The menu then offers the pace that was last sustained.
 - Ctrl-C also prints the report, and exits with 130.

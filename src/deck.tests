@@ -1,7 +1,7 @@
 import ./alphabet { Letter }
 
-fn draw_many(lesson: Lesson, tally: Tally, count: Size) -> List<Word> {
-  var deck = Deck.new(lesson, 1), words = List<Word>()
+fn draw_many(lesson: Lesson, tally: Tally, count: Size, seed: u64 = 1) -> List<Word> {
+  var deck = Deck.new(lesson, seed), words = List<Word>()
   for _ in 0..count { words.push(deck.draw(tally)) }
   words
 }
@@ -21,6 +21,30 @@ test "both letters of a mix-up come up much more often" {
   drilled = draw_many(:whole, tally, 400)
   expect drilled.count(word => word.has(:q)) > 4 * usual.count(word => word.has(:q))
   expect drilled.count(word => word.has(:y)) * 2 > 3 * usual.count(word => word.has(:y))
+}
+
+// A, D and E are in most of the first lesson's words, so this counts the words that lack a letter.
+fn expect_each_miss_is_drilled(lesson: Lesson, sessions: Size, words: Size) {
+  usual = List.filled_by(sessions, seed => draw_many(lesson, Tally.new(), words, u64(seed)))
+  for letter in lesson.letters() {
+    var tally = Tally.new()
+    tally.add(:skipped(letter))
+    drilled = List.filled_by(sessions, seed => draw_many(lesson, tally, words, u64(seed)))
+    expect words_without(letter, drilled) * 10 < words_without(letter, usual) * 9
+  }
+}
+
+fn words_without(letter: Letter, sessions: [List<Word>]) -> Int {
+  sessions.sum(words => words.count(word => not word.has(letter)))
+}
+
+test "any one missed letter comes up more often, in any lesson" {
+  expect_each_miss_is_drilled(each(Lesson.all), sessions: 60, words: 20)
+}
+
+test "a missed letter still comes up more often once a short list has run out of fresh words" {
+  lesson = each(Lesson.first, Lesson.second)
+  expect_each_miss_is_drilled(lesson, sessions: 3, words: 4 * lesson.words().size)
 }
 
 test "a word is never sent twice running, even when one letter is drilled" {

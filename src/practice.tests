@@ -35,6 +35,35 @@ test "a clean word speeds the next one up, and a mistake slows it down" {
   expect (practice.words_checked, practice.words_clean) == (2, 1)
 }
 
+// Returns the words of many short sessions, in which the scout is blind to one letter or to none.
+fn words_sent(blind_to: Letter?) -> List<Word> {
+  var words = List<Word>()
+  for seed in 0..20 {
+    var practice = Practice.new(:first, fastest, u64(seed))
+    for _ in 0..10 {
+      words.push(practice.word)
+      while not practice.can_check() { practice.tick(0s) }
+      for letter in copy practice.word {
+        practice.type_key(if letter == blind_to { none } else { letter })
+      }
+
+      practice.check()
+      expect practice.tally.needing_work().all(letter => letter == blind_to)
+      practice.next_word()
+    }
+  }
+
+  words
+}
+
+test "a scout who can't read one letter is blamed for no other, and is soon sent more of it" {
+  usual = words_sent(none)
+  for letter in Lesson.first.letters() {
+    without = words_sent(letter).count(word => not word.has(letter))
+    expect without * 4 < usual.count(word => not word.has(letter)) * 3
+  }
+}
+
 test "a word can't be checked early, checked twice or passed over" {
   var practice = Practice.new(:first, 12, 1)
   practice.type_word()
