@@ -1,7 +1,14 @@
 // These tests run the real main on a fake terminal. Time is simulated, so waiting takes no time.
+import colors
 import sockets { FakeSignals }
 import system { FakeEnv, FakeLog, FakeStdin, FakeStdout }
+import tasks
 import unix { FakeTerminal }
+import extra/tui
+import ./alphabet { capitals }
+import ./pace { fastest }
+import ./practice { Practice }
+import ./reader { Area }
 
 with Env = FakeEnv.new(),
   Log = FakeLog.new(),
@@ -37,4 +44,59 @@ test "the terminal is put back after SIGTERM" {
 test "it says so if there's no terminal" {
   Terminal.attached = false
   expect main() == 1 and Log.lines.any(line => line.contains("can't use the terminal"))
+}
+
+// What the terminal took, and when.
+type Film { draws: List<(MonotonicTime, Text)> = [] }
+
+shared port Camera = Film { record, all }
+
+fn Film.record(edit self, time: MonotonicTime, text: Str) { @draws.push((time, text)) }
+fn Film.all(self) -> List<(MonotonicTime, Text)> { @draws }
+
+// An 80 by 24 terminal that takes no output for a while.
+type StallingScreen { stops: MonotonicTime, resumes: MonotonicTime }
+
+StallingScreen is ScreenIo {
+  forward is_full_screen, hold, release, write, read, wait_for_resize, suspend
+
+  fn size(self) -> (Int, Int) { (80, 24) }
+  fn palette(self) -> colors.ColorSupport { :ansi256 }
+
+  fn draw(self, text: Str) -> ScreenIo.draw {
+    now = Clock.monotonic()
+    if @stops <= now < @resumes { _ = tasks.sleep(@resumes - now) }
+    Camera.record(Clock.monotonic(), text)
+    :done
+  }
+}
+
+// Returns the letters that stood on the screen for a tenth of a second or more.
+fn letters_seen(draws: [(MonotonicTime, Text)]) -> Text {
+  var pane = tui.Pane.new(80, 24, 0), seen = "", last = ""
+  for at, (time, text) in draws[..draws.size - 1] {
+    _ = pane.push(text.bytes)
+    pose = reader.read_pose(pane.frame(0), Area { left: 0, top: 1, columns: 80, rows: 21 })
+    if draws[at + 1].0 - time >= 100ms and pose != last {
+      seen += pose
+      last = pose
+    }
+  }
+
+  seen.replace("_", "")
+}
+
+test "the word waits for a terminal that stops taking output" with Camera = Film {} {
+  run_as_written()
+  practice = Practice.new(:first, fastest, 1)
+  var app = App { ..App.new(1), screen: :practice(practice) }
+
+  // The flags are at rest, or holding a letter, when the terminal stops.
+  stops = Clock.monotonic() + each(0ms, 500ms, 1130ms, 1610ms)
+  Stdin.after(30s, "\x03")
+  _ = terminal.full_screen(time_to_stop, screen => with ScreenIo = screen.io() {
+    with ScreenIo = StallingScreen { stops, resumes: stops + 10s } { run_view(edit app) }
+  })
+
+  expect letters_seen(Camera.all()) == capitals(practice.word)
 }

@@ -4,6 +4,7 @@ import extra/tui { Run }
 import ./alphabet { Letter, capitals, rest }
 import ./figure { Arms }
 import ./mistakes_view
+import ./output { Output }
 import ./pace { per_minute, sustained }
 import ./practice { Practice, Verdict }
 import ./signal { frame_time }
@@ -37,14 +38,13 @@ pub fn show(edit practice: Practice, edit shown_mistake: Size) {
 
 fn show_signal(edit practice: Practice) {
   ui.with_size((columns, rows) => {
-    // The word waits while it can't be seen.
+    // The word waits while it can't be seen, for lack of room or because the terminal is behind.
     if figure.rows_within(columns, rows - 1) < figure.min_rows {
       return ui.text("Make the window larger to see the signaler.", align: :center)
     }
 
-    if not practice.signal.is_finished() and ui.every("frame", frame_time) {
-      practice.tick(ui.elapsed())
-    }
+    is_frame_due = not practice.signal.is_finished() and ui.every("frame", frame_time)
+    if is_frame_due and not Output.is_behind() { practice.tick(ui.elapsed()) }
 
     motion = practice.signal.motion()
     signaler(Arms.swinging(motion.from, motion.to, motion.progress))
