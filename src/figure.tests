@@ -41,3 +41,13 @@ test "a swing goes from one pose to the other, by the arm's own side" {
   expect Arms.swinging(rest, up, 0.5) == Arms.holding(Letter.b.pose())
   expect Arms.swinging(rest, up, 1.0) == Arms.holding(up)
 }
+
+test "every swing starts exactly on its first pose, and ends exactly on its second" {
+  poses = Letter.all.map(letter => letter.pose()) + [rest]
+  for from in poses {
+    for to in poses {
+      expect Arms.swinging(from, to, 0.0) == Arms.holding(from)
+      expect Arms.swinging(from, to, 1.0) == Arms.holding(to)
+    }
+  }
+}

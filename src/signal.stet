@@ -20,23 +20,37 @@ pub fn Cue.pose(self) -> Pose {
   if @letter is some(letter) { letter.pose() } else { rest }
 }
 
+spec fn Cue.frames(self) -> Int { @swing + @hold }
+
+// The flags start at rest, and come down after the last letter. Each cue looks different from the
+// one before it, and is held still for at least 120 ms.
+spec fn is_readable(cues: [Cue]) -> Bool {
+  cues.size >= 3
+    and cues[0].letter is none
+    and cues[cues.size - 2].letter is not none
+    and cues[cues.size - 1].letter is none
+    and every at in 1..cues.size { not look_alike(cues[at - 1].pose(), cues[at].pose()) }
+    and every cue in cues { cue.swing >= 0 and cue.hold * frame_time.ms() >= 120 }
+}
+
+// A letter gets the time that the pace says, rounded down to a whole frame.
+spec fn is_paced(cues: [Cue], pace: Pace) -> Bool {
+  every cue in cues {
+    if cue.letter is not none {
+      cue.frames() * frame_time.ms() * per_minute(pace) <= 60_000
+        and (cue.frames() + 1) * frame_time.ms() * per_minute(pace) > 60_000
+    }
+  }
+}
+
 // The flags come down between doubled letters. That takes time of its own, so both letters are held
 // for as long as any other.
 fn cues_for(word: [Letter], pace: Pace) -> List<Cue> {
   require not word.is_empty()
 
-  // The cues are the word, each looks different from the one before it, and each is held still for
-  // at least 120 ms.
   claim result.filter_map(cue => cue.letter) == word
-  claim every at in 1..result.size { not look_alike(result[at - 1].pose(), result[at].pose()) }
-  claim every cue in result { cue.hold * frame_time.ms() >= 120 }
-
-  // A letter never gets more time than the pace says.
-  claim every cue in result {
-    if cue.letter is not none {
-      (cue.swing + cue.hold) * frame_time.ms() * per_minute(pace) <= 60_000
-    }
-  }
+  claim is_readable(result)
+  claim is_paced(result, pace)
 
   frames = frames_per_minute / per_minute(pace)
   swing = min(frames / 3, longest_swing)
@@ -65,21 +79,40 @@ pub type Signal {
   planned: Duration = 0s,
   taken: Duration = 0s,
 }
+  claim is_readable(@cues)
+  claim if @at < @cues.size { @frame < @cues[@at].frames() } else { @at == @cues.size }
+
+pub spec fn Signal.sends(self, word: [Letter], pace: Pace) -> Bool {
+  @cues.filter_map(cue => cue.letter) == word and is_paced(@cues, pace)
+}
+
+pub spec fn Signal.is_at_start(self) -> Bool { @at == 0 and @frame == 0 }
+
+// Whether the flags have finished their swing to this cue, now or earlier.
+spec fn Signal.has_reached(self, index: Int) -> Bool {
+  index < @at or (index == @at < @cues.size and @frame >= @cues[@at].swing)
+}
 
 pub fn Signal.new(word: [Letter], pace: Pace) -> Signal {
   require not word.is_empty()
 
+  claim result.sends(word, pace) and result.is_at_start()
+
   Signal { cues: cues_for(word, pace) }
 }
 
-pub fn Signal.is_finished(self) -> Bool { @at >= @cues.size }
+pub fn Signal.is_finished(self) -> Bool {
+  claim result == (@at == @cues.size)
+
+  @at >= @cues.size
+}
 
 // Moves on by one frame, however long it's been since the last.
 pub fn Signal.tick(edit self, now: Duration) {
   claim @cues == old @cues
   claim if (old self).is_finished() {
     identical(self, old self)
-  } else if old @frame + 1 < @cues[old @at].swing + @cues[old @at].hold {
+  } else if old @frame + 1 < @cues[old @at].frames() {
     @at == old @at and @frame == old @frame + 1
   } else {
     @at == old @at + 1 and @frame == 0
@@ -101,6 +134,10 @@ pub fn Signal.tick(edit self, now: Duration) {
 
 // Whether the flags have reached the last letter, so that there's nothing more to see.
 pub fn Signal.has_shown_word(self) -> Bool {
+  claim result == every index in 0..@cues.size {
+    if @cues[index].letter is not none { @has_reached(index) }
+  }
+
   last = @cues.size - 2
   @at > last or (@at == last and @frame >= @cues[last].swing)
 }
@@ -113,6 +150,17 @@ pub fn Signal.was_held_up(self) -> Bool { @taken > @planned + @planned / 10 }
 pub data Motion { from: Pose, to: Pose, progress: F64 }
 
 pub fn Signal.motion(self) -> Motion {
+  // A cue's pose is shown, standing still, on every frame of its hold.
+  claim if @cues.get(@at) is some(cue) {
+    result.to == (if cue.letter is some(letter) { letter.pose() } else { rest })
+      and if @frame >= cue.swing { result.progress == 1.0 }
+  } else {
+    result.to == rest and result.progress == 1.0
+  }
+
+  // A swing starts from the pose before it.
+  claim if 0 < @at < @cues.size { result.from == @cues[@at - 1].pose() }
+
   cue = @cues.get(@at) else return Motion { from: rest, to: rest, progress: 1.0 }
   Motion {
     from: if @at == 0 { rest } else { @cues[@at - 1].pose() },
