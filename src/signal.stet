@@ -33,14 +33,25 @@ spec fn is_readable(cues: [Cue]) -> Bool {
     and every cue in cues { cue.swing >= 0 and cue.hold * frame_time.ms() >= 120 }
 }
 
-// A letter gets the time that the pace says, rounded down to a whole frame.
+// A letter gets the time that the pace says, rounded down to a whole frame. A dip gets no more than
+// that, and a swing no more than a third of it.
 spec fn is_paced(cues: [Cue], pace: Pace) -> Bool {
-  every cue in cues {
-    if cue.letter is not none {
-      cue.frames() * frame_time.ms() * per_minute(pace) <= 60_000
-        and (cue.frames() + 1) * frame_time.ms() * per_minute(pace) > 60_000
-    }
+  rate = frame_time.ms() * per_minute(pace)
+  every at in 1..cues.size {
+    cues[at].frames() * rate <= 60_000
+      and cues[at].swing * rate <= 20_000
+      and if cues[at].letter is not none { (cues[at].frames() + 1) * rate > 60_000 }
   }
+}
+
+// Returns how many letters are the same as the one before.
+spec fn repeats(word: [Letter]) -> Int {
+  range_list(1, max(word.size, 1)).count(at => word[at - 1] == word[at])
+}
+
+// The cues are the word's letters, with a rest at each end and one for each repeat.
+spec fn spells(cues: [Cue], word: [Letter]) -> Bool {
+  cues.filter_map(cue => cue.letter) == word and cues.size == word.size + repeats(word) + 2
 }
 
 // The flags come down between doubled letters. That takes time of its own, so both letters are held
@@ -48,7 +59,7 @@ spec fn is_paced(cues: [Cue], pace: Pace) -> Bool {
 fn cues_for(word: [Letter], pace: Pace) -> List<Cue> {
   require not word.is_empty()
 
-  claim result.filter_map(cue => cue.letter) == word
+  claim spells(result, word)
   claim is_readable(result)
   claim is_paced(result, pace)
 
@@ -60,6 +71,9 @@ fn cues_for(word: [Letter], pace: Pace) -> List<Cue> {
     invariant cues.size > 0
     invariant cues[cues.size - 1].letter == if at > 0 { word[at - 1] } else { none }
     invariant every i in 1..cues.size { cues[i - 1].letter != cues[i].letter }
+    invariant cues.size == 1 + at + range_list(1, max(at, 1)).count(i => word[i - 1] == word[i])
+    invariant cues.filter_map(cue => cue.letter) == word[..at]
+    invariant is_paced(cues, pace)
 
     if at > 0 and word[at - 1] == letter { cues.push(pause) }
     cues.push(Cue { letter, swing, hold: frames - swing })
@@ -81,9 +95,20 @@ pub type Signal {
 }
   claim is_readable(@cues)
   claim if @at < @cues.size { @frame < @cues[@at].frames() } else { @at == @cues.size }
+  claim @planned.micros() == min(timed_frames(@cues, @at, @frame) * frame_time.micros(), 1 << 60)
+
+// Returns how many frames have been played between the start of the first letter's swing and the
+// end of the last letter's.
+spec fn timed_frames(cues: [Cue], at: Int, frame: Int) -> Int {
+  last = cues.size - 2
+  if at < 1 or last < 1 { return 0 }
+  if at < last { return cues[1..at].sum(cue => cue.frames()) + frame }
+  swing = cues[last].swing
+  cues[1..last].sum(cue => cue.frames()) + if at == last { min(frame, swing) } else { swing }
+}
 
 pub spec fn Signal.sends(self, word: [Letter], pace: Pace) -> Bool {
-  @cues.filter_map(cue => cue.letter) == word and is_paced(@cues, pace)
+  spells(@cues, word) and is_paced(@cues, pace)
 }
 
 pub spec fn Signal.is_at_start(self) -> Bool { @at == 0 and @frame == 0 }
@@ -118,6 +143,18 @@ pub fn Signal.tick(edit self, now: Duration) {
     @at == old @at + 1 and @frame == 0
   }
 
+  // The stopwatch starts with the first letter, and stops for good when the flags reach the last.
+  claim @began == if old @at == 0 { now } else { old @began }
+  claim if old @at > 0 and not (old self).has_shown_word() {
+    @taken == now - @began
+  } else {
+    @taken == old @taken
+  }
+
+  claim if (old self).has_shown_word() {
+    @has_shown_word() and @was_held_up() == (old self).was_held_up()
+  }
+
   cue = @cues.get(@at) else return
   if @at == 0 {
     @began = now
@@ -144,7 +181,36 @@ pub fn Signal.has_shown_word(self) -> Bool {
 
 // Whether the flags took over a tenth longer to reach the last letter than the pace says. Reading
 // the word then doesn't show that the scout can follow that pace.
-pub fn Signal.was_held_up(self) -> Bool { @taken > @planned + @planned / 10 }
+pub fn Signal.was_held_up(self) -> Bool {
+  claim result
+    == (@taken.micros() * 10 > timed_frames(@cues, @at, @frame) * frame_time.micros() * 11)
+
+  @taken > @planned + @planned / 10
+}
+
+// The time that the pace allows for reaching the last letter is a letter's time for each letter and
+// dip before it, and a third of that for its swing. The stopwatch shows at most a tenth more.
+pub spec fn Signal.kept_pace(self, word: [Letter], pace: Pace) -> Bool {
+  thirds = 3 * (word.size - 1 + repeats(word)) + 1
+  @taken.micros() * per_minute(pace) * 10 <= thirds * 20_000_000 * 11
+}
+
+pub proof fn slow_words_are_noticed(signal: Signal, word: [Letter], pace: Pace) {
+  require signal.sends(word, pace)
+
+  claim signal.was_held_up() or signal.kept_pace(word, pace)
+
+  last = signal.cues.size - 2
+  frames_fit_pace(signal.cues, min(max(signal.at, 1), last), pace)
+}
+
+proof fn frames_fit_pace(cues: [Cue], end: Int, pace: Pace) {
+  require is_paced(cues, pace), 1 <= end <= cues.size
+
+  claim cues[1..end].sum(cue => cue.frames()) * per_minute(pace) <= (end - 1) * 3000
+
+  if end > 1 { frames_fit_pace(cues, end - 1, pace) }
+}
 
 // The flags are on their way between two poses. `progress` is 1 once they've arrived.
 pub data Motion { from: Pose, to: Pose, progress: F64 }
