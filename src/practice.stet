@@ -4,7 +4,7 @@ import ./deck { Deck }
 import ./lesson { Lesson, Word }
 import ./marking { Answer, Mark }
 import ./pace { Grade, Pace, Reading, next_pace }
-import ./signal { Signal }
+import ./signal { Signal, slow_words_are_noticed }
 import ./tally { Tally }
 
 pub data Verdict {
@@ -33,8 +33,20 @@ pub type Practice {
   pub readonly answer: Answer = [],
   pub readonly verdict: Verdict? = none,
 }
+  // The signal is always the one for this word, at the pace that will be, or was, recorded for it.
+  claim @signal.sends(@word, @verdict?.sent_at else @pace)
+
+  // No word is recorded twice.
+  claim @readings.size <= @words_checked
+
+spec fn Practice.is_at_new_word(self) -> Bool {
+  @signal.is_at_start() and @answer.is_empty() and @verdict is none
+}
 
 pub fn Practice.new(lesson: Lesson, pace: Pace, seed: u64) -> Practice {
+  claim result.lesson == lesson and result.pace == pace and result.readings.is_empty()
+  claim result.is_at_new_word()
+
   var deck = Deck.new(lesson, seed)
   tally = Tally.new()
   word = deck.draw(tally)
@@ -52,14 +64,27 @@ pub fn Practice.tick(edit self, now: Duration) {
 
 // The scout can type while the word is being sent, or afterward. A blank is none.
 pub fn Practice.type_key(edit self, key: Letter?) {
+  claim identical(self, Practice { ..old self, answer: @answer })
+  claim @answer == if @verdict is none { old @answer + [key] } else { old @answer }
+
   if @verdict is none { @answer.push(key) }
 }
 
 pub fn Practice.erase_key(edit self) {
+  claim identical(self, Practice { ..old self, answer: @answer })
+  claim @answer == (old @answer)[..@answer.size]
+  claim @answer.size == max((old @answer).size - if @verdict is none { 1 } else { 0 }, 0)
+
   if @verdict is none { _ = @answer.pop() }
 }
 
 pub fn Practice.note_chart(edit self, is_open: Bool) {
+  claim identical(self, Practice {
+    ..old self,
+    is_chart_open: is_open,
+    has_chart_helped: @has_chart_helped,
+  })
+
   @is_chart_open = is_open
   if is_open { @has_chart_helped = true }
 }
@@ -67,29 +92,34 @@ pub fn Practice.note_chart(edit self, is_open: Bool) {
 // A word that's guessed from its first letters, and cut short, wouldn't have been read at its pace.
 pub fn Practice.can_check(self) -> Bool { @verdict is none and @signal.has_shown_word() }
 
-pub fn Practice.check(edit self) {
-  claim @word == old @word and @answer == old @answer
+spec fn Practice.is_right(self) -> Bool { @answer.filter_map(key => key) == @word }
 
-  // A reading is added only for a whole word, and is clean only if that word was typed exactly.
-  claim @readings == old @readings or {
-    (old self).can_check()
-      and @readings.size == (old @readings).size + 1
+pub fn Practice.check(edit self) {
+  spec is_ready = (old @verdict) is none and (old @signal).has_shown_word()
+  claim @word == old @word and @answer == old @answer and @signal == old @signal
+  claim if is_ready { @verdict is not none } else { identical(self, old self) }
+
+  // A whole word is recorded once, unless it was clean and held up. It's recorded at the pace at
+  // which it was sent, and as clean only if it was typed exactly.
+  claim if is_ready and not (@is_right() and @signal.was_held_up()) {
+    @readings.size == (old @readings).size + 1
       and @readings[..@readings.size - 1] == old @readings
       and @readings[@readings.size - 1].pace == old @pace
-      and (@readings[@readings.size - 1].grade == :clean)
-        == (@answer.filter_map(key => key) == @word)
-  }
-
-  claim if (old self).can_check() and not @signal.was_held_up() {
-    @readings.size == (old @readings).size + 1
-  }
-
-  claim if @answer.filter_map(key => key) == @word {
-    @pace >= old @pace
+      and (@readings[@readings.size - 1].grade == :clean) == @is_right()
   } else {
-    @pace <= old @pace
+    @readings == old @readings and @pace == old @pace
   }
 
+  // The scout gets no credit for a pace at which the word didn't really go by.
+  claim every reading in @readings[(old @readings).size..] {
+    if reading.grade == :clean {
+      @signal.sends(@word, reading.pace) and @signal.kept_pace(@word, reading.pace)
+    }
+  }
+
+  claim if @is_right() { @pace >= old @pace } else { @pace <= old @pace }
+
+  proof slow_words_are_noticed(@signal, @word, @verdict?.sent_at else @pace)
   if not @can_check() { return }
   marks = marking.mark(@word, @answer)
   grade = marking.grade(@word, @answer)
@@ -109,6 +139,9 @@ pub fn Practice.check(edit self) {
 
 // A word can't be passed over without being checked.
 pub fn Practice.next_word(edit self) {
+  claim if old @verdict is none { identical(self, old self) } else { @is_at_new_word() }
+  claim @pace == old @pace and @readings == old @readings and @tally == old @tally
+
   if @verdict is none { return }
   @word = @deck.draw(@tally)
   @signal = Signal.new(@word, @pace)
