@@ -27,6 +27,15 @@ pub fn Mark.typed(self) -> Letter? {
 
 pub fn Mark.is_mistake(self) -> Bool { self is not :right(_) }
 
+pub spec fn Mark.blames(self, letter: Letter) -> Bool {
+  match self {
+    :mistaken(sent, _) | :skipped(sent) => sent == letter
+    :right(_) | :extra(_) => false
+  }
+}
+
+pub spec fn letters_in(answer: [Letter?]) -> [Letter] { answer.filter_map(key => key) }
+
 // Poses are easy to confuse if they share a flag, or if one is the other's mirror image.
 fn are_similar(one: Letter, other: Letter) -> Bool {
   flags = [one.right_hand, one.left_hand]
@@ -43,6 +52,18 @@ const usual_cost = 4
 // One way to account for the next letter that was sent, the next key that was typed, or both.
 data Step { mark: Mark?, letters: Size, keys: Size, cost: Int }
 
+// Whether the step's mark tells the truth about the start of this word and this answer.
+spec fn Step.fits(self, word: [Letter], answer: [Letter?]) -> Bool {
+  if @letters > min(word.size, 1) or @keys > min(answer.size, 1) { return false }
+  sent: Letter? = if @letters == 1 { word[0] } else { none }
+  typed: Letter? = if @keys == 1 { answer[0] } else { none }
+  @letters + @keys > 0 and match @mark {
+    some(mark) =>
+      mark.sent() == sent and mark.typed() == typed and mark.is_mistake() == (sent != typed)
+    none => sent is none and typed is none
+  }
+}
+
 fn pair(sent: Letter, key: Letter?) -> Step {
   typed = key else return Step { mark: :skipped(sent), letters: 1, keys: 1, cost: blank_cost }
   if typed == sent {
@@ -55,6 +76,9 @@ fn pair(sent: Letter, key: Letter?) -> Step {
 
 // A blank that stands for no letter isn't a mistake.
 fn first_steps(word: [Letter], answer: [Letter?]) -> List<Step> {
+  claim every step in result { step.fits(word, answer) }
+  claim result.is_empty() == (word.is_empty() and answer.is_empty())
+
   var steps = List<Step>()
   if not word.is_empty() and not answer.is_empty() { steps.push(pair(word[0], answer[0])) }
   if word.first() is some(sent) {
@@ -74,6 +98,12 @@ fn first_steps(word: [Letter], answer: [Letter?]) -> List<Step> {
 // Lines the answer up with the word in the likeliest way, so that one dropped letter doesn't make
 // all of those after it wrong.
 pub fn mark(word: [Letter], answer: [Letter?]) -> List<Mark> {
+  // The marks account for each letter that was sent and each that was typed, in order, and a mark
+  // is a mistake just if the two differ.
+  claim result.filter_map(each => each.sent()) == word
+  claim result.filter_map(each => each.typed()) == letters_in(answer)
+  claim every each in result { each.is_mistake() == (each.sent() != each.typed()) }
+
   // costs[i][j] is the least cost of lining up word[i..] with answer[j..].
   var costs = List.filled(word.size + 1, List.filled(answer.size + 1, 0))
   for i in reverse 0..word.size + 1 {
@@ -86,6 +116,11 @@ pub fn mark(word: [Letter], answer: [Letter?]) -> List<Mark> {
 
   var marks = List<Mark>(), letters = 0, keys = 0
   while best_step(word, answer, costs, letters, keys) is some(step) {
+    invariant 0 <= letters <= word.size and 0 <= keys <= answer.size
+    invariant marks.filter_map(each => each.sent()) == word[..letters]
+    invariant marks.filter_map(each => each.typed()) == letters_in(answer[..keys])
+    invariant every each in marks { each.is_mistake() == (each.sent() != each.typed()) }
+
     if step.mark is some(next) { marks.push(next) }
     (letters, keys) = (letters + step.letters, keys + step.keys)
   }
@@ -95,6 +130,12 @@ pub fn mark(word: [Letter], answer: [Letter?]) -> List<Mark> {
 
 // Returns none at the end of both the word and the answer.
 fn best_step(word: [Letter], answer: [Letter?], costs: [List<Int>], i: Int, j: Int) -> Step? {
+  claim if result is some(step) {
+    step.fits(word[i..], answer[j..])
+  } else {
+    i == word.size and j == answer.size
+  }
+
   steps = first_steps(word[i..], answer[j..])
   steps.min_by(step => step.cost + costs[i + step.letters][j + step.keys])
 }
