@@ -1,4 +1,6 @@
 // Compares what the scout typed with what was sent.
+part marking_proofs
+
 import ./alphabet { Letter }
 import ./pace { Grade }
 
@@ -33,6 +35,8 @@ pub spec fn Mark.blames(self, letter: Letter) -> Bool {
     :right(_) | :extra(_) => false
   }
 }
+
+pub spec fn mistakes_in(marks: [Mark]) -> Int { marks.count(mark => mark.is_mistake()) }
 
 pub spec fn letters_in(answer: [Letter?]) -> [Letter] { answer.filter_map(key => key) }
 
@@ -95,6 +99,21 @@ fn first_steps(word: [Letter], answer: [Letter?]) -> List<Step> {
   steps
 }
 
+// Returns the fewest wrong, missing or added keys that explain answer[j..] as a reading of
+// word[i..]. It knows nothing of the costs above.
+pub spec fn fewest_slips(word: [Letter], answer: [Letter?], i: Int, j: Int) -> Int {
+  decreases word.size + answer.size - i - j
+  claim result >= 0
+
+  if not 0 <= i <= word.size or not 0 <= j <= answer.size { return 0 }
+  if j == answer.size { return word.size - i }
+  added = fewest_slips(word, answer, i, j + 1) + if answer[j] is none { 0 } else { 1 }
+  if i == word.size { return added }
+  missing = fewest_slips(word, answer, i + 1, j) + 1
+  paired = fewest_slips(word, answer, i + 1, j + 1) + if answer[j] == word[i] { 0 } else { 1 }
+  min(paired, min(missing, added))
+}
+
 // Lines the answer up with the word in the likeliest way, so that one dropped letter doesn't make
 // all of those after it wrong.
 pub fn mark(word: [Letter], answer: [Letter?]) -> List<Mark> {
@@ -104,10 +123,21 @@ pub fn mark(word: [Letter], answer: [Letter?]) -> List<Mark> {
   claim result.filter_map(each => each.typed()) == letters_in(answer)
   claim every each in result { each.is_mistake() == (each.sent() != each.typed()) }
 
+  // Calling every letter skipped would meet those claims too. But a right answer has no mistakes,
+  // and one without blanks has at most four for every three slips, so one or two aren't inflated.
+  claim if letters_in(answer) == word { mistakes_in(result) == 0 }
+  claim if not answer.has(none) {
+    3 * mistakes_in(result) <= 4 * fewest_slips(word, answer, 0, 0)
+  }
+
   // costs[i][j] is the least cost of lining up word[i..] with answer[j..].
   var costs = List.filled(word.size + 1, List.filled(answer.size + 1, 0))
   for i in reverse 0..word.size + 1 {
+    invariant is_filled_from(word, answer, costs, i, 0)
+
     for j in reverse 0..answer.size + 1 {
+      invariant is_filled_from(word, answer, costs, i, j)
+
       if best_step(word, answer, costs, i, j) is some(step) {
         costs[i][j] = step.cost + costs[i + step.letters][j + step.keys]
       }
@@ -120,11 +150,18 @@ pub fn mark(word: [Letter], answer: [Letter?]) -> List<Mark> {
     invariant marks.filter_map(each => each.sent()) == word[..letters]
     invariant marks.filter_map(each => each.typed()) == letters_in(answer[..keys])
     invariant every each in marks { each.is_mistake() == (each.sent() != each.typed()) }
+    invariant mistakes_in(marks) + least_cost(word, answer, letters, keys)
+      <= least_cost(word, answer, 0, 0)
+    invariant answer.has(none)
+      or 3 * mistakes_in(marks) + least_cost(word, answer, letters, keys)
+        <= least_cost(word, answer, 0, 0)
 
     if step.mark is some(next) { marks.push(next) }
     (letters, keys) = (letters + step.letters, keys + step.keys)
   }
 
+  proof cost_follows_slips(word, answer, 0, 0)
+  proof right_answer_has_no_slips(word, answer, 0, 0)
   marks
 }
 
@@ -134,6 +171,20 @@ fn best_step(word: [Letter], answer: [Letter?], costs: [List<Int>], i: Int, j: I
     step.fits(word[i..], answer[j..])
   } else {
     i == word.size and j == answer.size
+  }
+
+  claim if result is some(step) and step.mark is some(mark) and mark.is_mistake() {
+    step.cost >= if step.keys == 1 and answer[j] is none { 1 } else { 3 }
+  }
+
+  claim if result is some(step) { step.cost >= 0 }
+
+  claim if is_filled_from(word, answer, costs, i, j + 1)
+      or is_filled_from(word, answer, costs, 0, 0) {
+    if result is some(step) {
+      least_cost(word, answer, i, j)
+        == step.cost + least_cost(word, answer, i + step.letters, j + step.keys)
+    }
   }
 
   steps = first_steps(word[i..], answer[j..])

@@ -1,4 +1,5 @@
 import ./alphabet { spell }
+import ./lesson { Lesson }
 
 // _ is a blank.
 fn answer_of(keys: Str) -> Answer { keys.char_list().map(char => Letter.from_char(char)) }
@@ -60,4 +61,34 @@ test "one dropped key blames just that letter" (
   answer: Answer = (before + after).map(letter => some(letter))
   expect mark(before + [sent] + after, answer).filter(found => found.is_mistake())
     == [:skipped(sent)]
+}
+
+// The claims on `mark` don't limit how many mistakes are found in an answer that has blanks.
+test "two wrong keys or blanks never put the blame on a letter that was typed in its place" {
+  keys = answer_of("abcdefg_")
+  word = each(Lesson.first.words())
+  for first in 0..word.size {
+    for second in 0..first {
+      for one in keys {
+        for other in keys {
+          var answer: Answer = word.map(letter => some(letter))
+          (answer[first], answer[second]) = (one, other)
+          expect_fair_blame(word, answer)
+        }
+      }
+    }
+  }
+}
+
+// The answer has a key for each letter.
+fn expect_fair_blame(word: [Letter], answer: [Letter?]) {
+  var wrong = List<Letter>()
+  for at, letter in word {
+    if answer[at] != letter { wrong.push(letter) }
+  }
+
+  blamed = mark(word, answer).filter(found => found.is_mistake()).filter_map(found => found.sent())
+  for letter in blamed {
+    expect blamed.count(other => other == letter) <= wrong.count(other => other == letter)
+  }
 }
