@@ -36,6 +36,11 @@ pub spec fn Mark.blames(self, letter: Letter) -> Bool {
   }
 }
 
+// Both letters of a mix-up are in doubt.
+pub spec fn Mark.casts_doubt_on(self, letter: Letter) -> Bool {
+  @blames(letter) or (self is :mistaken(_, typed) and typed == letter)
+}
+
 pub spec fn mistakes_in(marks: [Mark]) -> Int { marks.count(mark => mark.is_mistake()) }
 
 pub spec fn letters_in(answer: [Letter?]) -> [Letter] { answer.filter_map(key => key) }

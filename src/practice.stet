@@ -45,7 +45,7 @@ spec fn Practice.is_at_new_word(self) -> Bool {
 
 pub fn Practice.new(lesson: Lesson, pace: Pace, seed: u64) -> Practice {
   claim result.lesson == lesson and result.pace == pace and result.readings.is_empty()
-  claim result.is_at_new_word()
+  claim result.is_at_new_word() and result.tally == Tally.new()
 
   var deck = Deck.new(lesson, seed)
   tally = Tally.new()
@@ -119,11 +119,30 @@ pub fn Practice.check(edit self) {
 
   claim if @is_right() { @pace >= old @pace } else { @pace <= old @pace }
 
+  // The marks that are shown are the ones that are tallied.
+  claim if is_ready {
+    @verdict?.marks == marking.mark(@word, @answer)
+      and @tally == (old @tally).after(marking.mark(@word, @answer))
+  }
+
+  // A letter is never counted as missed unless it was in the word, and the word was misread.
+  claim every letter: Letter {
+    if @tally.of(letter).missed != (old @tally).of(letter).missed {
+      @word.has(letter) and not @is_right()
+    }
+  }
+
   proof slow_words_are_noticed(@signal, @word, @verdict?.sent_at else @pace)
   if not @can_check() { return }
   marks = marking.mark(@word, @answer)
   grade = marking.grade(@word, @answer)
-  for mark in marks { @tally.add(mark) }
+  prove every letter: Letter {
+    if marks.count(mark => mark.blames(letter)) > 0 { @word.has(letter) and not @is_right() }
+  } by {
+    marking.only_sent_letters_are_blamed(marks, @word, letter)
+  }
+
+  @tally = @tally.after(marks)
   @words_checked += 1
   if grade == :clean { @words_clean += 1 }
   if @has_chart_helped { @words_with_chart += 1 }

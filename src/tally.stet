@@ -8,12 +8,14 @@ const trouble_for_miss = 4
 const trouble_for_mix_up = 2
 const max_trouble = 12
 
+pub type Trouble = Int where 0 <= it <= max_trouble
+
 pub data Record {
   sent: Int = 0,
   missed: Int = 0,
   // What was typed in its place, each time.
   read_as: List<Letter> = [],
-  trouble: Int = 0,
+  trouble: Trouble = 0,
 }
 
 fn Record.add_trouble(edit self, amount: Int) { @trouble = min(@trouble + amount, max_trouble) }
@@ -31,7 +33,13 @@ pub fn Record.usual_mix_up(self) -> Letter? {
 
 pub type Tally { records: List<Record> } where records.size == 26
 
-pub fn Tally.new() -> Tally { Tally { records: List.filled(26, Record {}) } }
+pub fn Tally.new() -> Tally {
+  claim every letter: Letter {
+    result.of(letter).missed == 0 and result.of(letter).trouble == 0
+  }
+
+  Tally { records: List.filled(26, Record {}) }
+}
 
 pub fn Tally.of(self, letter: Letter) -> Record { @records[Int(letter)] }
 
@@ -42,6 +50,15 @@ pub fn Tally.add(edit self, mark: Mark) {
     @of(letter).missed
       == (old self).of(letter).missed
         + if mark.sent() == letter and mark.is_mistake() { 1 } else { 0 }
+  }
+
+  // A miss always leaves its letter needing work, and only a letter in a mistake gains trouble.
+  claim every letter: Letter {
+    if mark.blames(letter) { @of(letter).trouble >= trouble_for_miss }
+  }
+
+  claim every letter: Letter {
+    if @of(letter).trouble > (old self).of(letter).trouble { mark.casts_doubt_on(letter) }
   }
 
   match mark {
@@ -60,9 +77,41 @@ pub fn Tally.add(edit self, mark: Mark) {
   }
 }
 
+// Returns the tally with a word's marks added.
+pub fn Tally.after(self, marks: [Mark]) -> Tally {
+  claim every letter: Letter {
+    result.of(letter).missed == @of(letter).missed + marks.count(mark => mark.blames(letter))
+  }
+
+  claim every letter: Letter {
+    if result.of(letter).trouble > @of(letter).trouble {
+      marks.any(mark => mark.casts_doubt_on(letter))
+    }
+  }
+
+  var tally = copy self
+  for at, mark in marks {
+    invariant every letter: Letter {
+      tally.of(letter).missed == @of(letter).missed + marks[..at].count(each => each.blames(letter))
+    }
+
+    invariant every letter: Letter {
+      if tally.of(letter).trouble > @of(letter).trouble {
+        marks[..at].any(each => each.casts_doubt_on(letter))
+      }
+    }
+
+    tally.add(mark)
+  }
+
+  tally
+}
+
 // Returns the letters that were missed and haven't been worked off, with the worst first.
 pub fn Tally.needing_work(self) -> List<Letter> {
-  claim every letter in result { @of(letter).missed > 0 }
+  claim every letter: Letter {
+    result.has(letter) == (@of(letter).missed > 0 and @of(letter).trouble > 0)
+  }
 
   letters = Letter.all.filter(letter => @of(letter).missed > 0 and @of(letter).trouble > 0)
   letters.sorted_by(letter => (-@of(letter).trouble, -@of(letter).missed))
