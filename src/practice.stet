@@ -168,3 +168,39 @@ pub fn Practice.next_word(edit self) {
   @verdict = none
   @has_chart_helped = @is_chart_open
 }
+
+// The next two functions are only here for their claims. Each puts a key off by one frame, however
+// late that is. By repeating that, any key can be put off for any length of time.
+
+// It makes no difference whether a key is pressed before a frame or after it.
+pub fn typing_later_costs_nothing(
+  practice: Practice,
+  key: Letter?,
+  is_erase: Bool,
+  now: Duration,
+) -> ProofOnly<Bool> {
+  claim result
+
+  var quick = copy practice, slow = copy practice
+  if is_erase { quick.erase_key() } else { quick.type_key(key) }
+  quick.tick(now)
+  slow.tick(now)
+  if is_erase { slow.erase_key() } else { slow.type_key(key) }
+  proof_only(identical(slow, quick))
+}
+
+// Once Enter works, pressing it later gives the same outcome.
+pub fn checking_later_costs_nothing(practice: Practice, now: Duration) -> Bool {
+  require practice.can_check()
+
+  claim result
+
+  var quick = copy practice, slow = copy practice
+  quick.check()
+  slow.tick(now)
+  slow.check()
+  slow.verdict == quick.verdict
+    and slow.readings == quick.readings
+    and slow.pace == quick.pace
+    and slow.tally == quick.tally
+}
