@@ -24,6 +24,11 @@ pub fn App.new(seed: u64) -> App { App { rng: random.new(seed) } }
 
 // Each session starts afresh, so that a pace on easy letters isn't reported for harder ones.
 pub fn App.start(edit self) {
+  claim @screen is :practice(started)
+    and started.lesson == old @lesson
+    and started.pace == old @starting_pace
+    and started.readings.is_empty()
+
   var practice = Practice.new(@lesson, @starting_pace, @rng.next())
   practice.note_chart(@is_chart_open)
   @screen = :practice(practice)

@@ -14,9 +14,17 @@ const wear_in_a_drill = 1
 
 data Card { word: Word, wear: Int = 0 }
 
-pub type Deck { lesson: Lesson, cards: List<Card>, last: Word? = none, rng: random.Rng }
+pub type Deck {
+  pub readonly lesson: Lesson,
+  cards: List<Card>,
+  last: Word? = none,
+  rng: random.Rng,
+}
+  claim every card in @cards { @lesson.allows(card.word) }
 
 pub fn Deck.new(lesson: Lesson, seed: u64) -> Deck {
+  claim result.lesson == lesson
+
   Deck { lesson, cards: lesson.words().map(word => Card { word }), rng: random.new(seed) }
 }
 
@@ -24,6 +32,10 @@ pub fn Deck.new(lesson: Lesson, seed: u64) -> Deck {
 // share of practice. The word is one of those that are least worn, since a word that the scout
 // remembers can be guessed without being read.
 pub fn Deck.draw(edit self, tally: Tally) -> Word {
+  // This holds whatever is in the tally, even a letter from a later lesson that was typed by
+  // mistake.
+  claim @lesson == old @lesson and @lesson.allows(result)
+
   letters = @lesson.letters()
   weights = letters.map(letter => F64(1 + weight_for_trouble * tally.of(letter).trouble))
   letter = letters[@rng.weighted(weights) else panic("every letter has a weight")]

@@ -21,10 +21,12 @@ pub type Word = List<Letter> where it.size > 0
 const word_file: [u8] = embed "words.txt"
 const all_words: List<Word> = word_file.utf8_lossy().words().map(word => Word(spell(word)))
 
+pub spec fn Lesson.allows(self, word: [Letter]) -> Bool {
+  every letter in word { @letters().has(letter) }
+}
+
 pub fn Lesson.words(self) -> List<Word> {
-  claim every word in result {
-    every letter in word { @letters().has(letter) }
-  }
+  claim every word in result { @allows(word) }
 
   known = @letters()
   all_words.filter(word => word.all(letter => known.has(letter)))

@@ -4,6 +4,9 @@ test "the lessons grow from seven letters to the whole alphabet" {
   expect Lesson.all.map(lesson => lesson.letters().size) == [7, 13, 17, 21, 26]
   expect capitals(Lesson.first.letters()) == "ABCDEFG"
   expect capitals(Lesson.second.letters()) == "ABCDEFGHIKLMN"
+  expect capitals(Lesson.third.letters()) == "ABCDEFGHIKLMNOPRS"
+  expect capitals(Lesson.fourth.letters()) == "ABCDEFGHIKLMNOPQRSTUY"
+  expect Lesson.whole.letters() == Letter.all
   expect Lesson.whole.words() == all_words
 }
 

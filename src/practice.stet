@@ -36,6 +36,10 @@ pub type Practice {
   // The signal is always the one for this word, at the pace that will be, or was, recorded for it.
   claim @signal.sends(@word, @verdict?.sent_at else @pace)
 
+  // Only the letters that the scout chose are ever sent.
+  claim @deck.lesson == @lesson and @lesson.allows(@word)
+  claim every method { @lesson == old @lesson }
+
   // No word is recorded twice.
   claim @readings.size <= @words_checked
 
