@@ -1,7 +1,8 @@
 // These tests play the program as a scout would, by looking at the screen and pressing keys.
 import extra/tui { Frame }
-import ./alphabet { capitals }
-import ./pace { Pace, fastest }
+import ./alphabet { Letter, capitals }
+import ./lesson { Lesson }
+import ./pace { Pace, fastest, slowest }
 import ./practice { Practice }
 import ./reader { Area }
 
@@ -29,21 +30,84 @@ fn Scout.word(self) -> Text {
   capitals(practice.word)
 }
 
-// Watches until the signaler stops, and returns each letter that stood still for six frames.
-fn Scout.watch(edit self, gap: Duration = 20ms) -> Text {
+// Watches until the signaler stops, and returns each pose that stood still for six frames, with _
+// for the rest position.
+fn Scout.watch_poses(edit self, area: Area, gap: Duration = 20ms) -> Text {
+  (top, bottom) = (area.top, area.top + area.rows)
   var seen = "", last = @look(), still = 1
   while @session.next_timeout() is not none {
     @session.advance(gap)
     frame = @look()
-    still = if frame.runs()[1..22] == last.runs()[1..22] { still + 1 } else { 1 }
-    if still == 6 {
-      seen += reader.read_pose(frame, Area { left: 0, top: 1, columns: 80, rows: 21 })
-    }
-
+    still = if frame.runs()[top..bottom] == last.runs()[top..bottom] { still + 1 } else { 1 }
+    if still == 6 { seen += reader.read_pose(frame, area) }
     last = frame
   }
 
-  seen.replace("_", "")
+  seen
+}
+
+// Returns the word that's seen in an 80 by 24 window.
+fn Scout.watch(edit self, gap: Duration = 20ms) -> Text {
+  @watch_poses(Area { left: 0, top: 1, columns: 80, rows: 21 }, gap).replace("_", "")
+}
+
+// Each window's size, and the part of it that the signaler fills.
+table Window   | columns: Int | rows: Int | has_chart: Bool | top: Int | width: Int | height: Int {
+  smallest     | 18           | 15        | false           | 1        | 18         | 8
+  narrow       | 33           | 30        | false           | 11       | 33         | 15
+  usual        | 80           | 24        | false           | 1        | 80         | 21
+  beside_chart | 80           | 24        | true            | 2        | 44         | 20
+  large        | 120          | 40        | false           | 1        | 120        | 37
+}
+
+// Starts a session on the whole alphabet, whose first word passes this test.
+fn Scout.sent_word(window: Window, pace: Pace, is_wanted: fn(Str) -> Bool) -> Scout {
+  for seed in 0..10_000 {
+    practice = Practice.new(:whole, pace, u64(seed))
+    if not is_wanted(capitals(practice.word)) { continue }
+    app = App { ..App.new(1), lesson: :whole, screen: :practice(practice) }
+    var scout = Scout { app, session: ui.Session.new((window.columns, window.rows)) }
+    if window.has_chart { _ = scout.press("?") }
+    return scout
+  }
+
+  panic("no such word was drawn")
+}
+
+// The flags have to be seen at rest before the word, after it, and between doubled letters.
+fn Scout.expect_to_read_word(edit self, window: Window) {
+  var expected = "_"
+  for letter in @word().char_list() {
+    expected += if expected.ends_with("{letter}") { "_{letter}" } else { "{letter}" }
+  }
+
+  area = Area { left: 0, top: window.top, columns: window.width, rows: window.height }
+  expect @watch_poses(area) == "{expected}_"
+}
+
+const doubled: List<Text> = [
+  "BB", "DD", "EE", "FF", "GG", "LL", "MM", "NN", "OO", "PP", "RR", "SS", "TT", "ZZ",
+]
+
+test "those are all the doubled letters in the word list" {
+  words = Lesson.whole.words().map(word => capitals(word))
+  pairs = Letter.all.map(letter => letter.capital().repeat(2))
+  expect pairs.filter(pair => words.any(word => word.contains(pair))) == doubled
+}
+
+test "each doubled letter is seen as two with a rest between, at top speed in each window" {
+  (window, pair) = (each(Window.all), each(doubled))
+  var scout = Scout.sent_word(window, fastest, word => word.contains(pair))
+  scout.expect_to_read_word(window)
+}
+
+test "a doubled letter that ends a word is seen as two at every pace, in the smallest window" {
+  var scout = Scout.sent_word(
+    :smallest,
+    each(slowest..=fastest),
+    word => word[word.size - 2] == word[word.size - 1],
+  )
+  scout.expect_to_read_word(:smallest)
 }
 
 test "a word with a doubled letter can be read off the screen at top speed, even if it stalls" {
@@ -134,6 +198,21 @@ test "the word waits while the window is too small" {
   scout.session.resize((80, 24))
   word = scout.watch()
   expect scout.press("{word}\r").contains("is right! Speeding up")
+}
+
+test "in any window, the word moves only while the signaler is on the screen" {
+  (columns, has_chart) = (each(1..=90), each(false, true))
+  for rows in 1..=26 {
+    var scout = Scout.practicing(15)
+    scout.session.resize((columns, rows))
+    screen = scout.press(if has_chart { "?" } else { "" })
+    if scout.session.next_timeout() is none {
+      expect columns < 80 or rows < 24
+    } else {
+      figure_rows = screen.lines().count(line => ["▀", "▄", "█"].any(block => line.contains(block)))
+      expect figure_rows >= 6 and not screen.contains("too small")
+    }
+  }
 }
 
 const left = "\x1b[D"
