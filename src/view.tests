@@ -276,6 +276,22 @@ test "a session ends with the pace that was sustained, and the letters that need
   expect scout.session.has_quit()
 }
 
+test "the report draws each letter that needs work above its name" {
+  var scout = Scout.practicing(fastest)
+  _ = scout.watch()
+  _ = scout.press("\r{escape}")
+  frame = scout.look()
+  lines = frame.text().lines()
+
+  // GAFFE was missed, and F twice.
+  expect lines[4].trim() == "Letters to work on: F A E G"
+  names = lines[19].words().list()
+  expect names == ["F", "A", "E", "G"]
+  for at, name in names {
+    expect reader.read_pose(frame, Area { left: 20 * at, top: 10, columns: 20, rows: 9 }) == name
+  }
+}
+
 test "two clean words aren't a pace, and the word that was under way isn't a miss" {
   var scout = Scout.practicing(fastest)
   scout.read_words(2)
@@ -295,6 +311,25 @@ test "the menu starts on the first seven letters, and chooses the letters and th
   expect scout.press(right.repeat(30) + left + "\r").starts_with("Word 1  200 letters a minute")
   scout.read_words(1)
   expect scout.press(escape).contains("using 21 letters")
+}
+
+test "the letters that the menu lists are the ones on the chart, and the only ones sent" {
+  lesson = each(0..5)
+  var scout = Scout.new()
+  menu = scout.press(down.repeat(lesson) + right.repeat(20))
+  rows = menu.lines().filter(line => line.contains(" letters: "))[..lesson + 1]
+  listed = Set.of(rows.flat_map(row => row.char_list().filter(char => char is 'A'..='Z')))
+  chart = scout.press("\r?")
+    .lines()[1..23]
+    .flat_map(line => line.char_list().last_items(max(line.char_count() - 44, 0)))
+  expect Set.of(chart.filter(char => char is 'A'..='Z')) == listed
+
+  _ = scout.press("?")
+  for _ in 0..6 {
+    word = scout.watch()
+    expect word == scout.word() and word.char_list().all(char => listed.has(char))
+    _ = scout.press("{word}\r\r")
+  }
 }
 
 test "the next session starts afresh, at the pace that was sustained" {
