@@ -54,17 +54,7 @@ proof fn right_answer_has_no_slips(word: [Letter], answer: [Letter?], i: Int, j:
   claim if letters_in(answer[j..]) == word[i..] { fewest_slips(word, answer, i, j) == 0 }
 
   if j < answer.size {
-    prove answer[j..] == [answer[j]] + answer[j + 1..]
-    prove letters_in(answer[j..]) == letters_in([answer[j]]) + letters_in(answer[j + 1..])
     right_answer_has_no_slips(word, answer, i, j + 1)
     if i < word.size { right_answer_has_no_slips(word, answer, i + 1, j + 1) }
-  }
-}
-
-pub proof fn only_sent_letters_are_blamed(marks: [Mark], word: [Letter], letter: Letter) {
-  require marks.filter_map(each => each.sent()) == word
-
-  claim if marks.count(each => each.blames(letter)) > 0 {
-    word.has(letter) and mistakes_in(marks) > 0
   }
 }

@@ -142,8 +142,6 @@ pub fn Practice.check(edit self) {
   grade = marking.grade(@word, @answer)
   prove every letter: Letter {
     if marks.count(mark => mark.blames(letter)) > 0 { @word.has(letter) and not @is_right() }
-  } by {
-    marking.only_sent_letters_are_blamed(marks, @word, letter)
   }
 
   @tally = @tally.after(marks)

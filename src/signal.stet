@@ -68,12 +68,10 @@ fn cues_for(word: [Letter], pace: Pace) -> List<Cue> {
   pause = Cue { letter: none, swing, hold: max(swing, shortest_hold) }
   var cues: List<Cue> = [Cue { letter: none, swing: 0, hold: lead_in }]
   for at, letter in word {
-    invariant cues.size > 0
     invariant cues[cues.size - 1].letter == if at > 0 { word[at - 1] } else { none }
     invariant every i in 1..cues.size { cues[i - 1].letter != cues[i].letter }
     invariant cues.size == 1 + at + range_list(1, max(at, 1)).count(i => word[i - 1] == word[i])
     invariant cues.filter_map(cue => cue.letter) == word[..at]
-    invariant is_paced(cues, pace)
 
     if at > 0 and word[at - 1] == letter { cues.push(pause) }
     cues.push(Cue { letter, swing, hold: frames - swing })

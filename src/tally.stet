@@ -90,19 +90,7 @@ pub fn Tally.after(self, marks: [Mark]) -> Tally {
   }
 
   var tally = copy self
-  for at, mark in marks {
-    invariant every letter: Letter {
-      tally.of(letter).missed == @of(letter).missed + marks[..at].count(each => each.blames(letter))
-    }
-
-    invariant every letter: Letter {
-      if tally.of(letter).trouble > @of(letter).trouble {
-        marks[..at].any(each => each.casts_doubt_on(letter))
-      }
-    }
-
-    tally.add(mark)
-  }
+  for mark in marks { tally.add(mark) }
 
   tally
 }
