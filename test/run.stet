@@ -37,6 +37,15 @@ fn main() {
   wait_for(terminal, edit screen, "Take your time")
   terminal.add("jqjqjqj\r".bytes)
   wait_for(terminal, edit screen, "Easing off to 200")
+
+  // Take no output for longer than any word lasts. The rest of the word has to be sent afterward.
+  terminal.add("?\r".bytes)
+  wait_for(terminal, edit screen, "Word 2")
+  _ = tasks.sleep(5s)
+  resumed = Clock.monotonic()
+  wait_for(terminal, edit screen, "Take your time")
+  if Clock.monotonic() - resumed < 300ms { panic("the word went on while it couldn't be seen") }
+
   terminal.add("\x1b".bytes)
   wait_for(terminal, edit screen, "Letters to work on")
 
