@@ -63,6 +63,9 @@ pub fn Practice.tick(edit self, now: Duration) {
   claim identical(self, Practice { ..old self, signal: @signal })
   claim if (old @signal).is_finished() { identical(self, old self) }
 
+  // It never plays extra frames to catch up.
+  claim @signal == (old @signal).after_tick(now)
+
   @signal.tick(now)
 }
 

@@ -167,6 +167,13 @@ pub fn Signal.tick(edit self, now: Duration) {
   if @frame >= cue.swing + cue.hold { (@at, @frame) = (@at + 1, 0) }
 }
 
+// This lets a caller claim that it ticks exactly once.
+pub fn Signal.after_tick(self, now: Duration) -> Signal {
+  var next = copy self
+  next.tick(now)
+  next
+}
+
 // Whether the flags have reached the last letter, so that there's nothing more to see.
 pub fn Signal.has_shown_word(self) -> Bool {
   claim result == every index in 0..@cues.size {
