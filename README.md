@@ -28,19 +28,39 @@ The flags dip to the rest position between doubled letters.
 **Your sustained pace** is the fastest at which you read three words in a row perfectly, each at that pace or faster. You also need three such words for each one that you missed at that pace.
 
 ## What's proved
+The proofs cover a session, from the choices on the menu to the pose to draw, the marks and the pace. They stop short of the screen, the keyboard and the clock, and cover only calls that return.
+
+**What you're sent**
 - No two letters have the same flag positions, and none has the rest position.
-- The poses that are planned for a word are its letters in order, with rests. Each differs from the one before it, so doubled letters are separate, and each is held for at least 120 ms of frames. No letter is planned more time than its pace allows. Playing the plan moves one frame at a time, however late the frame is.
+- The word that's sent is the one that's checked, and it's sent at the pace that's recorded. Each letter gets the time that the pace says, rounded down to a 20 ms frame.
+- The poses are the word's letters in order, with a rest at each end and between doubled letters. Each differs from the one before it, and stands still for at least 120 ms of frames. A word moves on one frame at a time, however late the frame is.
+- You're sent only the letters of the lesson that you chose. Which letters a lesson has is only tested.
+
+**Your pace**
+- A word can be checked once the flags have reached its last letter and no sooner, and it's recorded at most once. It's clean just if the letters typed were exactly the word.
+- A clean word is recorded unless its frames took over a tenth too long to reach the last letter, by the times that the session is given. One that's held up like that leaves the pace alone. A missed word is always recorded.
 - The sustained pace is exactly the one described above, for the words that were recorded. Take any one word away, and two others were still read perfectly at that pace or faster.
-- A word is recorded as clean only if the letters typed were exactly the word. Time passing moves the flags and nothing else in a session, and changes nothing once they're down.
-- Checking a wrong answer never raises the pace, and checking a right one never lowers it.
-- A lesson's list of words uses only that lesson's letters.
+- Checking a wrong answer never raises the pace, and checking a right one never lowers it. Typing, waiting, the chart and going on to the next word don't change it.
+- Typing or erasing a key later leaves the session just the same. Once Enter works, pressing it later gives the same marks, pace and letters to work on.
+
+**What you're blamed for**
+- The marks account for every letter that was sent or typed, in order, and a mark is a mistake only where the two differ.
+- A right answer has no mistakes. One without blanks has at most four for every three wrong, missing or added keys, so one or two slips are never made into more. Blame in a wrong answer that has blanks is only tested to be that fair.
+- A letter counts as missed only when the marks blame it, so only when it was in a word that you misread. Only a letter that you missed, or typed in another's place, gains trouble.
+- The letters to work on are exactly those that were missed and still have trouble left.
 
 ## What's only tested
-- That the poses are the standard ones, and not mirrored. The tests read the figure and the chart off the screen, and compare them with a separate description of the alphabet.
-- That the screen shows each planned pose, and that the report shows the pace that was worked out.
-- Which letters each lesson has, and that words are drawn from its list.
-- Which letters are blamed for a wrong answer, and that those come up more often.
-- Noticing a word that the terminal held up, and how quickly the pace settles on a scout's limit.
-- The keys and the layout. A script also plays a session through the built program.
+- That the poses are the standard ones, and not mirrored. The tests read the figure, the chart, the mistakes and the report off the screen, and compare them with a separate description of the alphabet.
+- That the screen shows each pose. Every doubled letter in the word list is read off it at top speed in five windows, and one is read at every pace.
+- That the screen gives a session one tick for each frame, with the right time, whatever is typed meanwhile.
+- That a word waits while the window is too small, or the terminal takes no output. What the system or a connection has already buffered can't be held back, so a letter or more may still flash by when a stall ends.
+- That the report names the pace and the letters that were worked out.
+- Which letters each lesson has, and that the menu and the chart show those.
+- Which of several possible letters is blamed, how quickly trouble is worked off, and that each troublesome letter comes up more often.
+- How quickly the pace settles on a scout's limit.
+- The keys and the layout. A script also plays a session through the built program, and stalls its terminal.
+
+## What's checked as it runs
+Indexes, arithmetic and ranges that the compiler couldn't prove are checked each time, as is the deck's having a word to draw. Nothing proves that those checks never fail. If one does during a key or a frame, that event is undone and the last row says so.
 
 NOTES.md has the smaller rules. In src/, practice.stet runs a session, and the files named `view` draw the screens.
