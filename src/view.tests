@@ -413,3 +413,11 @@ test "the chart narrows to leave room for the signaler" {
   screen = scout.press("?")
   expect screen.contains("──B") and screen.contains("Type as you read")
 }
+
+test "a letter that's looked up and typed while the chart covers the signaler is kept" {
+  var scout = Scout.sent_word(:usual, fastest, _ => true)
+  scout.session.resize((70, 24))
+  screen = scout.press("a?bc")
+  expect scout.press("?").lines()[22].trim() == "A B C"
+  expect screen.contains("──R──") and screen.lines()[22].trim() == "A B C"
+}
