@@ -421,3 +421,17 @@ test "a letter that's looked up and typed while the chart covers the signaler is
   expect scout.press("?").lines()[22].trim() == "A B C"
   expect screen.contains("──R──") and screen.lines()[22].trim() == "A B C"
 }
+
+test "every key reaches the answer, in any window, with the chart open or closed" {
+  (lesson, has_chart) = (each(Lesson.first, Lesson.whole), each(false, true))
+  app = App { ..App.new(1), lesson, screen: :practice(Practice.new(lesson, fastest, 1)) }
+  for columns in 1..100 by 7 {
+    for rows in 1..30 by 3 {
+      var scout = Scout { app, session: ui.Session.new((columns, rows)) }
+      if has_chart { _ = scout.press("?") }
+      _ = scout.press("aQ x\x7fz")
+      :practice(practice) = scout.app.screen else panic("the session ended")
+      expect practice.answer == [some(:a), some(:q), none, some(:z)]
+    }
+  }
+}
