@@ -32,7 +32,7 @@ pub fn show(edit practice: Practice, edit shown_mistake: Size) {
     }
   } else {
     show_signal(edit practice)
-    read_keys(edit practice)
+    if ui.is_pressed(:enter, help: "check") { practice.check() }
   }
 }
 
@@ -53,7 +53,7 @@ fn show_signal(edit practice: Practice) {
 }
 
 // Nothing here gives away how long the word is, or whether a letter is right.
-fn answer_line(practice: Practice, columns: Int) {
+pub fn answer_line(practice: Practice, columns: Int) {
   if practice.answer.is_empty() {
     hint = if practice.signal.is_finished() {
       "Type the word. Take your time."
@@ -68,8 +68,7 @@ fn answer_line(practice: Practice, columns: Int) {
   ui.label(keys.join(" "), style: strong, align: :center)
 }
 
-fn read_keys(edit practice: Practice) {
-  if ui.is_pressed(:enter, help: "check") { practice.check() }
+pub fn read_answer(edit practice: Practice) {
   if ui.is_pressed(:char(' '), help: "don't know") { practice.type_key(none) }
   if ui.is_pressed(:backspace, help: "erase") { practice.erase_key() }
   ui.on_event(event => {

@@ -14,6 +14,11 @@ pub fn show(edit app: App) {
   if app.screen is :practice(practice) { practice_view.status_line(practice) }
   ui.with_size((columns, rows) => show_with_chart(edit app, columns, rows))
 
+  // This is outside the layout, so that no key is lost when the chart covers the signaler.
+  if edit app.screen is :practice(practice) and practice.verdict is none {
+    practice_view.read_answer(edit practice)
+  }
+
   chart_help = if app.is_chart_open { "hide chart" } else { "chart" }
   if ui.is_pressed(:char('?'), help: chart_help) { app.toggle_chart() }
   if app.screen is :practice(_) {
@@ -43,6 +48,13 @@ fn show_with_chart(edit app: App, columns: Int, rows: Int) {
       ui.canvas(width: :fixed(chart_width), (edit frame) => chart.draw(edit frame, letters))
     }
   })
+
+  // A chart that covers the screen has the answer below it, if it can spare the row.
+  if chart_width == columns and app.screen is :practice(practice) and practice.verdict is none {
+    if chart.columns_needed(letters.size, rows - 1) is some(needed) and needed <= columns {
+      practice_view.answer_line(practice, columns)
+    }
+  }
 }
 
 fn ask_for_room() {
