@@ -435,3 +435,9 @@ test "every key reaches the answer, in any window, with the chart open or closed
     }
   }
 }
+
+test "Backspace erases, whichever of its two codes the terminal sends" {
+  var scout = Scout.practicing(15)
+  backspace = each("\x7f", "\x08")
+  expect scout.press("abx{backspace}c").lines()[22].trim() == "A B C"
+}
