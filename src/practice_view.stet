@@ -71,6 +71,10 @@ pub fn answer_line(practice: Practice, columns: Int) {
 pub fn read_answer(edit practice: Practice) {
   if ui.is_pressed(:char(' '), help: "don't know") { practice.type_key(none) }
   if ui.is_pressed(:backspace, help: "erase") { practice.erase_key() }
+
+  // Some terminals send Ctrl-H for Backspace.
+  if ui.is_pressed(:char('h'), mods: :ctrl) { practice.erase_key() }
+
   ui.on_event(event => {
     :key(:char(char), :plain) = event else return false
     practice.type_key(Letter.from_char(char) else return false)
