@@ -28,6 +28,11 @@ test "a blank says which letter was missed, and a spare one is ignored" {
   expect mistakes("tub", "_tub_") == []
 }
 
+test "a blank isn't passed over to credit the wrong letter beside it" {
+  expect mistakes("aid", "a_i") == [:skipped(:i), :mistaken(:d, :i)]
+  expect mistakes("bake", "bae_") == [:mistaken(:k, :e), :skipped(:e)]
+}
+
 test "a word is lost if more than half of it is wrong" {
   grades =
     ["camp", "camp_", "cam", "ca", "c", "camps"].map(keys => grade(spell("camp"), answer_of(keys)))
