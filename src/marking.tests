@@ -97,3 +97,24 @@ fn expect_fair_blame(word: [Letter], answer: [Letter?]) {
     expect blamed.count(other => other == letter) <= wrong.count(other => other == letter)
   }
 }
+
+test "any word with any blanks and one wrong letter is marked key by key" {
+  set_time_limit(120s)
+  word = each(Lesson.whole.words())
+  for blanks in 0..(1 << word.size) {
+    var known: Answer = word.map(letter => some(letter))
+    for at in 0..word.size {
+      if ((blanks >> at) & 1) == 1 { known[at] = none }
+    }
+
+    for wrong, key in known {
+      if key is none { continue }
+      for typed in Letter.all {
+        var answer = copy known
+        answer[wrong] = typed
+        pairs = mark(word, answer).map(found => (found.sent(), found.typed()))
+        expect pairs == List.filled_by(word.size, at => (some(word[at]), answer[at]))
+      }
+    }
+  }
+}
