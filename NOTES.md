@@ -21,6 +21,7 @@
 - A clean word whose flags took over a tenth longer to reach its last letter than the pace says, as on a stalled terminal, doesn't count toward the pace or change it. A missed one counts as usual. A stall after that is ignored, so that it never matters when Enter is pressed.
 - A word waits while the window is too small for the signaler, the chart covers the signaler, or the terminal isn't taking output. That can hold it up.
 - Letters, blanks and Backspace still work while the chart covers the signaler. Enter doesn't.
+- An answer that has a key for each letter, and at most one wrong letter, is marked key by key, however many blanks it has. Others are lined up in the likeliest way.
 - A blank that stands for no letter isn't a mistake. A letter that wasn't sent is, but it isn't held against any letter.
 - A missed letter needs work until it's been read rightly four times for each miss, and two for each time it was typed in another's place, up to twelve in all. Both letters of a mix-up are sent more often, if they're in the lesson.
 - The same word is never sent twice running. Fresh words come first, and after that, one with a letter that needs work comes back sooner.

@@ -54,9 +54,14 @@ fn are_similar(one: Letter, other: Letter) -> Bool {
 }
 
 // How unlikely each kind of mistake is.
-const blank_cost = 1
 const similar_cost = 3
 const usual_cost = 4
+
+// If there's a key for each letter, a blank is taken at its word. If that cost anything, passing
+// over it would be a cheap way to turn a wrong letter beside it into a right one.
+fn cost_of_blank(word: [Letter], answer: [Letter?]) -> Int {
+  if answer.size == word.size { 0 } else { 1 }
+}
 
 // One way to account for the next letter that was sent, the next key that was typed, or both.
 data Step { mark: Mark?, letters: Size, keys: Size, cost: Int }
@@ -73,7 +78,7 @@ spec fn Step.fits(self, word: [Letter], answer: [Letter?]) -> Bool {
   }
 }
 
-fn pair(sent: Letter, key: Letter?) -> Step {
+fn pair(sent: Letter, key: Letter?, blank_cost: Int) -> Step {
   typed = key else return Step { mark: :skipped(sent), letters: 1, keys: 1, cost: blank_cost }
   if typed == sent {
     return Step { mark: :right(sent), letters: 1, keys: 1, cost: 0 }
@@ -84,12 +89,15 @@ fn pair(sent: Letter, key: Letter?) -> Step {
 }
 
 // A blank that stands for no letter isn't a mistake.
-fn first_steps(word: [Letter], answer: [Letter?]) -> List<Step> {
+fn first_steps(word: [Letter], answer: [Letter?], blank_cost: Int) -> List<Step> {
   claim every step in result { step.fits(word, answer) }
   claim result.is_empty() == (word.is_empty() and answer.is_empty())
 
   var steps = List<Step>()
-  if not word.is_empty() and not answer.is_empty() { steps.push(pair(word[0], answer[0])) }
+  if not word.is_empty() and not answer.is_empty() {
+    steps.push(pair(word[0], answer[0], blank_cost))
+  }
+
   if word.first() is some(sent) {
     steps.push(Step { mark: :skipped(sent), letters: 1, keys: 0, cost: usual_cost })
   }
@@ -155,8 +163,9 @@ pub fn mark(word: [Letter], answer: [Letter?]) -> List<Mark> {
     invariant marks.filter_map(each => each.sent()) == word[..letters]
     invariant marks.filter_map(each => each.typed()) == letters_in(answer[..keys])
     invariant every each in marks { each.is_mistake() == (each.sent() != each.typed()) }
-    invariant mistakes_in(marks) + least_cost(word, answer, letters, keys)
-      <= least_cost(word, answer, 0, 0)
+    invariant (answer.size == word.size and answer.has(none))
+      or mistakes_in(marks) + least_cost(word, answer, letters, keys)
+        <= least_cost(word, answer, 0, 0)
     invariant answer.has(none)
       or 3 * mistakes_in(marks) + least_cost(word, answer, letters, keys)
         <= least_cost(word, answer, 0, 0)
@@ -167,10 +176,11 @@ pub fn mark(word: [Letter], answer: [Letter?]) -> List<Mark> {
 
   proof cost_follows_slips(word, answer, 0, 0)
   proof right_answer_has_no_slips(word, answer, 0, 0)
+  proof blanks_are_not_letters(answer)
   marks
 }
 
-// Returns none at the end of both the word and the answer.
+// Returns none at the end of both the word and the answer. In a tie, the key goes with the letter.
 fn best_step(word: [Letter], answer: [Letter?], costs: [List<Int>], i: Int, j: Int) -> Step? {
   claim if result is some(step) {
     step.fits(word[i..], answer[j..])
@@ -179,7 +189,7 @@ fn best_step(word: [Letter], answer: [Letter?], costs: [List<Int>], i: Int, j: I
   }
 
   claim if result is some(step) and step.mark is some(mark) and mark.is_mistake() {
-    step.cost >= if step.keys == 1 and answer[j] is none { 1 } else { 3 }
+    step.cost >= if step.keys == 1 and answer[j] is none { cost_of_blank(word, answer) } else { 3 }
   }
 
   claim if result is some(step) { step.cost >= 0 }
@@ -192,7 +202,7 @@ fn best_step(word: [Letter], answer: [Letter?], costs: [List<Int>], i: Int, j: I
     }
   }
 
-  steps = first_steps(word[i..], answer[j..])
+  steps = first_steps(word[i..], answer[j..], cost_of_blank(word, answer))
   steps.min_by(step => step.cost + costs[i + step.letters][j + step.keys])
 }
 

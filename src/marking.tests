@@ -26,6 +26,8 @@ test "a wrong letter goes with the pose that it's most like" {
 test "a blank says which letter was missed, and a spare one is ignored" {
   expect mistakes("tub", "tf_") == [:mistaken(:u, :f), :skipped(:b)]
   expect mistakes("tub", "_tub_") == []
+  expect mistakes("cab", "c_z_b") == [:mistaken(:a, :z)]
+  expect mistakes("camp", "capa_") == [:mistaken(:m, :p), :mistaken(:p, :a)]
 }
 
 test "a blank isn't passed over to credit the wrong letter beside it" {

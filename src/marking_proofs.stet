@@ -14,7 +14,8 @@ spec fn least_cost(word: [Letter], answer: [Letter?], i: Int, j: Int) -> Int {
   added = least_cost(word, answer, i, j + 1) + if answer[j] is none { 0 } else { usual_cost }
   if i == word.size { return added }
   missing = least_cost(word, answer, i + 1, j) + usual_cost
-  paired = least_cost(word, answer, i + 1, j + 1) + pair(word[i], answer[j]).cost
+  paired = least_cost(word, answer, i + 1, j + 1)
+    + pair(word[i], answer[j], cost_of_blank(word, answer)).cost
   min(paired, min(missing, added))
 }
 
@@ -57,4 +58,10 @@ proof fn right_answer_has_no_slips(word: [Letter], answer: [Letter?], i: Int, j:
     right_answer_has_no_slips(word, answer, i, j + 1)
     if i < word.size { right_answer_has_no_slips(word, answer, i + 1, j + 1) }
   }
+}
+
+proof fn blanks_are_not_letters(answer: [Letter?]) {
+  claim letters_in(answer).size <= answer.size - if answer.has(none) { 1 } else { 0 }
+
+  if not answer.is_empty() { blanks_are_not_letters(answer[..answer.size - 1]) }
 }
