@@ -49,10 +49,11 @@ test "it says so if there's no terminal" {
 // What the terminal took, and when.
 type Film { draws: List<(MonotonicTime, Text)> = [] }
 
-shared port Camera = Film { record, all }
+shared port Camera = Film { record, all, last_time }
 
 fn Film.record(edit self, time: MonotonicTime, text: Str) { @draws.push((time, text)) }
 fn Film.all(self) -> List<(MonotonicTime, Text)> { @draws }
+fn Film.last_time(self) -> MonotonicTime? { @draws.last()?.0 }
 
 // An 80 by 24 terminal that takes no output for a while.
 type StallingScreen { stops: MonotonicTime, resumes: MonotonicTime }
@@ -99,4 +100,55 @@ test "the word waits for a terminal that stops taking output" with Camera = Film
   })
 
   expect letters_seen(Camera.all()) == capitals(practice.word)
+}
+
+// A connection that accepts any amount of output at once, as ssh does, and delivers it later. Its
+// stall is timed from the start of the word.
+data Link {
+  one_way: Duration = 1ms,
+  bytes_per_ms: Int = 10_000,
+  stops: Duration = 0s,
+  stall: Duration = 0s,
+}
+
+// An 80 by 24 terminal at the far end of a link.
+type RemoteScreen { link: Link, start: MonotonicTime }
+
+RemoteScreen is ScreenIo {
+  forward is_full_screen, hold, release, write, read, wait_for_resize, suspend
+
+  fn size(self) -> (Int, Int) { (80, 24) }
+  fn palette(self) -> colors.ColorSupport { :ansi256 }
+
+  fn draw(self, text: Str) -> ScreenIo.draw {
+    now = Clock.monotonic()
+    var arrives = max(now + @link.one_way, Camera.last_time() else now)
+    arrives += Duration.from_ms(text.size / @link.bytes_per_ms)
+    stops = @start + @link.stops
+    if arrives >= stops { arrives = max(arrives, stops + @link.stall) }
+    Camera.record(arrives, text)
+
+    var pane = tui.Pane.new(80, 24, 0)
+    replies = pane.push(text.bytes)
+    if not replies.is_empty() { Stdin.after(arrives - now + @link.one_way, replies) }
+    :done
+  }
+}
+
+// Sends the word over the link, and returns the session as it is two minutes later.
+fn send_over(link: Link, practice: Practice) -> Practice {
+  run_as_written()
+  var app = App { ..App.new(1), screen: :practice(practice) }
+  Stdin.after(2m, "\x03")
+  _ = terminal.full_screen(time_to_stop, screen => with ScreenIo = screen.io() {
+    with ScreenIo = RemoteScreen { link, start: Clock.monotonic() } { run_view(edit app) }
+  })
+
+  :practice(sent) = app.screen else panic("the session ended")
+  sent
+}
+
+test "the word waits for a connection that stalls but keeps taking output" with Camera = Film {} {
+  sent = send_over(Link { stops: 500ms, stall: 5s }, Practice.new(:first, fastest, 1))
+  expect letters_seen(Camera.all()) == capitals(sent.word)
 }
