@@ -6,7 +6,7 @@ import tasks
 import unix { FakeTerminal }
 import extra/tui
 import ./alphabet { capitals }
-import ./pace { fastest }
+import ./pace { fastest, per_minute, usual_start }
 import ./practice { Practice }
 import ./reader { Area }
 
@@ -72,13 +72,15 @@ StallingScreen is ScreenIo {
   }
 }
 
-// Returns the letters that stood on the screen for a tenth of a second or more.
-fn letters_seen(draws: [(MonotonicTime, Text)]) -> Text {
+// Returns the letters that stood on the screen for this long. A dip takes a tenth of a second to
+// see.
+fn letters_seen(draws: [(MonotonicTime, Text)], hold: Duration = 100ms) -> Text {
   var pane = tui.Pane.new(80, 24, 0), seen = "", last = ""
   for at, (time, text) in draws[..draws.size - 1] {
     _ = pane.push(text.bytes)
     pose = reader.read_pose(pane.frame(0), Area { left: 0, top: 1, columns: 80, rows: 21 })
-    if draws[at + 1].0 - time >= 100ms and pose != last {
+    needed = if pose == "_" { 100ms } else { hold }
+    if draws[at + 1].0 - time >= needed and pose != last {
       seen += pose
       last = pose
     }
@@ -151,4 +153,36 @@ fn send_over(link: Link, practice: Practice) -> Practice {
 test "the word waits for a connection that stalls but keeps taking output" with Camera = Film {} {
   sent = send_over(Link { stops: 500ms, stall: 5s }, Practice.new(:first, fastest, 1))
   expect letters_seen(Camera.all()) == capitals(sent.word)
+}
+
+// A stall can freeze a swing in another letter's pose, so more than the word may be seen.
+fn expect_each_letter_was_held(sent: Practice) {
+  hold = 30s / per_minute(sent.pace)
+  seen = letters_seen(Camera.all(), hold)
+  var unseen = capitals(sent.word)
+  for letter in seen.chars { unseen = unseen.trim_prefix("{letter}") }
+  expect unseen == ""
+}
+
+test "each letter and dip is held on the screen, whenever a link stalls" with Camera = Film {} {
+  set_time_limit(120s)
+  (pace, one_way) = each((fastest, 1ms), (fastest, 20ms), (usual_start, 100ms))
+
+  // These go through the whole word, and fall on different frames of each letter.
+  stops = 900ms + 17s * each(0..22) / per_minute(pace)
+  link = Link { one_way, stops, stall: each(300ms, 10s) }
+  expect_each_letter_was_held(send_over(link, Practice.new(:first, pace, 1)))
+}
+
+test "a word counts over a distant link, but not over one too slow for it" with Camera = Film {} {
+  (link, is_too_slow) = each(
+    (Link {}, false),
+    (Link { one_way: 300ms }, false),
+    (Link { bytes_per_ms: 11 }, true),
+    (Link { bytes_per_ms: 30, one_way: 10ms }, true),
+  )
+
+  sent = send_over(link, Practice.new(:first, fastest, 1))
+  expect sent.signal.is_finished() and sent.signal.was_held_up() == is_too_slow
+  expect_each_letter_was_held(sent)
 }
