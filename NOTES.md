@@ -19,7 +19,8 @@
 - The dip between doubled letters takes time of its own, which isn't counted in the pace.
 - The word's length isn't shown, and Enter does nothing until the flags reach the last letter. A word can't be replayed or passed over, but an empty answer can be checked, and misses every letter.
 - A clean word whose flags took over a tenth longer to reach its last letter than the pace says, as on a stalled terminal, doesn't count toward the pace or change it. A missed one counts as usual. A stall after that is ignored, so that it never matters when Enter is pressed.
-- A word waits while the window is too small for the signaler, the chart covers the signaler, or the terminal isn't taking output. That can hold it up.
+- A word waits while the window is too small for the signaler, the chart covers the signaler, or the terminal is behind. That can hold it up.
+- A terminal is behind while it takes no output, or confirms a draw over 50 ms later than it usually does. A confirmation is given up for lost after 30 seconds. Quitting and Ctrl-Z wait up to a second for the last ones.
 - Letters, blanks and Backspace still work while the chart covers the signaler. Enter doesn't.
 - An answer that has a key for each letter, and at most one wrong letter, is marked key by key, however many blanks it has. Others are lined up in the likeliest way.
 - A blank that stands for no letter isn't a mistake. A letter that wasn't sent is, but it isn't held against any letter.

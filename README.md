@@ -53,7 +53,7 @@ The proofs cover a session, from the choices on the menu to the pose to draw, th
 - That the poses are the standard ones, and not mirrored. The tests read the figure, the chart, the mistakes and the report off the screen, and compare them with a separate description of the alphabet.
 - That the screen shows each pose. Every doubled letter in the word list is read off it at top speed in five windows, and one is read at every pace.
 - That the screen gives a session one tick for each frame, with the right time, whatever is typed meanwhile.
-- That a word waits while the window is too small, or the terminal takes no output. What the system or a connection has already buffered can't be held back, so a letter or more may still flash by when a stall ends.
+- That a word waits while the window is too small, or the terminal is behind, as on a stalled or slow connection. That relies on the terminal's confirming each draw. Letters may still flash by after a stall if it doesn't, if something such as tmux or mosh answers for it, if the stall lasts over 30 seconds, or if the round trip takes longer than a pose is held.
 - That the report names the pace and the letters that were worked out.
 - Which letters each lesson has, and that the menu and the chart show those.
 - Which of several possible letters is blamed, how quickly trouble is worked off, and that each troublesome letter comes up more often.

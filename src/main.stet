@@ -20,11 +20,14 @@ const time_to_stop = 5s
 const screen_options = ui.Options { uses_mouse: false, uses_alt: false }
 
 fn run_view(edit app: App) -> ui.Ending {
-  with ScreenIo = WatchedScreen {} {
+  ending = with ScreenIo = WatchedScreen {} {
     ui.run(edit app, screen_options, (edit draft, edit provider) => with ui.View = edit provider {
       view.show(edit draft)
     })
   }
+
+  output.settle()
+  ending
 }
 
 // Takes over the terminal, runs the view until it ends, and then puts the terminal back.

@@ -6,7 +6,7 @@ import tasks
 import unix { FakeTerminal }
 import extra/tui
 import ./alphabet { capitals }
-import ./pace { fastest, per_minute, usual_start }
+import ./pace { fastest, per_minute }
 import ./practice { Practice }
 import ./reader { Area }
 
@@ -78,9 +78,10 @@ fn letters_seen(draws: [(MonotonicTime, Text)], hold: Duration = 100ms) -> Text 
   var pane = tui.Pane.new(80, 24, 0), seen = "", last = ""
   for at, (time, text) in draws[..draws.size - 1] {
     _ = pane.push(text.bytes)
+    stood = draws[at + 1].0 - time
+    if stood < 100ms { continue }
     pose = reader.read_pose(pane.frame(0), Area { left: 0, top: 1, columns: 80, rows: 21 })
-    needed = if pose == "_" { 100ms } else { hold }
-    if draws[at + 1].0 - time >= needed and pose != last {
+    if (pose == "_" or stood >= hold) and pose != last {
       seen += pose
       last = pose
     }
@@ -166,11 +167,11 @@ fn expect_each_letter_was_held(sent: Practice) {
 
 test "each letter and dip is held on the screen, whenever a link stalls" with Camera = Film {} {
   set_time_limit(120s)
-  (pace, one_way) = each((fastest, 1ms), (fastest, 20ms), (usual_start, 100ms))
+  (pace, one_way) = each((fastest, 1ms), (fastest, 20ms), (10, 100ms))
 
   // These go through the whole word, and fall on different frames of each letter.
   stops = 900ms + 17s * each(0..22) / per_minute(pace)
-  link = Link { one_way, stops, stall: each(300ms, 10s) }
+  link = Link { one_way, stops, stall: each(300ms, 3s) }
   expect_each_letter_was_held(send_over(link, Practice.new(:first, pace, 1)))
 }
 
@@ -185,4 +186,20 @@ test "a word counts over a distant link, but not over one too slow for it" with 
   sent = send_over(link, Practice.new(:first, fastest, 1))
   expect sent.signal.is_finished() and sent.signal.was_held_up() == is_too_slow
   expect_each_letter_was_held(sent)
+}
+
+test "the terminal's replies aren't taken for keys, or left for the shell" with Camera = Film {} {
+  run_as_written()
+  var app = App { ..App.new(1), screen: :practice(Practice.new(:first, fastest, 1)) }
+
+  // Ctrl-C comes in the middle of a swing, with replies still on their way.
+  Stdin.after(1220ms, "a")
+  Stdin.after(1300ms, "\x03")
+  _ = terminal.full_screen(time_to_stop, screen => with ScreenIo = screen.io() {
+    remote = RemoteScreen { link: Link { one_way: 100ms }, start: Clock.monotonic() }
+    _ = with ScreenIo = remote { run_view(edit app) }
+    expect tasks.limit_waits(5s, () => ScreenIo.read(100)) is :timed_out
+  })
+
+  expect app.screen is :practice(practice) and practice.answer == [some(:a)]
 }

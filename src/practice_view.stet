@@ -44,7 +44,7 @@ fn show_signal(edit practice: Practice) {
     }
 
     is_frame_due = not practice.signal.is_finished() and ui.every("frame", frame_time)
-    if is_frame_due and not Output.is_behind() { practice.tick(ui.elapsed()) }
+    if is_frame_due and not Output.is_behind(Clock.monotonic()) { practice.tick(ui.elapsed()) }
 
     motion = practice.signal.motion()
     signaler(Arms.swinging(motion.from, motion.to, motion.progress))

@@ -9,7 +9,8 @@ import extra/tui
 fn wait_for(terminal: net.Conn, edit screen: tui.Pane, text: Str) {
   while not screen.frame(0).text().contains(text) {
     output = tasks.limit_waits(10s, () => terminal.next()) catch _ { none }
-    _ = screen.push(output else panic("it didn't show {text}, but {screen.frame(0).text()}"))
+    replies = screen.push(output else panic("it didn't show {text}, but {screen.frame(0).text()}"))
+    terminal.add(replies.bytes)
   }
 }
 
