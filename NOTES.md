@@ -3,6 +3,9 @@
 ## Open questions
 - Should a word that's read with the chart open count toward the reported pace? The spec doesn't say. It does count, and the report says for how many words the chart was open.
 - Should anything be kept from one session to the next? The spec speaks only of a session, so nothing is saved.
+- Should later misses at slower paces take a sustained pace away? They don't, so three clean words at 250 and then any number of misses in a row still report 250. Counting them would lower the pace of a scout who tires.
+- Should a missed word count if the terminal held it up? It does, since every letter was still shown. But a stall can freeze a swing where it looks like another letter, as B is on the way up to D. The alternative is to drop such a word.
+- Should a window that fits one signaler, but not two, show a mistake's poses in turn? Under 36 columns or about 14 rows, it names the letters and says that the window is too small.
 
 ## Rules that must always hold
 1. Every pose is the standard one, as I'd see it facing the signaler. It's never mirrored, in the figure or on the chart.

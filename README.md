@@ -25,7 +25,7 @@ It needs a UTF-8 terminal, and is at its best in color at 80 by 24 or larger. It
 
 The flags dip to the rest position between doubled letters.
 
-**Your sustained pace** is the fastest at which you read three words in a row perfectly, each at that pace or faster. You also need three such words for each one that you missed at that pace.
+**Your sustained pace** is the fastest at which you read three words in a row perfectly, each at that pace or faster. You also need three such words for each one that you missed at exactly that pace. Misses at other paces don't count against it, so it's your best stretch of the session, which may not be your latest.
 
 ## What's proved
 The proofs cover a session, from the choices on the menu to the pose to draw, the marks and the pace. They stop short of the screen, the keyboard and the clock, and cover only calls that return.
@@ -45,7 +45,7 @@ The proofs cover a session, from the choices on the menu to the pose to draw, th
 
 **What you're blamed for**
 - The marks account for every letter that was sent or typed, in order, and a mark is a mistake only where the two differ.
-- A right answer has no mistakes. One without blanks has at most four for every three wrong, missing or added keys, so one or two slips are never made into more. Blame in a wrong answer that has blanks is only tested to be that fair.
+- A right answer has no mistakes. One without blanks has at most four for every three wrong, missing or added keys, so one or two slips are never made into more. No such limit is proved for a wrong answer that has blanks.
 - A letter counts as missed only when the marks blame it, so only when it was in a word that you misread. Only a letter that you missed, or typed in another's place, gains trouble.
 - The letters to work on are exactly those that were missed and still have trouble left.
 
@@ -56,9 +56,10 @@ The proofs cover a session, from the choices on the menu to the pose to draw, th
 - That a word waits while the window is too small, or the terminal is behind, as on a stalled or slow connection. That relies on the terminal's confirming each draw. Letters may still flash by after a stall if it doesn't, if something such as tmux or mosh answers for it, if the stall lasts over 30 seconds, or if the round trip takes longer than a pose is held.
 - That the report names the pace and the letters that were worked out.
 - Which letters each lesson has, and that the menu and the chart show those.
+- That an answer with a key for each letter, any blanks and one wrong letter is marked key by key. Every such answer to every word is tried.
 - Which of several possible letters is blamed, how quickly trouble is worked off, and that each troublesome letter comes up more often.
 - How quickly the pace settles on a scout's limit.
-- The keys and the layout. A script also plays a session through the built program, and stalls its terminal.
+- The keys and the layout, and that no key of an answer is lost behind the chart. A script also plays a session through the built program, and stalls its terminal.
 
 ## What's checked as it runs
 Indexes, arithmetic and ranges that the compiler couldn't prove are checked each time, as is the deck's having a word to draw. Nothing proves that those checks never fail. If one does during a key or a frame, that event is undone and the last row says so.
