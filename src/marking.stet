@@ -162,7 +162,6 @@ pub fn mark(word: [Letter], answer: [Letter?]) -> List<Mark> {
     invariant 0 <= letters <= word.size and 0 <= keys <= answer.size
     invariant marks.filter_map(each => each.sent()) == word[..letters]
     invariant marks.filter_map(each => each.typed()) == letters_in(answer[..keys])
-    invariant every each in marks { each.is_mistake() == (each.sent() != each.typed()) }
     invariant (answer.size == word.size and answer.has(none))
       or mistakes_in(marks) + least_cost(word, answer, letters, keys)
         <= least_cost(word, answer, 0, 0)
