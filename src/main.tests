@@ -6,7 +6,7 @@ import tasks
 import unix { FakeTerminal }
 import extra/tui
 import ./alphabet { capitals }
-import ./pace { fastest, per_minute }
+import ./pace { Pace, fastest, per_minute }
 import ./practice { Practice }
 import ./reader { Area }
 
@@ -138,8 +138,8 @@ RemoteScreen is ScreenIo {
   }
 }
 
-// Sends the word over the link, and returns the session as it is two minutes later.
-fn send_over(link: Link, practice: Practice) -> Practice {
+// Runs the session over the link, and returns the app as it is two minutes later.
+fn run_over(link: Link, practice: Practice) -> App {
   run_as_written()
   var app = App { ..App.new(1), screen: :practice(practice) }
   Stdin.after(2m, "\x03")
@@ -147,7 +147,11 @@ fn send_over(link: Link, practice: Practice) -> Practice {
     with ScreenIo = RemoteScreen { link, start: Clock.monotonic() } { run_view(edit app) }
   })
 
-  :practice(sent) = app.screen else panic("the session ended")
+  app
+}
+
+fn send_over(link: Link, practice: Practice) -> Practice {
+  :practice(sent) = run_over(link, practice).screen else panic("the session ended")
   sent
 }
 
@@ -202,4 +206,40 @@ test "the terminal's replies aren't taken for keys, or left for the shell" with 
   })
 
   expect app.screen is :practice(practice) and practice.answer == [some(:a)]
+}
+
+// Returns a session on the first lesson that starts with this word.
+fn sending(word: Str, pace: Pace) -> Practice {
+  for seed in 0..10_000 {
+    practice = Practice.new(:first, pace, u64(seed))
+    if capitals(practice.word) == word { return practice }
+  }
+
+  panic("no such word was drawn")
+}
+
+fn screen_at(time: MonotonicTime) -> Text {
+  var pane = tui.Pane.new(80, 24, 0)
+  for (arrived, text) in Camera.all() {
+    if arrived <= time { _ = pane.push(text.bytes) }
+  }
+
+  pane.frame(0).text()
+}
+
+const at_60 = 10
+
+test "a scout who types what a stall showed isn't marked down" with Camera = Film {} {
+  start = Clock.monotonic()
+  Stdin.after(10s, "acafe\r")
+  Stdin.after(12s, "\r")
+  Stdin.after(14s, "\x1b")
+  app = run_over(Link { stops: 1110ms, stall: 1s }, sending("CAFE", at_60))
+  expect letters_seen(Camera.all(), 500ms).starts_with("ACAFE")
+
+  verdict = screen_at(start + 11s)
+  expect verdict.contains("It was CAFE. The word was held up, so it doesn't count.")
+  expect verdict.starts_with("Word 1  60 letters") and verdict.contains("You typed A")
+  expect screen_at(start + 13s).starts_with("Word 2  60 letters")
+  expect app.screen is :menu and app.last_report.is_empty()
 }
