@@ -26,6 +26,8 @@ pub type Practice {
   pub readonly words_with_chart: Int = 0,
   is_chart_open: Bool = false,
   has_chart_helped: Bool = false,
+  // Whether the chart or a small window hid the signaler before this word's last letter.
+  pub readonly was_hidden: Bool = false,
   // The pace of the word that's being sent, or of the next one once it's been checked.
   pub readonly pace: Pace,
   pub readonly word: Word,
@@ -44,7 +46,7 @@ pub type Practice {
   claim @readings.size <= @words_checked
 
 spec fn Practice.is_at_new_word(self) -> Bool {
-  @signal.is_at_start() and @answer.is_empty() and @verdict is none
+  @signal.is_at_start() and @answer.is_empty() and @verdict is none and not @was_hidden
 }
 
 pub fn Practice.new(lesson: Lesson, pace: Pace, seed: u64) -> Practice {
@@ -94,6 +96,15 @@ pub fn Practice.note_chart(edit self, is_open: Bool) {
 
   @is_chart_open = is_open
   if is_open { @has_chart_helped = true }
+}
+
+pub fn Practice.note_hidden(edit self) {
+  claim identical(self, Practice { ..old self, was_hidden: @was_hidden })
+
+  // Once Enter works it makes no difference, so that a scout can take their time with the chart.
+  claim @was_hidden == if @signal.has_shown_word() { old @was_hidden } else { true }
+
+  if not @signal.has_shown_word() { @was_hidden = true }
 }
 
 // A word that's guessed from its first letters, and cut short, wouldn't have been read at its pace.
@@ -172,6 +183,7 @@ pub fn Practice.next_word(edit self) {
   @answer = []
   @verdict = none
   @has_chart_helped = @is_chart_open
+  @was_hidden = false
 }
 
 // The next two functions are only here for their claims. Each puts a key off by one frame, however

@@ -40,6 +40,7 @@ fn show_signal(edit practice: Practice) {
   ui.with_size((columns, rows) => {
     // The word waits while it can't be seen, for lack of room or because the terminal is behind.
     if figure.rows_within(columns, rows - 1) < figure.min_rows {
+      note_hidden(edit practice)
       return ui.text("Make the window larger to see the signaler.", align: :center)
     }
 
@@ -50,6 +51,12 @@ fn show_signal(edit practice: Practice) {
     signaler(Arms.swinging(motion.from, motion.to, motion.progress))
     answer_line(practice, columns)
   })
+}
+
+// Call this in place of showing the signaler. A pass may be given a size that layout then corrects,
+// so this waits a moment, to be sure that the screen really was drawn that way.
+pub fn note_hidden(edit practice: Practice) {
+  if not practice.was_hidden and ui.after("hidden", 1ms) { practice.note_hidden() }
 }
 
 // Nothing here gives away how long the word is, or whether a letter is right.

@@ -36,8 +36,8 @@ fn show_with_chart(edit app: App, columns: Int, rows: Int) {
   letters = app.lesson.letters()
   var chart_width = 0
   if app.is_chart_open {
-    needed = chart.columns_needed(letters.size, rows) else return ask_for_room()
-    if needed > columns { return ask_for_room() }
+    needed = chart.columns_needed(letters.size, rows) else return ask_for_room(edit app)
+    if needed > columns { return ask_for_room(edit app) }
     chart_width = max(needed, min(columns * 9 / 20, columns - min_screen_width))
     if columns - chart_width < min_screen_width { chart_width = columns }
   }
@@ -49,15 +49,20 @@ fn show_with_chart(edit app: App, columns: Int, rows: Int) {
     }
   })
 
-  // A chart that covers the screen has the answer below it, if it can spare the row.
-  if chart_width == columns and app.screen is :practice(practice) and practice.verdict is none {
+  if chart_width == columns
+      and edit app.screen is :practice(practice)
+      and practice.verdict is none {
+    practice_view.note_hidden(edit practice)
+
+    // A chart that covers the screen has the answer below it, if it can spare the row.
     if chart.columns_needed(letters.size, rows - 1) is some(needed) and needed <= columns {
       practice_view.answer_line(practice, columns)
     }
   }
 }
 
-fn ask_for_room() {
+fn ask_for_room(edit app: App) {
+  if edit app.screen is :practice(practice) { practice_view.note_hidden(edit practice) }
   ui.text("Make the window larger to see the chart.", align: :center)
 }
 

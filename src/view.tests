@@ -190,10 +190,20 @@ test "a word that was held up says so" {
   expect scout.press("{word}\r").contains("doesn't count toward your pace")
 }
 
+// Whether the screen has stopped moving, a few frames from now.
+fn Scout.is_waiting(edit self) -> Bool {
+  for _ in 0..3 {
+    @session.advance(20ms)
+    _ = @look()
+  }
+
+  @session.next_timeout() is none
+}
+
 test "the word waits while the window is too small" {
   var scout = Scout.practicing(15)
   scout.session.resize((60, 10))
-  expect scout.press("").contains("Make the window larger") and scout.session.next_timeout() is none
+  expect scout.press("").contains("Make the window larger") and scout.is_waiting()
   scout.session.advance(1m)
   scout.session.resize((80, 24))
   word = scout.watch()
@@ -206,11 +216,44 @@ test "in any window, the word moves only while the signaler is on the screen" {
     var scout = Scout.practicing(15)
     scout.session.resize((columns, rows))
     screen = scout.press(if has_chart { "?" } else { "" })
-    if scout.session.next_timeout() is none {
+    if scout.is_waiting() {
       expect columns < 80 or rows < 24
     } else {
       figure_rows = screen.lines().count(line => ["▀", "▄", "█"].any(block => line.contains(block)))
       expect figure_rows >= 6 and not screen.contains("too small")
+    }
+  }
+}
+
+fn Scout.was_hidden(self) -> Bool {
+  :practice(practice) = @app.screen else panic("no session is under way")
+  practice.was_hidden
+}
+
+// Lets the word go by unseen, which is much quicker.
+fn Scout.skip_to_end(edit self) {
+  if edit @app.screen is :practice(practice) {
+    while not practice.signal.is_finished() { practice.tick(0s) }
+  }
+}
+
+test "in any window, a word is noted as hidden just if it has to wait there" {
+  (columns, has_chart) = (each(1..=90), each(false, true))
+  for rows in 1..=26 {
+    var scout = Scout.practicing(15)
+    _ = scout.press(if has_chart { "?" } else { "" })
+    scout.session.resize((columns, rows))
+    _ = scout.look()
+    is_waiting = scout.is_waiting()
+    expect scout.was_hidden() == is_waiting
+    if has_chart { continue }
+
+    // Each later word is judged afresh, even if no frame is drawn between the keys that start it.
+    for keys in ["\r\r", "\r\r", "{escape}\r\r"] {
+      scout.skip_to_end()
+      scout.session.send_keys(keys, uses_alt: false)
+      _ = scout.look()
+      expect scout.is_waiting() == is_waiting and scout.was_hidden() == is_waiting
     }
   }
 }
@@ -367,9 +410,9 @@ test "the word goes on beside the chart, and the report says how often that was 
 test "in a small window the chart covers the signaler, who waits" {
   var scout = Scout.practicing(15)
   scout.session.resize((40, 14))
-  expect scout.press("?").contains("──B") and scout.session.next_timeout() is none
+  expect scout.press("?").contains("──B") and scout.is_waiting()
   _ = scout.press("?")
-  expect scout.session.next_timeout() is not none
+  expect not scout.is_waiting()
 }
 
 type Action =
@@ -397,9 +440,7 @@ test "no keys or window sizes break the screen" (actions: List<Action>) {
         arrows = if is_vertical { [up, down] } else { [left, right] }
         scout.session.send_keys(arrows[if is_forward { 1 } else { 0 }])
       }
-      :wait => if edit scout.app.screen is :practice(practice) {
-        while not practice.signal.is_finished() { practice.tick(0s) }
-      }
+      :wait => scout.skip_to_end()
       :resize(columns, rows) => scout.session.resize((Int(columns) / 2, Int(rows) / 6))
     }
 
