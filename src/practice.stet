@@ -117,9 +117,14 @@ pub fn Practice.check(edit self) {
   claim @word == old @word and @answer == old @answer and @signal == old @signal
   claim if is_ready { @verdict is not none } else { identical(self, old self) }
 
-  // A whole word is recorded once, unless it was clean and held up. It's recorded at the pace at
+  // A miss of a word that the terminal alone held up is shown, and leaves no other trace.
+  spec is_excused =
+    (old @signal).was_held_up() and not (old @was_hidden) and not (old self).is_right()
+  claim if is_excused { identical(self, Practice { ..old self, verdict: @verdict }) }
+
+  // Any other word is recorded once, unless it was clean and held up. It's recorded at the pace at
   // which it was sent, and as clean only if it was typed exactly.
-  claim if is_ready and not (@is_right() and @signal.was_held_up()) {
+  claim if is_ready and not is_excused and not (@is_right() and @signal.was_held_up()) {
     @readings.size == (old @readings).size + 1
       and @readings[..@readings.size - 1] == old @readings
       and @readings[@readings.size - 1].pace == old @pace
@@ -128,9 +133,10 @@ pub fn Practice.check(edit self) {
     @readings == old @readings and @pace == old @pace
   }
 
-  // The scout gets no credit for a pace at which the word didn't really go by.
+  // The scout gets no credit for a pace at which the word didn't really go by, and no blame unless
+  // they hid it themselves.
   claim every reading in @readings[(old @readings).size..] {
-    if reading.grade == :clean {
+    if reading.grade == :clean or not @was_hidden {
       @signal.sends(@word, reading.pace) and @signal.kept_pace(@word, reading.pace)
     }
   }
@@ -138,9 +144,15 @@ pub fn Practice.check(edit self) {
   claim if @is_right() { @pace >= old @pace } else { @pace <= old @pace }
 
   // The marks that are shown are the ones that are tallied.
+  claim if is_ready { @verdict?.marks == marking.mark(@word, @answer) }
+  claim if is_ready and not is_excused {
+    @tally == (old @tally).after(marking.mark(@word, @answer))
+      and @words_checked == old @words_checked + 1
+  }
+
+  // The scout is told that a word counted just if it did.
   claim if is_ready {
-    @verdict?.marks == marking.mark(@word, @answer)
-      and @tally == (old @tally).after(marking.mark(@word, @answer))
+    @verdict?.is_counted == (@readings.size > (old @readings).size)
   }
 
   // A letter is never counted as missed unless it was in the word, and the word was misread.
