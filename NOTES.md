@@ -4,7 +4,6 @@
 - Should a word that's read with the chart open count toward the reported pace? The spec doesn't say. It does count, and the report says for how many words the chart was open.
 - Should anything be kept from one session to the next? The spec speaks only of a session, so nothing is saved.
 - Should later misses at slower paces take a sustained pace away? They don't, so three clean words at 250 and then any number of misses in a row still report 250. Counting them would lower the pace of a scout who tires.
-- Should a missed word count if the terminal held it up? It does, since every letter was still shown. But a stall can freeze a swing where it looks like another letter, as B is on the way up to D. The alternative is to drop such a word.
 - Should a window that fits one signaler, but not two, show a mistake's poses in turn? Under 36 columns or about 14 rows, it names the letters and says that the window is too small.
 
 ## Rules that must always hold
@@ -15,13 +14,15 @@
 5. A mistake never makes the signaler faster, and a clean reading never makes the signaler slower.
 6. I'm only blamed for letters that I got wrong, and those are the ones that come up more often.
 7. If I start with a few letters, I'm sent only those.
+8. A word that the terminal alone held up is never held against me, and never earns me a pace.
 
 ## Other rules
 - Until the first mistake, each clean word raises the pace one step. After a mistake, the next two steps take three clean words each, and then each clean word is a step again.
 - A mistake lowers the pace one step. A word that's more than half wrong, straight after another mistake, lowers it two.
 - The dip between doubled letters takes time of its own, which isn't counted in the pace.
 - The word's length isn't shown, and Enter does nothing until the flags reach the last letter. A word can't be replayed or passed over, but an empty answer can be checked, and misses every letter.
-- A clean word whose flags took over a tenth longer to reach its last letter than the pace says, as on a stalled terminal, doesn't count toward the pace or change it. A missed one counts as usual. A stall after that is ignored, so that it never matters when Enter is pressed.
+- A held-up word that's read rightly doesn't count toward the pace or change it, but it's in the report and the letters' records. One that's missed is treated like a word that Esc dropped, though it keeps its number on the top row.
+- That miss does count if the chart or a small window hid the signaler before the flags reached the last letter, even in the pause before the first. A stall or a look at the chart after that is ignored, so that it never matters when Enter is pressed.
 - A word waits while the window is too small for the signaler, the chart covers the signaler, or the terminal is behind. That can hold it up.
 - A terminal is behind while it takes no output, or confirms a draw over 50 ms later than it usually does. A confirmation is given up for lost after 30 seconds. Quitting and Ctrl-Z wait up to a second for the last ones.
 - Letters, blanks and Backspace still work while the chart covers the signaler. Enter doesn't.
@@ -29,6 +30,6 @@
 - A blank that stands for no letter isn't a mistake. A letter that wasn't sent is, but it isn't held against any letter.
 - A missed letter needs work until it's been read rightly four times for each miss, and two for each time it was typed in another's place, up to twelve in all. Both letters of a mix-up are sent more often, if they're in the lesson.
 - The same word is never sent twice running. Fresh words come first, and after that, one with a letter that needs work comes back sooner.
-- Esc drops a word that hasn't been checked. If none has been, it goes back to the menu with no report.
+- Esc drops a word that hasn't been checked. If there's no word to report on, it goes back to the menu with no report.
 - Each session starts afresh. The menu then offers the pace that was last sustained.
 - Ctrl-C also prints the report, and exits with 130.

@@ -27,6 +27,10 @@ The flags dip to the rest position between doubled letters.
 
 **Your sustained pace** is the fastest at which you read three words in a row perfectly, each at that pace or faster. You also need three such words for each one that you missed at exactly that pace. Misses at other paces don't count against it, so it's your best stretch of the session, which may not be your latest.
 
+**A word is held up** if its flags take over a tenth longer to reach the last letter than the pace says, as on a stalled connection. It can't earn you a pace. If you miss it, you're shown your mistakes and it counts for nothing, unless the chart or a small window hid the signaler before the last letter.
+
+A stall that's too short or too late to hold a word up can still freeze a swing in another letter's pose, and that miss counts. Too short is a delay of up to a tenth: a third of a second for CAFE at 60 letters a minute, and nearly two seconds at 10. Too late is once the flags reach the last letter, or so shortly before that the stall isn't noticed in time.
+
 ## What's proved
 The proofs cover a session, from the choices on the menu to the pose to draw, the marks and the pace. They stop short of the screen, the keyboard and the clock, and cover only calls that return.
 
@@ -38,7 +42,8 @@ The proofs cover a session, from the choices on the menu to the pose to draw, th
 
 **Your pace**
 - A word can be checked once the flags have reached its last letter and no sooner, and it's recorded at most once. It's clean just if the letters typed were exactly the word.
-- A clean word is recorded unless its frames took over a tenth too long to reach the last letter, by the times that the session is given. One that's held up like that leaves the pace alone. A missed word is always recorded.
+- A clean word is recorded unless its frames took over a tenth too long to reach the last letter, by the times that the session is given. One that's held up like that leaves the pace alone.
+- A missed word is recorded unless it was held up like that and the session wasn't told that the signaler was hidden. Then it changes nothing but the marks that are shown. Hiding the signaler after the last letter makes no difference.
 - The sustained pace is exactly the one described above, for the words that were recorded. Take any one word away, and two others were still read perfectly at that pace or faster.
 - Checking a wrong answer never raises the pace, and checking a right one never lowers it. Typing, waiting, the chart and going on to the next word don't change it.
 - Typing or erasing a key later leaves the session just the same. Once Enter works, pressing it later gives the same marks, pace and letters to work on.
@@ -54,6 +59,7 @@ The proofs cover a session, from the choices on the menu to the pose to draw, th
 - That the screen shows each pose. Every doubled letter in the word list is read off it at top speed in five windows, and one is read at every pace.
 - That the screen gives a session one tick for each frame, with the right time, whatever is typed meanwhile.
 - That a word waits while the window is too small, or the terminal is behind, as on a stalled or slow connection. That relies on the terminal's confirming each draw. Letters may still flash by after a stall if it doesn't, if something such as tmux or mosh answers for it, if the stall lasts over 30 seconds, or if the round trip takes longer than a pose is held.
+- That a session is told when the chart or a small window hides the signaler, and only then.
 - That the report names the pace and the letters that were worked out.
 - Which letters each lesson has, and that the menu and the chart show those.
 - That an answer with a key for each letter, any blanks and one wrong letter is marked key by key. Every such answer to every word is tried.

@@ -40,7 +40,8 @@ pub fn App.toggle_chart(edit self) {
   if edit @screen is :practice(practice) { practice.note_chart(@is_chart_open) }
 }
 
-// Ends the session, if one is under way. A word that hasn't been checked is left out of the report.
+// Ends the session, if one is under way. A word that hasn't been checked is left out of the report,
+// like a miss that didn't count.
 pub fn App.finish(edit self) {
   :practice(practice) = copy @screen else return
   if practice.words_checked == 0 {

@@ -243,3 +243,13 @@ test "a scout who types what a stall showed isn't marked down" with Camera = Fil
   expect screen_at(start + 13s).starts_with("Word 2  60 letters")
   expect app.screen is :menu and app.last_report.is_empty()
 }
+
+test "a miss counts if the stall comes after the flags reach the last letter"
+    with Camera = Film {} {
+  // The flags reach the E after 4,320 ms.
+  start = Clock.monotonic()
+  Stdin.after(each(4360ms, 5s, 9s), "cafd\r")
+  sent = send_over(Link { stops: 4400ms, stall: 3s }, sending("CAFE", at_60))
+  expect screen_at(start + 10s).contains("It was CAFE. Easing off to 50.")
+  expect sent.tally.needing_work() == [:e]
+}

@@ -11,7 +11,7 @@ pub data Verdict {
   marks: List<Mark>,
   grade: Grade,
   sent_at: Pace,
-  // This is false for a clean word that reached the screen more slowly than its pace.
+  // This is false for a word that was held up, unless the scout hid the signaler and missed it.
   is_counted: Bool,
 }
 
@@ -21,6 +21,8 @@ pub type Practice {
   pub readonly tally: Tally,
   // The words that count toward the pace.
   pub readonly readings: List<Reading> = [],
+  pub readonly word_number: Int = 1,
+  // These are for the report, and leave out a miss that didn't count.
   pub readonly words_checked: Int = 0,
   pub readonly words_clean: Int = 0,
   pub readonly words_with_chart: Int = 0,
@@ -170,13 +172,17 @@ pub fn Practice.check(edit self) {
     if marks.count(mark => mark.blames(letter)) > 0 { @word.has(letter) and not @is_right() }
   }
 
+  // A stall can freeze a swing in another letter's pose, so a miss may not be the scout's doing.
+  // But one who stops the word to look poses up still needs the signaler to ease off.
+  is_counted = not @signal.was_held_up() or (grade != :clean and @was_hidden)
+  @verdict = Verdict { marks, grade, sent_at: @pace, is_counted }
+  if grade != :clean and not is_counted { return }
+
   @tally = @tally.after(marks)
   @words_checked += 1
   if grade == :clean { @words_clean += 1 }
   if @has_chart_helped { @words_with_chart += 1 }
 
-  is_counted = grade != :clean or not @signal.was_held_up()
-  @verdict = Verdict { marks, grade, sent_at: @pace, is_counted }
   if is_counted {
     latest = Reading { pace: @pace, grade }
     @pace = next_pace(@readings, latest)
@@ -190,6 +196,7 @@ pub fn Practice.next_word(edit self) {
   claim @pace == old @pace and @readings == old @readings and @tally == old @tally
 
   if @verdict is none { return }
+  @word_number += 1
   @word = @deck.draw(@tally)
   @signal = Signal.new(@word, @pace)
   @answer = []

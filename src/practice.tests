@@ -80,7 +80,7 @@ test "a word can't be checked early, checked twice or passed over" {
   expect practice.readings.size == 1
 }
 
-test "a word that the terminal slowed down can't raise the pace, but a mistake still eases it" {
+test "a word that the terminal slowed down can't raise the pace, and only eases it if it was hidden" {
   var practice = Practice.new(:whole, 12, 1)
   _ = practice.watch(2 * frame_time)
   practice.type_word()
@@ -90,6 +90,13 @@ test "a word that the terminal slowed down can't raise the pace, but a mistake s
     and practice.pace == 12
 
   practice.next_word()
+  _ = practice.watch(2 * frame_time)
+  practice.check()
+  expect practice.pace == 12
+
+  // The signaler is hidden before the first letter, so the delay is still the terminal's.
+  practice.next_word()
+  practice.note_hidden()
   _ = practice.watch(2 * frame_time)
   practice.check()
   expect practice.pace == 11
@@ -159,8 +166,8 @@ test "typing along with the word ends the same at any speed, whichever frame is 
     }
   }
 
-  // Some of those frames held a clean word up, and some didn't.
-  expect if keys == start.word { 0 < counted < 200 } else { counted == 200 }
+  // Some of those frames held the word up, and some didn't.
+  expect 0 < counted < 200
 }
 
 test "a scout who's sure up to a limit, and gets a third of the words beyond it, is seldom told more" {

@@ -11,10 +11,9 @@ import ./signal { frame_time }
 import ./widgets { bad, good, muted, pace_text, signaler, strong }
 
 pub fn status_line(practice: Practice) {
-  number = practice.words_checked + if practice.verdict is none { 1 } else { 0 }
   pace = practice.verdict?.sent_at else practice.pace
   ui.row(gap: 2, () => {
-    ui.label("Word {number}", style: strong)
+    ui.label("Word {practice.word_number}", style: strong)
     ui.label(pace_text(pace))
     ui.spacer()
     if sustained(practice.readings) is some(best) {
@@ -104,7 +103,8 @@ fn show_verdict(practice: Practice, verdict: Verdict, edit shown_mistake: Size) 
 
 fn what_comes_next(practice: Practice, verdict: Verdict) -> Text {
   if not verdict.is_counted {
-    return "The word was held up, so it doesn't count toward your pace."
+    scope = if verdict.grade == :clean { " toward your pace" } else { "" }
+    return "The word was held up, so it doesn't count{scope}."
   }
 
   if practice.pace > verdict.sent_at { return "Speeding up to {per_minute(practice.pace)}." }

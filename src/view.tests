@@ -482,3 +482,64 @@ test "Backspace erases, whichever of its two codes the terminal sends" {
   backspace = each("\x7f", "\x08")
   expect scout.press("abx{backspace}c").lines()[22].trim() == "A B C"
 }
+
+// Lets this much time go by, a frame at a time.
+fn Scout.wait(edit self, time: Duration) {
+  _ = @look()
+  for _ in 0..time.ms() / 20 {
+    @session.advance(20ms)
+    _ = @look()
+  }
+}
+
+test "a held-up miss breaks no run, and is left out of the report" {
+  var scout = Scout.practicing(9)
+  scout.read_words(2)
+
+  // The chart fits beside the signaler, so it's no reason for the miss to count.
+  _ = scout.press(each("", "?"))
+  _ = scout.watch(50ms)
+  screen = scout.press("\r")
+  expect screen.starts_with("Word 3  75 letters") and screen.contains("You typed nothing")
+  if scout.app.is_chart_open { _ = scout.press("?") }
+  expect scout.press("").contains("The word was held up, so it doesn't count.")
+
+  expect scout.press("\r").starts_with("Word 4  75 letters")
+  scout.read_words(1)
+  _ = scout.press(escape)
+  expect scout.app.last_report == [
+    "Sustained pace: 50 letters a minute",
+    "3 of 3 words read cleanly, using 7 letters.",
+    "No letters stood out as needing work.",
+  ]
+}
+
+test "a miss counts if the chart or a small window held the word up" {
+  var scout = Scout.sent_word(:usual, 13, word => word == "HELM")
+  scout.session.resize((70, 24))
+  scout.wait(1300ms)
+  if each(true, false) {
+    _ = scout.press("?")
+    scout.wait(2s)
+    _ = scout.press("?")
+  } else {
+    scout.session.resize((70, 8))
+    scout.wait(2s)
+    scout.session.resize((70, 24))
+  }
+
+  scout.wait(3s)
+  expect scout.app.screen is :practice(practice) and practice.signal.was_held_up()
+  expect scout.press("heln\r").contains("It was HELM. Easing off to 85.")
+  _ = scout.press(escape)
+  expect scout.app.last_report.last() == "  M: missed 1 of 1, read as N"
+}
+
+test "looking poses up after the last letter doesn't make a held-up miss count" {
+  var scout = Scout.sent_word(:usual, fastest, _ => true)
+  _ = scout.watch(50ms)
+  scout.session.resize((70, 24))
+  expect not scout.press("?").contains("check")
+  scout.wait(2s)
+  expect scout.press("?\r").contains("The word was held up, so it doesn't count.")
+}
