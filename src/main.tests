@@ -1,5 +1,6 @@
 // These tests run the real main on a fake terminal. Time is simulated, so waiting takes no time.
 import colors
+import random
 import sockets { FakeSignals }
 import system { FakeEnv, FakeLog, FakeStdin, FakeStdout }
 import tasks
@@ -112,6 +113,14 @@ data Link {
   bytes_per_ms: Int = 10_000,
   stops: Duration = 0s,
   stall: Duration = 0s,
+  // Each draw takes up to this much longer to arrive, but none overtakes another.
+  jitter: Duration = 0s,
+  seed: Int = 0,
+}
+
+fn Link.delay(self, since_start: Duration) -> Duration {
+  var luck = random.new(@seed * 1_000_000 + since_start.ms())
+  @one_way + Duration.from_ms(luck.below(@jitter.ms() + 1))
 }
 
 // An 80 by 24 terminal at the far end of a link.
@@ -125,7 +134,7 @@ RemoteScreen is ScreenIo {
 
   fn draw(self, text: Str) -> ScreenIo.draw {
     now = Clock.monotonic()
-    var arrives = max(now + @link.one_way, Camera.last_time() else now)
+    var arrives = max(now + @link.delay(now - @start), Camera.last_time() else now)
     arrives += Duration.from_ms(text.size / @link.bytes_per_ms)
     stops = @start + @link.stops
     if arrives >= stops { arrives = max(arrives, stops + @link.stall) }
@@ -252,4 +261,31 @@ test "a miss counts if the stall comes after the flags reach the last letter"
   sent = send_over(Link { stops: 4400ms, stall: 3s }, sending("CAFE", at_60))
   expect screen_at(start + 10s).contains("It was CAFE. Easing off to 50.")
   expect sent.tally.needing_work() == [:e]
+}
+
+// Each draw is confirmed after 30 to 130 ms.
+const uneven = Link { one_way: 15ms, jitter: 100ms }
+
+test "a pace can be earned over an uneven connection" with Camera = Film {} {
+  start = Clock.monotonic()
+  practice = Practice.new(:first, 6, 1)
+
+  // A copy of the session says which words will be sent. Each is given 20 seconds.
+  var ahead = copy practice
+  for count in 1..=5 {
+    Stdin.after(20s * count - 2s, "{capitals(ahead.word)}\r")
+    Stdin.after(20s * count, if count < 5 { "\r" } else { "\x1b" })
+    while not ahead.can_check() { ahead.tick(0s) }
+    for letter in copy ahead.word { ahead.type_key(letter) }
+    ahead.check()
+    ahead.next_word()
+  }
+
+  app = run_over(uneven, practice)
+  for at, pace in [30, 35, 42, 50, 60] {
+    verdict = screen_at(start + 20s * (at + 1) - 1s)
+    expect verdict.contains("is right! Speeding up") and verdict.contains("  {pace} letters")
+  }
+
+  expect app.last_report[0] == "Sustained pace: 42 letters a minute"
 }
