@@ -7,7 +7,7 @@ import tasks
 import unix { FakeTerminal }
 import extra/tui
 import ./alphabet { capitals }
-import ./pace { Pace, fastest, per_minute }
+import ./pace { Pace, fastest, per_minute, slowest }
 import ./practice { Practice }
 import ./reader { Area }
 
@@ -288,4 +288,59 @@ test "a pace can be earned over an uneven connection" with Camera = Film {} {
   }
 
   expect app.last_report[0] == "Sustained pace: 42 letters a minute"
+}
+
+// Sends EGG over a link that's near or far, and checks that no frame of it had to wait.
+fn expect_no_pause(pace: Pace, jitter: Duration) {
+  var unpaused = sending("EGG", pace), now = 0s
+  sent = send_over(Link { one_way: each(1ms, 150ms), jitter, seed: pace }, unpaused)
+  while not unpaused.signal.is_finished() {
+    now += 20ms
+    unpaused.tick(now)
+  }
+
+  expect sent.signal == unpaused.signal and not sent.signal.was_held_up()
+}
+
+test "100 ms of unevenness never pauses a word at 60 or slower" with Camera = Film {} {
+  set_time_limit(120s)
+  expect_no_pause(each(slowest..=at_60), 100ms)
+}
+
+// Returns the poses that could be read for a tenth of a second, over one draw or several.
+fn poses_read(draws: [(MonotonicTime, Text)]) -> Text {
+  var pane = tui.Pane.new(80, 24, 0), spans = List<(Text, Duration)>()
+  for at, (time, text) in draws[..draws.size - 1] {
+    _ = pane.push(text.bytes)
+    pose = reader.read_pose(pane.frame(0), Area { left: 0, top: 1, columns: 80, rows: 21 })
+    if spans.last()?.0 != pose { spans.push((pose, 0s)) }
+    spans[spans.size - 1].1 += draws[at + 1].0 - time
+  }
+
+  spans.filter(((_, lasted)) => lasted >= 100ms).map(((pose, _)) => pose).join("")
+}
+
+test "each letter and dip is seen over an uneven link, at every pace" with Camera = Film {} {
+  set_time_limit(120s)
+  (pace, jitter) = (each(slowest..=fastest), each(100ms, 300ms))
+  sent = send_over(Link { ..uneven, jitter, seed: pace }, sending("EGG", pace))
+  var unseen = "EG_G"
+  for pose in poses_read(Camera.all()).chars { unseen = unseen.trim_prefix("{pose}") }
+  expect unseen == ""
+
+  // At faster paces, a late draw and then a quick one can cut a pose's stillness below half.
+  if pace <= at_60 { expect_each_letter_was_held(sent) }
+}
+
+test "a stall on an uneven link makes the word wait, at every pace" with Camera = Film {} {
+  set_time_limit(120s)
+  pace = each(slowest..=fastest)
+
+  // The stall begins half way through the A. It lasts for three letters, and at least 3 seconds.
+  letter = 1m / per_minute(pace)
+  link = Link { ..uneven, stops: 1s + letter * 3 / 2, stall: max(3s, letter * 3) }
+  sent = send_over(link, sending("GAFFE", pace))
+  expect sent.signal.was_held_up()
+  expect_each_letter_was_held(sent)
+  if pace <= at_60 { expect letters_seen(Camera.all(), letter / 2) == "GAFFE" }
 }
