@@ -8,7 +8,7 @@
 
 ## Rules that must always hold
 1. Every pose is the standard one, as I'd see it facing the signaler. It's never mirrored, in the figure or on the chart.
-2. I see every letter of a word, and a doubled letter looks like two, however fast the signaler goes.
+2. I see every letter of a word, and a doubled letter looks like two, however fast the signaler goes, and on an uneven connection too.
 3. The pace I'm told I can sustain rests on several words that I read perfectly at that pace or faster. One lucky word can't earn it.
 4. However long I take to type, it never counts against me.
 5. A mistake never makes the signaler faster, and a clean reading never makes the signaler slower.
@@ -24,7 +24,7 @@
 - A held-up word that's read rightly doesn't count toward the pace or change it, but it's in the report and the letters' records. One that's missed is treated like a word that Esc dropped, though it keeps its number on the top row.
 - That miss does count if the chart or a small window hid the signaler before the flags reached the last letter, even in the pause before the first. A stall or a look at the chart after that is ignored, so that it never matters when Enter is pressed.
 - A word waits while the window is too small for the signaler, the chart covers the signaler, or the terminal is behind. That can hold it up.
-- A terminal is behind while it takes no output, or confirms a draw over 50 ms later than it usually does. A confirmation is given up for lost after 30 seconds. Quitting and Ctrl-Z wait up to a second for the last ones.
+- A terminal is behind while it takes no output, or confirms a draw later than the quickest of its last 100, by more than the unevenness that README.md says the pace can bear. A confirmation is given up for lost after 30 seconds. Quitting and Ctrl-Z wait up to a second for the last ones.
 - Letters, blanks and Backspace still work while the chart covers the signaler. Enter doesn't.
 - An answer that has a key for each letter, and at most one wrong letter, is marked key by key, however many blanks it has. Others are lined up in the likeliest way.
 - A blank that stands for no letter isn't a mistake. A letter that wasn't sent is, but it isn't held against any letter.

@@ -31,6 +31,14 @@ The flags dip to the rest position between doubled letters.
 
 A stall that's too short or too late to hold a word up can still freeze a swing in another letter's pose, and that miss counts. Too short is a delay of up to a tenth: a third of a second for CAFE at 60 letters a minute, and nearly two seconds at 10. Too late is once the flags reach the last letter, or so shortly before that the stall isn't noticed in time.
 
+**An uneven connection** doesn't pause a word, so long as the time that the terminal takes to confirm each draw varies by no more than this. A busy computer uses up a little of it.
+
+| Letters a minute | 60 or slower | 75 | 85 | 100 | 120 | 150 or faster |
+|-|-|-|-|-|-|-|
+| Unevenness, in ms | 125 | 100 | 88 | 75 | 62 | 50 |
+
+Beyond that the word waits for each late draw, which may hold it up.
+
 ## What's proved
 The proofs cover a session, from the choices on the menu to the pose to draw, the marks and the pace. They stop short of the screen, the keyboard and the clock, and cover only calls that return.
 
@@ -58,7 +66,8 @@ The proofs cover a session, from the choices on the menu to the pose to draw, th
 - That the poses are the standard ones, and not mirrored. The tests read the figure, the chart, the mistakes and the report off the screen, and compare them with a separate description of the alphabet.
 - That the screen shows each pose. Every doubled letter in the word list is read off it at top speed in five windows, and one is read at every pace.
 - That the screen gives a session one tick for each frame, with the right time, whatever is typed meanwhile.
-- That a word waits while the window is too small, or the terminal is behind, as on a stalled or slow connection. That relies on the terminal's confirming each draw. Letters may still flash by after a stall if it doesn't, if something such as tmux or mosh answers for it, if the stall lasts over 30 seconds, or if the round trip takes longer than a pose is held.
+- That a word waits while the window is too small, or the terminal is behind, as on a stalled or slow connection. That relies on the terminal's confirming each draw. Letters may still flash by after a stall if it doesn't, if something such as tmux or mosh answers for it, if the stall lasts over 30 seconds, or if the round trip and the allowance for unevenness add up to longer than a pose is held.
+- That unevenness within the table pauses no word, and that each letter and dip is still seen with up to 300 ms of it, at every pace.
 - That a session is told when the chart or a small window hides the signaler, and only then.
 - That the report names the pace and the letters that were worked out.
 - Which letters each lesson has, and that the menu and the chart show those.

@@ -1,21 +1,19 @@
 // Works out whether the terminal has fallen behind, from when it confirms each draw.
 
-// How much later than usual a draw may be confirmed, as by a terminal that's busy painting.
-const slack = 50ms
-
 // A confirmation that takes longer than this is given up for lost.
 const patience = 30s
 
 // The usual round trip is the quickest of this many, so that it follows a link that changes.
 const trips_kept = 100
 
+data RoundTrip { took: Duration, ended: MonotonicTime }
+
 pub type Backlog {
   // How many draws the system has yet to accept.
   blocked: Int = 0,
   // When each draw that hasn't been confirmed began, oldest first.
   unconfirmed: Deque<MonotonicTime> = Deque(),
-  round_trips: List<Duration> = [],
-  caught_up_at: MonotonicTime? = none,
+  round_trips: List<RoundTrip> = [],
 }
 
 pub fn Backlog.new() -> Backlog { Backlog {} }
@@ -29,11 +27,8 @@ pub fn Backlog.begin_draw(edit self, now: MonotonicTime) {
 pub fn Backlog.end_draw(edit self) { @blocked -= 1 }
 
 pub fn Backlog.confirm(edit self, now: MonotonicTime) {
-  // The word went on during the slack, so the pose that has just arrived is owed that time.
-  if @is_overdue(now) { @caught_up_at = now + slack }
-
   began = @unconfirmed.pop_front() else return
-  @round_trips.push(now - began)
+  @round_trips.push(RoundTrip { took: now - began, ended: now })
   if @round_trips.size > trips_kept { _ = @round_trips.remove(0) }
 }
 
@@ -43,17 +38,19 @@ pub fn Backlog.forget(edit self) {
   @round_trips.clear()
 }
 
-pub fn Backlog.is_behind(self, now: MonotonicTime) -> Bool {
-  @blocked > 0 or @is_overdue(now) or (@caught_up_at is some(time) and now < time)
+// A draw may be confirmed up to `slack` later than usual.
+pub fn Backlog.is_behind(self, now: MonotonicTime, slack: Duration) -> Bool {
+  if @blocked > 0 { return true }
+  usual = @round_trips.map(trip => trip.took).min() else return false
+  if usual + slack < @longest_wait(now) <= patience { return true }
+
+  // The word went on during the slack, so a pose that has just arrived late is owed that time.
+  @round_trips.any(trip => trip.took > usual + slack and now < trip.ended + slack)
 }
 
 // Nothing is expected of a terminal that has never confirmed a draw.
 pub fn Backlog.expects_confirmation(self) -> Bool {
   not @unconfirmed.is_empty() and not @round_trips.is_empty()
-}
-
-fn Backlog.is_overdue(self, now: MonotonicTime) -> Bool {
-  @round_trips.min() is some(usual) and usual + slack < @longest_wait(now) <= patience
 }
 
 fn Backlog.longest_wait(self, now: MonotonicTime) -> Duration {

@@ -307,6 +307,11 @@ test "100 ms of unevenness never pauses a word at 60 or slower" with Camera = Fi
   expect_no_pause(each(slowest..=at_60), 100ms)
 }
 
+test "each pace bears as much unevenness as README.md says" with Camera = Film {} {
+  (pace, ms) = each((at_60, 125), (11, 100), (12, 88), (13, 75), (14, 62), (15, 50), (fastest, 50))
+  expect_no_pause(pace, Duration.from_ms(ms))
+}
+
 // Returns the poses that could be read for a tenth of a second, over one draw or several.
 fn poses_read(draws: [(MonotonicTime, Text)]) -> Text {
   var pane = tui.Pane.new(80, 24, 0), spans = List<(Text, Duration)>()

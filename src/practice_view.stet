@@ -7,7 +7,7 @@ import ./mistakes_view
 import ./output { Output }
 import ./pace { per_minute, sustained }
 import ./practice { Practice, Verdict }
-import ./signal { frame_time }
+import ./signal { frame_time, slack }
 import ./widgets { bad, good, muted, pace_text, signaler, strong }
 
 pub fn status_line(practice: Practice) {
@@ -44,7 +44,9 @@ fn show_signal(edit practice: Practice) {
     }
 
     is_frame_due = not practice.signal.is_finished() and ui.every("frame", frame_time)
-    if is_frame_due and not Output.is_behind(Clock.monotonic()) { practice.tick(ui.elapsed()) }
+    if is_frame_due and not Output.is_behind(Clock.monotonic(), slack(practice.pace)) {
+      practice.tick(ui.elapsed())
+    }
 
     motion = practice.signal.motion()
     signaler(Arms.swinging(motion.from, motion.to, motion.progress))

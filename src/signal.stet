@@ -13,6 +13,15 @@ const lead_in = 50
 const longest_swing = 20
 const shortest_hold = 6
 
+// How much later than usual a draw may reach the screen before the word has to wait. That much can
+// be cut from a pose, so it's an eighth of a letter's time, within limits.
+pub fn slack(pace: Pace) -> Duration {
+  // This leaves some time over for the program's own delays.
+  claim if per_minute(pace) <= 60 { result >= 100ms + frame_time }
+
+  Duration.from_ms((60_000 / per_minute(pace) / 8).clamp(50, 125))
+}
+
 // The flags swing to a letter, or down to rest if there's none, and then hold still.
 pub data Cue { letter: Letter?, swing: Int, hold: Int }
 
@@ -62,6 +71,9 @@ fn cues_for(word: [Letter], pace: Pace) -> List<Cue> {
   claim spells(result, word)
   claim is_readable(result)
   claim is_paced(result, pace)
+
+  // The slack never uses up as much as half of a pose's time.
+  claim every cue in result { 2 * slack(pace).ms() < cue.hold * frame_time.ms() }
 
   frames = frames_per_minute / per_minute(pace)
   swing = min(frames / 3, longest_swing)
