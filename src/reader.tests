@@ -65,3 +65,43 @@ pub fn read_pose(frame: Frame, area: Area) -> Text {
     else => "?"
   }
 }
+
+pub fn cells_of(frame: Frame) -> List<List<Char>> {
+  frame.text().lines().map(line => line.char_list())
+}
+
+fn cell(cells: [List<Char>], column: Int, row: Int) -> Char { cells.get(row)?.get(column) else ' ' }
+
+// Returns each capital letter, with its column and row.
+pub fn labels(cells: [List<Char>]) -> List<(Text, Int, Int)> {
+  var found = List<(Text, Int, Int)>()
+  for row, line in cells {
+    for column, char in line {
+      if char is 'A'..='Z' { found.push(("{char}", column, row)) }
+    }
+  }
+
+  found
+}
+
+// Returns what the lines around this cell mean, or ? unless there are two.
+pub fn read_diagram(cells: [List<Char>], column: Int, row: Int) -> Text {
+  var flags = List<Int>()
+  for y in -1..=1 {
+    for x in -1..=1 {
+      line = if x == 0 {
+        '│'
+      } else if y == 0 {
+        '─'
+      } else if x == y {
+        '\u{2572}'
+      } else {
+        '\u{2571}'
+      }
+
+      if cell(cells, column + x, row + y) == line { flags.push(standard.position(x, y)) }
+    }
+  }
+
+  if flags.size == 2 { standard.meaning(flags[0], flags[1]) } else { "?" }
+}

@@ -543,3 +543,20 @@ test "looking poses up after the last letter doesn't make a held-up miss count" 
   scout.wait(2s)
   expect scout.press("?\r").contains("The word was held up, so it doesn't count.")
 }
+
+// Returns the label, and the meaning, of each diagram on the screen.
+fn diagrams(frame: Frame) -> List<(Text, Text)> {
+  cells = reader.cells_of(frame)
+  read = reader.labels(cells).map(((label, x, y)) => (label, reader.read_diagram(cells, x, y)))
+  read.filter(((_, meaning)) => meaning != "?")
+}
+
+test "a short or narrow window shows a mistake's poses" {
+  var scout = Scout.sent_word(:usual, fastest, word => word == "BED")
+  scout.session.resize(each((80, 11), (80, 12), (30, 20)))
+  scout.wait(3s)
+  screen = scout.press("beg\r")
+  expect not screen.contains("window too small")
+  expect diagrams(scout.look()) == [("D", "D"), ("G", "G")]
+  expect screen.lines().any(line => line.words().list().join(" ") == "Sent D You typed G")
+}
