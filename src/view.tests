@@ -5,6 +5,7 @@ import ./lesson { Lesson }
 import ./pace { Pace, fastest, slowest }
 import ./practice { Practice }
 import ./reader { Area }
+import ./figure
 
 type Scout { app: App, session: ui.Session }
 
@@ -544,9 +545,9 @@ test "looking poses up after the last letter doesn't make a held-up miss count" 
   expect scout.press("?\r").contains("The word was held up, so it doesn't count.")
 }
 
-// Returns the label, and the meaning, of each diagram on the screen.
-fn diagrams(frame: Frame) -> List<(Text, Text)> {
-  cells = reader.cells_of(frame)
+// Returns the label, and the meaning, of each diagram in the screen's first columns.
+fn diagrams(frame: Frame, columns: Int) -> List<(Text, Text)> {
+  cells = reader.cells_of(frame).map(line => copy line.first_items(columns))
   read = reader.labels(cells).map(((label, x, y)) => (label, reader.read_diagram(cells, x, y)))
   read.filter(((_, meaning)) => meaning != "?")
 }
@@ -557,6 +558,49 @@ test "a short or narrow window shows a mistake's poses" {
   scout.wait(3s)
   screen = scout.press("beg\r")
   expect not screen.contains("window too small")
-  expect diagrams(scout.look()) == [("D", "D"), ("G", "G")]
+  expect diagrams(scout.look(), 80) == [("D", "D"), ("G", "G")]
   expect screen.lines().any(line => line.words().list().join(" ") == "Sent D You typed G")
+}
+
+// C has to be on the left and D on the right, each above its name, as figures or as diagrams.
+fn expect_c_beside_d(frame: Frame) {
+  lines = frame.text().lines()
+  row = lines.find_where(line => line.contains("Sent C")) else panic("no C in {frame.text()}")
+  expect lines[row].contains("You typed D") or lines[row].contains("Typed D")
+  (c_at, d_at) = (lines[row].cut_text("Sent C").0.size + 3, lines[row].cut_text("yped D").0.size)
+
+  // The figure for D reaches the top of its picture.
+  if lines.find_where(line => ["▀", "▄", "█"].any(block => line.contains(block))) is some(top) {
+    columns = figure.columns_for(row - top)
+    area = Area { left: c_at - columns / 2, top, columns, rows: row - top }
+    expect reader.read_pose(frame, area) == "C"
+    expect reader.read_pose(frame, Area { ..area, left: d_at - columns / 2 }) == "D"
+  } else {
+    expect diagrams(frame, d_at + 6) == [("C", "C"), ("D", "D")]
+  }
+}
+
+test "any window that can send a word can show a mistake, and say what came of it" {
+  set_time_limit(120s)
+
+  // The longest word, several mistakes and a hold-up leave the least room for the poses.
+  (has_chart, (gap, outcome)) = (each(false, true), each((20ms, "200."), (1s, "count.")))
+  var sender = Scout.sent_word(:usual, fastest, word => word == "CABBAGE")
+  sender.app.lesson = :first
+  if has_chart { _ = sender.press("?") }
+  var checker = Scout { app: sender.app, session: ui.Session.new((80, 24)) }
+  _ = checker.watch(gap)
+
+  for columns in 1..=90 {
+    for rows in 1..=20 {
+      var scout = Scout { app: sender.app, session: ui.Session.new((columns, rows)) }
+      _ = scout.look()
+      if scout.is_waiting() { continue }
+      scout.app = checker.app
+      screen = scout.press("dabbagz\r")
+      expect screen.contains("CABBAGE.") and screen.contains(outcome)
+      expect not screen.contains("too small")
+      expect_c_beside_d(scout.look())
+    }
+  }
 }
