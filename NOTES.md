@@ -4,7 +4,6 @@
 - Should a word that's read with the chart open count toward the reported pace? The spec doesn't say. It does count, and the report says for how many words the chart was open.
 - Should anything be kept from one session to the next? The spec speaks only of a session, so nothing is saved.
 - Should later misses at slower paces take a sustained pace away? They don't, so three clean words at 250 and then any number of misses in a row still report 250. Counting them would lower the pace of a scout who tires.
-- Should a window that fits one signaler, but not two, show a mistake's poses in turn? Under 36 columns or about 14 rows, it names the letters and says that the window is too small.
 
 ## Rules that must always hold
 1. Every pose is the standard one, as I'd see it facing the signaler. It's never mirrored, in the figure or on the chart.
@@ -15,6 +14,7 @@
 6. I'm only blamed for letters that I got wrong, and those are the ones that come up more often.
 7. If I start with a few letters, I'm sent only those.
 8. A word that the terminal alone held up is never held against me, and never earns me a pace.
+9. If a window can send me a word, it can show me my mistake, in the standard poses and never mirrored.
 
 ## Other rules
 - Until the first mistake, each clean word raises the pace one step. After a mistake, the next two steps take three clean words each, and then each clean word is a step again.
@@ -25,6 +25,7 @@
 - That miss does count if the chart or a small window hid the signaler before the flags reached the last letter, even in the pause before the first. A stall or a look at the chart after that is ignored, so that it never matters when Enter is pressed.
 - A word waits while the window is too small for the signaler, the chart covers the signaler, or the terminal is behind. That can hold it up.
 - A terminal is behind while it takes no output, or confirms a draw later than the quickest of its last 100, by more than the unevenness that README.md says the pace can bear. A confirmation is given up for lost after 30 seconds. Quitting and Ctrl-Z wait up to a second for the last ones.
+- Where two figures don't fit, a mistake's poses are diagrams like the chart's. If those need the room, the rows that spell out what was sent and typed are left out.
 - Letters, blanks and Backspace still work while the chart covers the signaler. Enter doesn't.
 - An answer that has a key for each letter, and at most one wrong letter, is marked key by key, however many blanks it has. Others are lined up in the likeliest way.
 - A blank that stands for no letter isn't a mistake. A letter that wasn't sent is, but it isn't held against any letter.

@@ -64,6 +64,7 @@ The proofs cover a session, from the choices on the menu to the pose to draw, th
 
 ## What's only tested
 - That the poses are the standard ones, and not mirrored. The tests read the figure, the chart, the mistakes and the report off the screen, and compare them with a separate description of the alphabet.
+- That a window that can send a word can show a mistake's two poses. Every size up to 90 by 20 is tried.
 - That the screen shows each pose. Every doubled letter in the word list is read off it at top speed in five windows, and one is read at every pace.
 - That the screen gives a session one tick for each frame, with the right time, whatever is typed meanwhile.
 - That a word waits while the window is too small, or the terminal is behind, as on a stalled or slow connection. That relies on the terminal's confirming each draw. Letters may still flash by after a stall if it doesn't, if something such as tmux or mosh answers for it, if the stall lasts over 30 seconds, or if the round trip and the allowance for unevenness add up to longer than a pose is held.

@@ -6,8 +6,8 @@ import ./widgets { strong }
 
 // Where there's no room for figures, each letter is drawn with a line for each flag. The sizes
 // include a gap.
-const diagram_columns = 6
-const diagram_rows = 4
+pub const diagram_columns = 6
+pub const diagram_rows = 4
 
 // Returns the fewest columns in which this many letters fit, or none if there are too few rows.
 pub fn columns_needed(count: Int, rows: Int) -> Int? {
@@ -44,11 +44,16 @@ fn draw_diagrams(edit frame: Frame, letters: [Letter]) {
   for at, letter in letters {
     column = at % across * spacing + spacing / 2
     row = margin + at / across * diagram_rows + 1
-    frame.put(column, row, letter.capital(), strong)
-    for flag in [letter.right_hand, letter.left_hand] {
-      (offset, line) = stroke(flag)
-      frame.put(column + offset, row + flag.y, line, Style { color: :red, bold: true })
-    }
+    draw_diagram(edit frame, column, row, letter)
+  }
+}
+
+// The letter goes in this cell, and its flags around it.
+pub fn draw_diagram(edit frame: Frame, column: Int, row: Int, letter: Letter) {
+  frame.put(column, row, letter.capital(), strong)
+  for flag in [letter.right_hand, letter.left_hand] {
+    (offset, line) = stroke(flag)
+    frame.put(column + offset, row + flag.y, line, Style { color: :red, bold: true })
   }
 }
 

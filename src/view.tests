@@ -604,3 +604,10 @@ test "any window that can send a word can show a mistake, and say what came of i
     }
   }
 }
+
+test "in the smallest window, a letter that was left out or added has a diagram by itself" {
+  var scout = Scout.sent_word(:smallest, fastest, word => word == "BED")
+  scout.wait(3s)
+  expect scout.press(" edz\r").contains("nothing") and diagrams(scout.look(), 9) == [("B", "B")]
+  expect scout.press(right).contains("Typed Z") and diagrams(scout.look(), 18) == [("Z", "Z")]
+}

@@ -1,6 +1,6 @@
 // Styles and pieces that several screens use.
 import extra/term_ui as ui
-import extra/tui { Style }
+import extra/tui { Frame, Style }
 import ./figure { Arms }
 import ./pace { Pace, per_minute }
 
@@ -16,11 +16,13 @@ pub fn pace_text(pace: Pace) -> Text { "{per_minute(pace)} letters a minute" }
 pub fn signaler(arms: Arms) {
   ui.canvas((edit frame) => {
     rows = figure.rows_within(frame.columns, frame.rows)
-    if rows < figure.min_rows {
-      return frame.put(0, frame.rows / 2, "(window too small)", muted)
-    }
+    if rows < figure.min_rows { return say_too_small(edit frame) }
 
     left = (frame.columns - figure.columns_for(rows)) / 2
     figure.draw(edit frame, left, frame.rows - rows, rows, arms)
   })
+}
+
+pub fn say_too_small(edit frame: Frame) {
+  frame.put(0, frame.rows / 2, "(window too small)", muted)
 }
