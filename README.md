@@ -75,6 +75,7 @@ The proofs cover a session, from the choices on the menu to the pose to draw, th
 - That an answer with a key for each letter, any blanks and one wrong letter is marked key by key. Every such answer to every word is tried.
 - Which of several possible letters is blamed, how quickly trouble is worked off, and that each troublesome letter comes up more often.
 - How quickly the pace settles on a scout's limit.
+- That quitting and Ctrl-Z leave none of the terminal's replies to be typed at the shell. They can if a reply takes over a second, or if the terminal's very first is still on its way.
 - The keys and the layout, and that no key of an answer is lost behind the chart. A script also plays a session through the built program, and stalls its terminal.
 
 ## What's checked as it runs

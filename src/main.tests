@@ -13,6 +13,7 @@ import ./reader { Area }
 
 with Env = FakeEnv.new(),
   Log = FakeLog.new(),
+  Shell = Leftovers {},
   Signals = FakeSignals.new(),
   Stdin = FakeStdin { input: [], stays_open: true },
   Stdout, Console = FakeStdout.new(),
@@ -126,8 +127,25 @@ fn Link.delay(self, since_start: Duration) -> Duration {
 // An 80 by 24 terminal at the far end of a link.
 type RemoteScreen { link: Link, start: MonotonicTime }
 
+// How many replies were left for the shell, each time that the program was suspended.
+type Leftovers { counts: List<Int> = [] }
+
+shared port Shell = Leftovers { add, all }
+
+fn Leftovers.add(edit self, count: Int) { @counts.push(count) }
+fn Leftovers.all(self) -> List<Int> { @counts }
+
 RemoteScreen is ScreenIo {
-  forward is_full_screen, hold, release, write, read, wait_for_resize, suspend
+  forward is_full_screen, hold, release, write, read, wait_for_resize
+
+  // A real suspension stops every task, but here one goes on reading. So the replies that are
+  // unread or on their way have to be counted before any time passes.
+  fn suspend(self) -> ScreenIo.suspend {
+    unread = Stdin.input + Stdin.scheduled.flat_map(((_, bytes)) => copy bytes)
+    Shell.add(unread.utf8_lossy().count("[0n"))
+    _ = tasks.sleep(5s)
+    :resumed
+  }
 
   fn size(self) -> (Int, Int) { (80, 24) }
   fn palette(self) -> colors.ColorSupport { :ansi256 }
@@ -348,4 +366,16 @@ test "a stall on an uneven link makes the word wait, at every pace" with Camera 
   expect sent.signal.was_held_up()
   expect_each_letter_was_held(sent)
   if pace <= at_60 { expect letters_seen(Camera.all(), letter / 2) == "GAFFE" }
+}
+
+const ctrl_z = "\x1a"
+
+test "Ctrl-Z leaves no reply for the shell, and the word then goes on" with Camera = Film {} {
+  // These are in the first swing, just after it, and in the second.
+  Stdin.after(1050ms, "a")
+  Stdin.after(each(1100ms, 1210ms, 1400ms, 2150ms), ctrl_z)
+  sent = send_over(Link { one_way: 100ms }, sending("CAFE", at_60))
+  expect Shell.all() == [0]
+  expect sent.answer == [some(:a)] and sent.signal.is_finished()
+  expect_each_letter_was_held(sent)
 }
