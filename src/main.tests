@@ -379,3 +379,11 @@ test "Ctrl-Z leaves no reply for the shell, and the word then goes on" with Came
   expect sent.answer == [some(:a)] and sent.signal.is_finished()
   expect_each_letter_was_held(sent)
 }
+
+test "nor does a second Ctrl-Z, however soon it follows the first" with Camera = Film {} {
+  // The program is back after about 6,400 ms, and draws the whole screen again.
+  Stdin.after(1210ms, ctrl_z)
+  Stdin.after(6s + 100ms * each(5..15), ctrl_z)
+  sent = send_over(Link { one_way: 100ms }, sending("CAFE", at_60))
+  expect Shell.all() == [0, 0] and sent.signal.is_finished()
+}
