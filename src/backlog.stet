@@ -32,8 +32,10 @@ pub fn Backlog.confirm(edit self, now: MonotonicTime) {
   if @round_trips.size > trips_kept { _ = @round_trips.remove(0) }
 }
 
-// Expects nothing more of the terminal until it confirms a new draw.
+// Gives up on any unconfirmed draws. If there are some, it expects nothing more of the terminal
+// until that confirms a new one.
 pub fn Backlog.forget(edit self) {
+  if @unconfirmed.is_empty() { return }
   @unconfirmed.clear()
   @round_trips.clear()
 }
