@@ -1,9 +1,7 @@
 # Notes
 
 ## Open questions
-- Should a word that's read with the chart open count toward the reported pace? The spec doesn't say. It does count, and the report says for how many words the chart was open.
-- Should anything be kept from one session to the next? The spec speaks only of a session, so nothing is saved.
-- Should later misses at slower paces take a sustained pace away? They don't, so three clean words at 250 and then any number of misses in a row still report 250. Counting them would lower the pace of a scout who tires.
+- Should the signaler ease off by itself when word after word is held up? It doesn't, since such a word changes no pace, whether it's read or missed. So a scout who reaches a pace that their connection can't bear stays there until they start a new session.
 
 ## Rules that must always hold
 1. Every pose is the standard one, as I'd see it facing the signaler. It's never mirrored, in the figure or on the chart.
@@ -19,6 +17,7 @@
 ## Other rules
 - Until the first mistake, each clean word raises the pace one step. After a mistake, the next two steps take three clean words each, and then each clean word is a step again.
 - A mistake lowers the pace one step. A word that's more than half wrong, straight after another mistake, lowers it two.
+- A word that's read with the chart open counts toward the pace, and the report says how many were.
 - The dip between doubled letters takes time of its own, which isn't counted in the pace.
 - The word's length isn't shown, and Enter does nothing until the flags reach the last letter. A word can't be replayed or passed over, but an empty answer can be checked, and misses every letter.
 - A held-up word that's read rightly doesn't count toward the pace or change it, but it's in the report and the letters' records. One that's missed is treated like a word that Esc dropped, though it keeps its number on the top row.
