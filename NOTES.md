@@ -1,7 +1,7 @@
 # Notes
 
 ## Open questions
-- Should the signaler ease off by itself when word after word is held up? It doesn't, since such a word changes no pace, whether it's read or missed. So a scout who reaches a pace that their connection can't bear stays there until they start a new session.
+None.
 
 ## Rules that must always hold
 1. Every pose is the standard one, as I'd see it facing the signaler. It's never mirrored, in the figure or on the chart.
@@ -13,6 +13,9 @@
 7. If I start with a few letters, I'm sent only those.
 8. A word that the terminal alone held up is never held against me, and never earns me a pace.
 9. If a window can send me a word, it can show me my mistake, in the standard poses and never mirrored.
+10. Unless I'm warned, every kept word is in my record exactly once, and in nobody else's, however the program ends. A crash while saving can lose only that word.
+11. A pace that's shown as sustained or best for a lesson was earned within one session of that lesson.
+12. Nothing remembered sends me a letter outside my lesson, or blames me for one that I didn't get wrong.
 
 ## Other rules
 - Until the first mistake, each clean word raises the pace one step. After a mistake, the next two steps take three clean words each, and then each clean word is a step again.
@@ -22,6 +25,7 @@
 - The word's length isn't shown, and Enter does nothing until the flags reach the last letter. A word can't be replayed or passed over, but an empty answer can be checked, and misses every letter.
 - A held-up word that's read rightly doesn't count toward the pace or change it, but it's in the report and the letters' records. One that's missed is treated like a word that Esc dropped, though it keeps its number on the top row.
 - That miss does count if the chart or a small window hid the signaler before the flags reached the last letter, even in the pause before the first. A stall or a look at the chart after that is ignored, so that it never matters when Enter is pressed.
+- From the third word in a row that the terminal alone held up, read or missed, the scout is told that the connection can't keep up, and to start again slower. The pace still doesn't change. Any other checked word ends the run, as does a new session.
 - A word waits while the window is too small for the signaler, the chart covers the signaler, or the terminal is behind. That can hold it up.
 - A terminal is behind while it takes no output, or confirms a draw later than the quickest of its last 100, by more than the unevenness that README.md says the pace can bear. A confirmation is given up for lost after 30 seconds. Quitting and Ctrl-Z wait up to a second for the last ones.
 - Where two figures don't fit, a mistake's poses are diagrams like the chart's. If those need the room, the rows that spell out what was sent and typed are left out.
@@ -31,5 +35,18 @@
 - A missed letter needs work until it's been read rightly four times for each miss, and two for each time it was typed in another's place, up to twelve in all. Both letters of a mix-up are sent more often, if they're in the lesson.
 - The same word is never sent twice running. Fresh words come first, and after that, one with a letter that needs work comes back sooner.
 - Esc drops a word that hasn't been checked. If there's no word to report on, it goes back to the menu with no report.
-- Each session starts afresh. The menu then offers the pace that was last sustained.
+- With no name, nothing is read or saved, and each session starts afresh. The menu then offers the pace that was last sustained.
 - Ctrl-C also prints the report, and exits with 130.
+
+With a name:
+- The name is on the menu and the report, as it was typed for this run.
+- A checked word is kept at once, unless it's a held-up miss that counts for nothing. So is each session with a kept word: its local starting date, lesson, words clean and checked, words with the chart open, and sustained pace.
+- The work that each letter needs, and so how often it's sent, goes on as if all sessions were one. A letter outside the lesson keeps its need, and isn't in the report.
+- The report's letters to work on, and their counts, are those that this session would give by itself. The lesson's other letters that need work are "Still to work on from before".
+- The menu shows the best pace beside each lesson, and opens on the lesson of the last kept session. Until ← or → is pressed on that visit, it offers the pace last sustained in the highlighted lesson, or 25. Coming back from a session is a new visit, and coming back from P isn't.
+- A scout is ready for more letters if, when a session ends, it sustained 30 or more with the chart open for none of its words, each letter of the lesson has been read rightly three times over all sessions, and none of them that needs work is more than four right readings from being worked off.
+- The report then names the next letters, and the menu opens on that lesson until another session is kept, even if the program was killed before the report. Otherwise the report says all that's lacking. The whole alphabet gets neither message, and any lesson can always be chosen.
+- P on the menu lists every letter that needs work, worst first, with its misses over all sessions and what it's most often read as. Below those are the sessions, newest first.
+- If the record is damaged, unreadable, or in use by another copy, the program says which and exits with 1, leaving it untouched. It counts as unreadable if its folder or its lock can't be made.
+- If saving fails, practice goes on, and every screen and the report warn of it until a later save catches up. Saving is tried again at each checked word, at the end of a session and on quitting.
+- With 5,000 sessions kept, starting and checking a word still feel instant.
