@@ -7,6 +7,9 @@ import ./pace { Grade, Pace, Reading, next_pace }
 import ./signal { Signal, slow_words_are_noticed }
 import ./tally { Tally }
 
+// This many words in a row that the terminal alone held up show that the pace is too fast for it.
+const too_many_held_up = 3
+
 pub data Verdict {
   marks: List<Mark>,
   grade: Grade,
@@ -30,6 +33,8 @@ pub type Practice {
   has_chart_helped: Bool = false,
   // Whether the chart or a small window hid the signaler before this word's last letter.
   pub readonly was_hidden: Bool = false,
+  // How many words in a row the terminal alone has held up.
+  held_up_run: Int = 0,
   // The pace of the word that's being sent, or of the next one once it's been checked.
   pub readonly pace: Pace,
   pub readonly word: Word,
@@ -119,10 +124,17 @@ pub fn Practice.check(edit self) {
   claim @word == old @word and @answer == old @answer and @signal == old @signal
   claim if is_ready { @verdict is not none } else { identical(self, old self) }
 
-  // A miss of a word that the terminal alone held up is shown, and leaves no other trace.
+  // A miss of a word that the terminal alone held up is shown, and only adds to the run of
+  // such words.
   spec is_excused =
     (old @signal).was_held_up() and not (old @was_hidden) and not (old self).is_right()
-  claim if is_excused { identical(self, Practice { ..old self, verdict: @verdict }) }
+  claim if is_excused {
+    identical(self, Practice { ..old self, verdict: @verdict, held_up_run: @held_up_run })
+  }
+
+  claim if is_ready {
+    @held_up_run == if @signal.was_held_up() and not @was_hidden { old @held_up_run + 1 } else { 0 }
+  }
 
   // Any other word is recorded once, unless it was clean and held up. It's recorded at the pace at
   // which it was sent, and as clean only if it was typed exactly.
@@ -176,6 +188,7 @@ pub fn Practice.check(edit self) {
   // But one who stops the word to look poses up still needs the signaler to ease off.
   is_counted = not @signal.was_held_up() or (grade != :clean and @was_hidden)
   @verdict = Verdict { marks, grade, sent_at: @pace, is_counted }
+  @held_up_run = if @signal.was_held_up() and not @was_hidden { @held_up_run + 1 } else { 0 }
   if grade != :clean and not is_counted { return }
 
   @tally = @tally.after(marks)
@@ -189,6 +202,9 @@ pub fn Practice.check(edit self) {
     @readings.push(latest)
   }
 }
+
+// Held-up words change no pace, so only the scout can slow the signaler down then.
+pub fn Practice.has_outrun_connection(self) -> Bool { @held_up_run >= too_many_held_up }
 
 // A word can't be passed over without being checked.
 pub fn Practice.next_word(edit self) {

@@ -24,7 +24,7 @@ pub fn status_line(practice: Practice) {
 
 pub fn show(edit practice: Practice, edit shown_mistake: Size) {
   if practice.verdict is some(verdict) {
-    show_verdict(practice, verdict, edit shown_mistake)
+    ui.with_size((columns, _) => show_verdict(practice, verdict, edit shown_mistake, columns))
     if ui.is_pressed(:enter, help: "next word") {
       practice.next_word()
       shown_mistake = 0
@@ -90,7 +90,7 @@ pub fn read_answer(edit practice: Practice) {
   })
 }
 
-fn show_verdict(practice: Practice, verdict: Verdict, edit shown_mistake: Size) {
+fn show_verdict(practice: Practice, verdict: Verdict, edit shown_mistake: Size, columns: Int) {
   word = capitals(practice.word)
   outcome = if verdict.grade == :clean {
     signaler(Arms.holding(rest))
@@ -100,13 +100,20 @@ fn show_verdict(practice: Practice, verdict: Verdict, edit shown_mistake: Size) 
     Run { text: "It was {word}.", style: bad }
   }
 
-  ui.styled_text([outcome, Run { text: " {what_comes_next(practice, verdict)}" }], align: :center)
+  next = what_comes_next(practice, verdict, columns)
+  ui.styled_text([outcome, Run { text: " {next}" }], align: :center)
 }
 
-fn what_comes_next(practice: Practice, verdict: Verdict) -> Text {
+// In fewer columns, a long message would leave no room for a mistake's poses.
+const columns_for_long_message = 40
+
+fn what_comes_next(practice: Practice, verdict: Verdict, columns: Int) -> Text {
   if not verdict.is_counted {
     scope = if verdict.grade == :clean { " toward your pace" } else { "" }
-    return "The word was held up, so it doesn't count{scope}."
+    held_up = "The word was held up, so it doesn't count{scope}."
+    if not practice.has_outrun_connection() { return held_up }
+    advice = "The connection can't keep up. Start again slower."
+    return if columns < columns_for_long_message { advice } else { "{held_up}\n{advice}" }
   }
 
   if practice.pace > verdict.sent_at { return "Speeding up to {per_minute(practice.pace)}." }

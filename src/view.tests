@@ -545,6 +545,39 @@ test "looking poses up after the last letter doesn't make a held-up miss count" 
   expect scout.press("?\r").contains("The word was held up, so it doesn't count.")
 }
 
+const advice = "The connection can't keep up. Start again slower."
+
+test "from the third held-up word in a row, the scout is told to start again slower" {
+  var scout = Scout.practicing(13)
+  is_read = each(false, true)
+  for number in 1..=4 {
+    word = scout.watch(50ms)
+    screen = scout.press(if is_read { "{word}\r" } else { "\r" })
+    expect screen.starts_with("Word {number}  100 letters") and screen.contains("doesn't count")
+    expect screen.contains(advice) == (number >= 3)
+    _ = scout.press("\r")
+  }
+}
+
+test "a word that's on time, or that the scout hid, ends a run of held-up words" {
+  var scout = Scout.twice_held_up("BED")
+  if each(false, true) {
+    scout.session.resize((80, 8))
+    scout.wait(100ms)
+    scout.session.resize((80, 24))
+    _ = scout.watch(50ms)
+  } else {
+    _ = scout.watch()
+  }
+
+  expect not scout.press(each("bed\r", "\r")).contains(advice)
+  for count in 1..=3 {
+    _ = scout.press("\r")
+    _ = scout.watch(50ms)
+    expect scout.press("\r").contains(advice) == (count == 3)
+  }
+}
+
 // Returns the label, and the meaning, of each diagram in the screen's first columns.
 fn diagrams(frame: Frame, columns: Int) -> List<(Text, Text)> {
   cells = reader.cells_of(frame).map(line => copy line.first_items(columns))
@@ -580,12 +613,35 @@ fn expect_c_beside_d(frame: Frame) {
   }
 }
 
+// Returns a scout who has had two words held up, and is being sent this one.
+fn Scout.twice_held_up(word: Str) -> Scout {
+  for seed in 0..10_000 {
+    var practice = Practice.new(:first, fastest, u64(seed)), now = 0s
+    for _ in 0..2 {
+      while not practice.can_check() {
+        now += 1s
+        practice.tick(now)
+      }
+
+      practice.check()
+      practice.next_word()
+    }
+
+    if capitals(practice.word) != word { continue }
+    return Scout { ..Scout.new(), app: App { ..App.new(1), screen: :practice(practice) } }
+  }
+
+  panic("no such word was drawn")
+}
+
 test "any window that can send a word can show a mistake, and say what came of it" {
   set_time_limit(120s)
 
   // The longest word, several mistakes and a hold-up leave the least room for the poses.
-  (has_chart, (gap, outcome)) = (each(false, true), each((20ms, "200."), (1s, "count.")))
+  has_chart = each(false, true)
+  (gap, outcome) = each((20ms, "200."), (1s, "count."), (1s, "slower."))
   var sender = Scout.sent_word(:usual, fastest, word => word == "CABBAGE")
+  if outcome == "slower." { sender = Scout.twice_held_up("CABBAGE") }
   sender.app.lesson = :first
   if has_chart { _ = sender.press("?") }
   var checker = Scout { app: sender.app, session: ui.Session.new((80, 24)) }
