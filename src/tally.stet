@@ -10,11 +10,13 @@ const max_trouble = 12
 
 pub type Trouble = Int where 0 <= it <= max_trouble
 
+pub data MixUp { typed: Letter, times: Int }
+
 pub data Record {
   sent: Int = 0,
   missed: Int = 0,
-  // What was typed in its place, each time.
-  read_as: List<Letter> = [],
+  // What has been typed in its place, in the order that each was first typed.
+  read_as: List<MixUp> = [],
   trouble: Trouble = 0,
 }
 
@@ -26,10 +28,16 @@ fn Record.add_miss(edit self) {
   @add_trouble(trouble_for_miss)
 }
 
-// Returns the letter that this one was most often read as.
-pub fn Record.usual_mix_up(self) -> Letter? {
-  @read_as.max_by(letter => @read_as.count(other => other == letter))
+fn Record.add_mix_up(edit self, typed: Letter) {
+  if @read_as.find_where(mix_up => mix_up.typed == typed) is some(at) {
+    @read_as[at].times += 1
+  } else {
+    @read_as.push(MixUp { typed, times: 1 })
+  }
 }
+
+// Returns the letter that this one was most often read as.
+pub fn Record.usual_mix_up(self) -> Letter? { @read_as.max_by(mix_up => mix_up.times)?.typed }
 
 pub type Tally { records: List<Record> } where records.size == 26
 
@@ -69,7 +77,7 @@ pub fn Tally.add(edit self, mark: Mark) {
     }
     :mistaken(sent, typed) => {
       @records[Int(sent)].add_miss()
-      @records[Int(sent)].read_as.push(typed)
+      @records[Int(sent)].add_mix_up(typed)
       @records[Int(typed)].add_trouble(trouble_for_mix_up)
     }
     :skipped(sent) => @records[Int(sent)].add_miss()

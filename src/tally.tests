@@ -7,7 +7,8 @@ fn tally_of(marks: [Mark]) -> Tally {
 test "missed letters need work, with the worst first" {
   tally = tally_of([:right(:a), :skipped(:b), :mistaken(:h, :z), :mistaken(:h, :z), :extra(:e)])
   expect tally.needing_work() == [:h, :b]
-  expect tally.of(:h) == Record { sent: 2, missed: 2, read_as: [:z, :z], trouble: 8 }
+  twice = MixUp { typed: :z, times: 2 }
+  expect tally.of(:h) == Record { sent: 2, missed: 2, read_as: [twice], trouble: 8 }
   expect tally.of(:z) == Record { trouble: 4 }
   expect tally.of(:e) == Record {}
 }
@@ -31,4 +32,13 @@ test "the usual mix-up is the commonest one" {
   tally = tally_of([:mistaken(:a, :b), :mistaken(:a, :g), :mistaken(:a, :g), :mistaken(:a, :c)])
   expect tally.of(:a).usual_mix_up() == :g
   expect tally.of(:b).usual_mix_up() is none
+}
+
+test "the usual mix-up is what a list of every mistake would give, even in a tie" (
+  picks: List<u8>,
+) {
+  typed = picks.map(pick => Letter.all[1 + pick % 4])
+  record = tally_of(typed.map(letter => Mark.mistaken(:a, letter))).of(:a)
+  expect record.usual_mix_up() == typed.max_by(letter => typed.count(other => other == letter))
+  expect record.read_as.size <= 4
 }
