@@ -21,7 +21,9 @@ pub data Verdict {
 pub type Practice {
   pub readonly lesson: Lesson,
   deck: Deck,
+  // How each letter has gone in this session, and in all of the scout's sessions together.
   pub readonly tally: Tally,
+  pub readonly overall: Tally,
   // The words that count toward the pace.
   pub readonly readings: List<Reading> = [],
   pub readonly word_number: Int = 1,
@@ -56,14 +58,27 @@ spec fn Practice.is_at_new_word(self) -> Bool {
   @signal.is_at_start() and @answer.is_empty() and @verdict is none and not @was_hidden
 }
 
-pub fn Practice.new(lesson: Lesson, pace: Pace, seed: u64) -> Practice {
+pub fn Practice.new(
+  lesson: Lesson,
+  pace: Pace,
+  seed: u64,
+  earlier: Tally = Tally.new(),
+) -> Practice {
   claim result.lesson == lesson and result.pace == pace and result.readings.is_empty()
   claim result.is_at_new_word() and result.tally == Tally.new()
+  claim result.overall == earlier and result.words_checked == 0
 
   var deck = Deck.new(lesson, seed)
-  tally = Tally.new()
-  word = deck.draw(tally)
-  Practice { lesson, deck, tally, pace, word, signal: Signal.new(word, pace) }
+  word = deck.draw(earlier)
+  Practice {
+    lesson,
+    deck,
+    tally: Tally.new(),
+    overall: earlier,
+    pace,
+    word,
+    signal: Signal.new(word, pace),
+  }
 }
 
 // This is the only way that time reaches a session.
@@ -161,6 +176,7 @@ pub fn Practice.check(edit self) {
   claim if is_ready { @verdict?.marks == marking.mark(@word, @answer) }
   claim if is_ready and not is_excused {
     @tally == (old @tally).after(marking.mark(@word, @answer))
+      and @overall == (old @overall).after(marking.mark(@word, @answer))
       and @words_checked == old @words_checked + 1
   }
 
@@ -172,6 +188,12 @@ pub fn Practice.check(edit self) {
   // A letter is never counted as missed unless it was in the word, and the word was misread.
   claim every letter: Letter {
     if @tally.of(letter).missed != (old @tally).of(letter).missed {
+      @word.has(letter) and not @is_right()
+    }
+  }
+
+  claim every letter: Letter {
+    if @overall.of(letter).missed != (old @overall).of(letter).missed {
       @word.has(letter) and not @is_right()
     }
   }
@@ -192,6 +214,7 @@ pub fn Practice.check(edit self) {
   if grade != :clean and not is_counted { return }
 
   @tally = @tally.after(marks)
+  @overall = @overall.after(marks)
   @words_checked += 1
   if grade == :clean { @words_clean += 1 }
   if @has_chart_helped { @words_with_chart += 1 }
@@ -210,10 +233,11 @@ pub fn Practice.has_outrun_connection(self) -> Bool { @held_up_run >= too_many_h
 pub fn Practice.next_word(edit self) {
   claim if old @verdict is none { identical(self, old self) } else { @is_at_new_word() }
   claim @pace == old @pace and @readings == old @readings and @tally == old @tally
+  claim @overall == old @overall
 
   if @verdict is none { return }
   @word_number += 1
-  @word = @deck.draw(@tally)
+  @word = @deck.draw(@overall)
   @signal = Signal.new(@word, @pace)
   @answer = []
   @verdict = none
@@ -255,4 +279,5 @@ pub fn checking_later_costs_nothing(practice: Practice, now: Duration) -> Bool {
     and slow.readings == quick.readings
     and slow.pace == quick.pace
     and slow.tally == quick.tally
+    and slow.overall == quick.overall
 }

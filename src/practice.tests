@@ -187,3 +187,23 @@ test "a scout who's sure up to a limit, and gets a third of the words beyond it,
   // Six lucky words in a row do happen, and can't be told from skill.
   expect told.all(pace => pace >= 14) and told.count(pace => pace == 14) >= 36
 }
+
+// Returns a tally in which this letter was left blank once.
+fn one_miss(letter: Letter) -> Tally { Tally.new().after([:skipped(letter)]) }
+
+test "an earlier session's miss is drilled and worked off, but isn't this session's" {
+  seed = u64(each(0..10))
+  var practice = Practice.new(:whole, fastest, seed, one_miss(:j))
+  var deck = Deck.new(:whole, seed), as_one = one_miss(:j)
+  while practice.tally.of(:j).sent < 4 {
+    expect practice.word == deck.draw(as_one) and practice.overall.needing_work() == [:j]
+    _ = practice.watch()
+    practice.type_word()
+    practice.check()
+    for letter in practice.word { as_one.add(:right(letter)) }
+    expect practice.overall == as_one and practice.tally.of(:j).missed == 0
+    practice.next_word()
+  }
+
+  expect practice.overall.needing_work().is_empty()
+}
