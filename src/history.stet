@@ -1,4 +1,5 @@
 // What's remembered of a scout from one practice to the next.
+import bytes { Bytes }
 import time { Date }
 import ./lesson { Lesson }
 import ./pace { Pace, sustained }
@@ -20,6 +21,8 @@ pub type History {
   pub readonly sessions: List<Session>,
   pub readonly tally: Tally,
 }
+
+pub History is Bytes { is_saved = true }
 
 pub fn History.new() -> History { History { sessions: [], tally: Tally.new() } }
 

@@ -9,7 +9,7 @@ pub const slowest = 0
 pub const fastest = 18
 pub const usual_start = 5
 
-// A step on the ladder of speeds.
+// A step on the ladder of speeds. Scouts' records hold these, so the ladder can't be renumbered.
 pub type Pace = Int where slowest <= it <= fastest
 
 pub fn per_minute(pace: Pace) -> Int { letters_per_minute[pace] }

@@ -1,4 +1,5 @@
 // Keeps track of which letters give the scout trouble.
+import bytes { Bytes }
 import ./alphabet { Letter }
 import ./marking { Mark }
 
@@ -40,6 +41,8 @@ fn Record.add_mix_up(edit self, typed: Letter) {
 pub fn Record.usual_mix_up(self) -> Letter? { @read_as.max_by(mix_up => mix_up.times)?.typed }
 
 pub type Tally { records: List<Record> } where records.size == 26
+
+pub Tally is Bytes
 
 pub fn Tally.new() -> Tally {
   claim every letter: Letter {

@@ -1,0 +1,72 @@
+import system { FakeDisk }
+import ./sample { practiced }
+
+with Fs, Disk, FileInfo, FileControl = FakeDisk.new()
+
+fn file_of(name: Name) -> RecordFile { RecordFile { folder: "club/data", name } }
+
+fn two_sessions() -> History {
+  practiced(practiced(History.new(), :first, 5, words: 4), :whole, 9, words: 6, blind_to: :e)
+}
+
+test "a name is 1 to 20 letters, digits and hyphens, and begins with a letter" {
+  expect is_name(each("a", "Ann", "Mary-Jo-2", "a-", "abcdefghijklmnopqrst"))
+  for text in ["", "../ann", "7up", "-a", "a b", "a.b", "a_b", "Zoë", "é", "a".repeat(21)] {
+    expect not is_name(text)
+  }
+}
+
+test "a history is read back under any capitals, and by no other scout" {
+  _lock = file_of("Ann").lock()
+  expect file_of("Ann").load() == History.new()
+  file_of("Ann").save(two_sessions())
+  expect file_of("ANN").load() == two_sessions()
+  expect file_of("Ben").load() == History.new()
+}
+
+test "a record is in use until its lock is dropped, and keeps no other scout out" {
+  lock = file_of("Ann").lock()
+  expect file_of("ann").lock() fails :in_use
+  _ = file_of("Ben").lock()
+  _ = take lock
+  _ = file_of("ann").lock()
+}
+
+test "a record that's cut short, added to or has any bit changed is damaged" {
+  whole = encode(two_sessions())
+  expect decode(whole + [0]) is none and decode(List.filled(whole.size, u8(0))) is none
+  for at in 0..whole.size {
+    expect decode(whole[..at]) is none
+    for bit in 0..8 {
+      var changed = copy whole
+      changed[at] ^= u8(1) << bit
+      expect decode(changed) is none
+    }
+  }
+}
+
+test "a record that's empty, or can't be read, isn't taken for a new one" {
+  _lock = file_of("Ann").lock()
+  Fs.files["club/data/ann.record"] = []
+  expect file_of("Ann").load() fails :damaged
+  Fs.denied = ["club/data/ann.record"]
+  expect file_of("Ann").load() fails :unreadable(_)
+}
+
+test "a power cut during a save leaves the old history or the new one" {
+  (file, before) = (file_of("Ann"), two_sessions())
+  after = practiced(before, :second, 5, words: 1)
+  _ = file.lock()
+  file.save(before)
+
+  Disk.power_loss_after = each(0..12)
+  is_saved = {
+    file.save(after)
+    true
+  } catch _ {
+    false
+  }
+
+  Disk.restart(each(0..10))
+  expect file.load() == after or (not is_saved and file.load() == before)
+}
