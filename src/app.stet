@@ -1,9 +1,11 @@
-// The state of the interface. There are no ports here.
+// The state of the interface. Only `save` uses a port.
 import random
 import ./lesson { Lesson }
 import ./pace { Pace, sustained, usual_start }
 import ./practice { Practice }
+import ./profile { Profile }
 import ./report
+import ./tally { Tally }
 
 pub type Screen = menu | practice(Practice) | report(Practice)
 
@@ -18,18 +20,25 @@ pub data App {
   // The report of the latest session in which a word was checked.
   last_report: List<Text> = [],
   rng: random.Rng,
+  // This is none if no name was given, and then nothing is remembered.
+  profile: Profile? = none,
 }
 
-pub fn App.new(seed: u64) -> App { App { rng: random.new(seed) } }
+pub fn App.new(seed: u64, take profile: Profile? = none) -> App {
+  App { rng: random.new(seed), profile }
+}
 
-// Each session starts afresh, so that a pace on easy letters isn't reported for harder ones.
-pub fn App.start(edit self) {
+// Each session's pace starts afresh, so that one on easy letters isn't reported for harder ones.
+pub fn App.start(edit self, now: Moment) {
   claim @screen is :practice(started)
     and started.lesson == old @lesson
     and started.pace == old @starting_pace
     and started.readings.is_empty()
+    and if @profile is some(profile) { started.overall == profile.history.tally }
 
-  var practice = Practice.new(@lesson, @starting_pace, @rng.next())
+  if edit @profile is some(profile) { profile.begin_session(now) }
+  earlier = @profile?.history.tally else Tally.new()
+  var practice = Practice.new(@lesson, @starting_pace, @rng.next(), earlier)
   practice.note_chart(@is_chart_open)
   @screen = :practice(practice)
   @shown_mistake = 0
@@ -49,7 +58,20 @@ pub fn App.finish(edit self) {
     return
   }
 
+  if edit @profile is some(profile) { profile.end_session(practice) }
   @last_report = report.lines(practice)
   if sustained(practice.readings) is some(pace) { @starting_pace = pace }
   @screen = :report(practice)
+}
+
+// Brings the scout's record up to date. It waits for the disk, so don't call it during a word.
+pub fn App.save(edit self) {
+  edit profile = @profile else return
+  latest = if @screen is :practice(practice) {
+    profile.history_with(practice)
+  } else {
+    copy profile.history.value
+  }
+
+  profile.save(latest)
 }

@@ -1,17 +1,27 @@
-// semaphore
+// semaphore [NAME] [--data FOLDER]
 //
 // Practice at reading flag semaphore, on the whole terminal.
 import cli
 import io
 import screen_io { ScreenIo }
+import settings
+import system
 import terminal
+import zone
 import extra/term_ui as ui
 import ./app { App }
 import ./output { WatchedScreen }
+import ./profile { Profile }
+import ./record_file { Name, Problem, RecordFile }
 import ./view
 
 // Practice reading flag semaphore from an animated signaler.
-data Options is cli.Cli {}
+data Options {
+  name: Name?,             // who's practicing; with no name, nothing is read or saved
+  data_folder: cli.File?,  // where scouts' records are kept
+}
+
+Options is cli.Cli { name as "NAME", data_folder as "--data FOLDER" }
 
 // How long the program has to finish after a signal such as SIGTERM.
 const time_to_stop = 5s
@@ -40,15 +50,47 @@ fn run_on_screen(edit app: App) -> ui.Ending {
   ending
 }
 
-fn main() -> u8 {
-  _ = cli.read<Options>("semaphore") catch e { return cli.report(e) }
-  var app = App.new(Random.bytes(8).load_le64(0))
+fn usual_data_folder() -> Path {
+  settings.path("XDG_DATA_HOME/semaphore")
+    else settings.path("LOCALAPPDATA/semaphore")
+    else settings.path("HOME/.local/share/semaphore")
+    else fail settings.invalid("HOME", "it isn't set")
+}
+
+pub fn main() -> u8 {
+  options = cli.read<Options>("semaphore") catch e { return cli.report(e) }
+  name = options.name else return run(none)
+  (folder, local_zone) = (
+    options.data_folder?.path() else usual_data_folder(),
+    zone.local(system.time_zone()),
+  ) catch e {
+    return io.report(2, "semaphore: {e}")
+  }
+
+  file = RecordFile { folder, name }
+  _lock = file.lock() catch e { return refuse(file, e) }
+  run(Profile.load(file, local_zone) catch e { return refuse(file, e) })
+}
+
+fn refuse(file: RecordFile, problem: Problem) -> u8 {
+  trouble = match problem {
+    :in_use => "is in use by another copy of this program"
+    :damaged => "is damaged: {file.path().display()}"
+    :unreadable(cause) => "is unreadable: {cause.unquoted()}"
+  }
+
+  io.report(1, "semaphore: {system.unquoted_line("{file.name}'s record {trouble}")}")
+}
+
+fn run(take profile: Profile?) -> u8 {
+  var app = App.new(Random.bytes(8).load_le64(0), profile)
   ending = run_on_screen(edit app) catch e {
     return io.report(1, "semaphore: can't use the terminal: {e}")
   }
 
   // The report stays on the terminal, however the program ended.
   app.finish()
+  app.save()
   for line in app.last_report { Console.print(line) }
 
   match ending {

@@ -18,7 +18,7 @@ pub fn show(edit app: App) {
     if not app.is_chart_open { signaler(Arms.holding(Letter.r.pose())) }
   })
 
-  if ui.is_pressed(:enter, help: "start") { app.start() }
+  if ui.is_pressed(:enter, help: "start") { app.start(Clock.now()) }
   if ui.is_pressed(:up) and Int(app.lesson) > 0 { app.lesson = Lesson.all[Int(app.lesson) - 1] }
   if ui.is_pressed(:down) and Lesson.all.get(Int(app.lesson) + 1) is some(next) {
     app.lesson = next

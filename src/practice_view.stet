@@ -22,16 +22,20 @@ pub fn status_line(practice: Practice) {
   })
 }
 
-pub fn show(edit practice: Practice, edit shown_mistake: Size) {
+// Returns true if a word has just been checked.
+pub fn show(edit practice: Practice, edit shown_mistake: Size) -> Bool {
   if practice.verdict is some(verdict) {
     ui.with_size((columns, _) => show_verdict(practice, verdict, edit shown_mistake, columns))
     if ui.is_pressed(:enter, help: "next word") {
       practice.next_word()
       shown_mistake = 0
     }
+
+    false
   } else {
     show_signal(edit practice)
     if ui.is_pressed(:enter, help: "check") { practice.check() }
+    practice.verdict is not none
   }
 }
 

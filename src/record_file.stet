@@ -52,7 +52,7 @@ fn encode(history: History) -> List<u8> {
   concat([crc.crc32(0, body).be_bytes(), body])
 }
 
-fn decode(contents: [u8]) -> History? {
+pub fn decode(contents: [u8]) -> History? {
   checksum = try contents.be32(0)
   body = contents[checksum_size..]
   if checksum != crc.crc32(0, body) { return none }

@@ -22,7 +22,10 @@ pub fn show(edit app: App) {
   chart_help = if app.is_chart_open { "hide chart" } else { "chart" }
   if ui.is_pressed(:char('?'), help: chart_help) { app.toggle_chart() }
   if app.screen is :practice(_) {
-    if ui.is_pressed(:escape, help: "finish") { app.finish() }
+    if ui.is_pressed(:escape, help: "finish") {
+      app.finish()
+      app.save()
+    }
   } else if ui.is_pressed(:escape, help: "quit") or ui.is_pressed(:char('q')) {
     ui.quit()
   }
@@ -68,7 +71,9 @@ fn ask_for_room(edit app: App) {
 
 fn show_screen(edit app: App) {
   if edit app.screen is :practice(practice) {
-    practice_view.show(edit practice, edit app.shown_mistake)
+    // The word is saved before its verdict is drawn.
+    was_checked = practice_view.show(edit practice, edit app.shown_mistake)
+    if was_checked { app.save() }
   } else if app.screen is :report(practice) {
     report_view.show(practice)
     if ui.is_pressed(:enter, help: "practice again") { app.screen = :menu }

@@ -1,0 +1,132 @@
+// These tests run copies of the real program on a simulated machine, which has a disk.
+import tasks
+import extra/tui
+import server/scenarios { CommandResult, HostProcess, becomes_true, run_command, start_command }
+import ./main
+import ./record_file
+
+fn on_machine(scene: fn()) {
+  scenarios.run(main.main, autostart: false, settings: ["HOME=home"], scene)
+}
+
+fn screen_of(program: HostProcess) -> Text {
+  var pane = tui.Pane.new(80, 24, 0)
+  _ = pane.push(program.terminal_output().bytes)
+  pane.frame(0).text()
+}
+
+// Types the keys, and waits for the screen to show the text.
+fn press(program: HostProcess, keys: Str, expected: Str) {
+  program.type_text(keys)
+  expect becomes_true(10s, () => screen_of(program).contains(expected))
+}
+
+fn launch(arguments: Str) -> HostProcess {
+  program = start_command(arguments, has_terminal: true)
+  press(program, "", "Starting pace")
+  program
+}
+
+fn quit(program: HostProcess) {
+  program.type_text("\x03")
+  expect program.wait_for_exit(10s) == 130
+}
+
+fn start_at_top_speed(program: HostProcess) { press(program, "\x1b[C".repeat(20) + "\r", "Word 1") }
+
+// Checks an empty answer.
+fn miss_word(program: HostProcess) {
+  press(program, "", "Take your time")
+  press(program, "\r", "It was")
+}
+
+const anns_record = "home/.local/share/semaphore/ann.record"
+
+// Returns how many words each session in this record has.
+fn words_in(path: Str) -> List<Int> {
+  contents = scenarios.read_file_bytes(path) else return []
+  history = record_file.decode(contents) else panic("the record is damaged")
+  history.sessions.map(session => session.words_checked)
+}
+
+test "a word that's been shown as checked is kept once, however the program ends" with scenarios {
+  on_machine(() => {
+    ann = launch("Ann")
+    start_at_top_speed(ann)
+    miss_word(ann)
+    press(ann, "\r", "Word 2")
+    miss_word(ann)
+    match each("kill", "term", "hangup", "power", "ctrl-c", "quit") {
+      "kill" => ann.signal(:kill)
+      "term" => ann.signal(:term)
+      "hangup" => ann.signal(:hup)
+      "power" => scenarios.power_loss()
+      "ctrl-c" => ann.type_text("\x03")
+      else => ann.type_text("\x1bq")
+    }
+
+    expect ann.wait_for_exit(10s) is not none and words_in(anns_record) == [2]
+    again = launch("ANN")
+    start_at_top_speed(again)
+    miss_word(again)
+    quit(again)
+    expect words_in(anns_record) == [2, 1]
+  })
+}
+
+test "a second copy of one scout is refused, and two scouts practice at once" with scenarios {
+  on_machine(() => {
+    ann = launch("Ann")
+    in_use = "semaphore: ann's record is in use by another copy of this program\n"
+    expect run_command("ann") == CommandResult { exit_code: 1, stderr: in_use }
+
+    ben = launch("Ben")
+    tasks.map_index(2, at => {
+      start_at_top_speed([ann, ben][at])
+      miss_word([ann, ben][at])
+    })
+
+    press(ben, "\r", "Word 2")
+    miss_word(ben)
+    expect run_command("ann").exit_code == 1
+    ann.signal(:kill)
+    quit(launch("Ann"))
+    quit(ben)
+    expect words_in(anns_record) == [1] and words_in(anns_record.replace("ann", "ben")) == [2]
+  })
+}
+
+test "a damaged or unreadable record is reported, and left as it is" with scenarios {
+  on_machine(() => {
+    scenarios.write_file("club/ann.record", "rubbish")
+    damaged = "semaphore: Ann's record is damaged: club/ann.record\n"
+    expect run_command("Ann --data club") == CommandResult { exit_code: 1, stderr: damaged }
+    expect scenarios.read_file("club/ann.record") == "rubbish"
+
+    scenarios.write_file("club/ben.record/inside", "a folder is in the way")
+    refused = run_command("Ben --data club")
+    expect refused.exit_code == 1 and refused.stderr.contains("Ben's record is unreadable")
+  })
+}
+
+fn disk_contents() -> List<Text> {
+  var names = List<Text>()
+  scenarios.main_host().edit_disk(disk => { names = disk.files.keys() + disk.folders.keys() })
+  names
+}
+
+test "a bad name creates nothing, and nor does a session with no name" with scenarios {
+  on_machine(() => {
+    before = disk_contents()
+    for name in ["../ann", "7up", "a".repeat(21), "ann ben"] {
+      expect run_command(name, has_terminal: true).exit_code == 2
+    }
+
+    nobody = launch(each("", "--data club"))
+    start_at_top_speed(nobody)
+    miss_word(nobody)
+    press(nobody, "\x1b", "0 of 1 word")
+    quit(nobody)
+    expect disk_contents() == before
+  })
+}
