@@ -64,6 +64,10 @@ pub fn App.finish(edit self) {
   @screen = :report(practice)
 }
 
+pub fn App.save_warning(self) -> Text? {
+  "Saving failed, so your latest words aren't in your record. {try @profile?.save_failure}"
+}
+
 // Brings the scout's record up to date. It waits for the disk, so don't call it during a word.
 pub fn App.save(edit self) {
   edit profile = @profile else return

@@ -130,3 +130,55 @@ test "a bad name creates nothing, and nor does a session with no name" with scen
     expect disk_contents() == before
   })
 }
+
+test "quitting tries a failed save again, and the report warns if that fails too" with scenarios {
+  on_machine(() => {
+    ann = launch("Ann")
+    start_at_top_speed(ann)
+    scenarios.set_disk_fault(:full)
+    miss_word(ann)
+    expect screen_of(ann).contains("Saving failed")
+
+    is_mended = each(false, true)
+    if is_mended { scenarios.set_disk_fault(:ok) }
+    quit(ann)
+    left_behind =
+      ann.terminal_output().cut_text("0 of 1 word read cleanly").1 else panic("no report")
+    expect left_behind.contains("Saving failed") == not is_mended
+    expect words_in(anns_record).size == if is_mended { 1 } else { 0 }
+  })
+}
+
+test "a signal in the middle of a slow save loses nothing" with scenarios {
+  on_machine(() => {
+    ann = launch("Ann")
+    start_at_top_speed(ann)
+    press(ann, "", "Take your time")
+    scenarios.set_disk_fault(:slow(1s))
+    ann.type_text("\r")
+    scenarios.wait(each(500ms, 1500ms))
+    ann.signal(each(:term, :hup))
+    expect ann.wait_for_exit(10s) is not none and words_in(anns_record) == [1]
+  })
+}
+
+test "whatever fails while a word is saved, no other is lost, and none unless it's warned of"
+    with scenarios {
+  on_machine(() => {
+    ann = launch("Ann")
+    start_at_top_speed(ann)
+    miss_word(ann)
+    press(ann, "\r", "Word 2")
+    press(ann, "", "Take your time")
+    simulate(() => {
+      ann.type_text("\r")
+      scenarios.wait(1s)
+    })
+
+    screen = screen_of(ann)
+    seems_saved = screen.contains("It was") and not screen.contains("Saving failed")
+    scenarios.power_loss()
+    expect words_in(anns_record) == [2] or (not seems_saved and words_in(anns_record) == [1])
+    quit(launch("Ann"))
+  })
+}

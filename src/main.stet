@@ -3,6 +3,7 @@
 // Practice at reading flag semaphore, on the whole terminal.
 import cli
 import io
+import printf
 import screen_io { ScreenIo }
 import settings
 import system
@@ -92,6 +93,7 @@ fn run(take profile: Profile?) -> u8 {
   app.finish()
   app.save()
   for line in app.last_report { Console.print(line) }
+  if app.save_warning() is some(warning) { Console.print(printf.replace_control_chars(warning)) }
 
   match ending {
     :quit => 0

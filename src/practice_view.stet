@@ -10,9 +10,16 @@ import ./practice { Practice, Verdict }
 import ./signal { frame_time, slack }
 import ./widgets { bad, good, muted, pace_text, signaler, strong }
 
-pub fn status_line(practice: Practice) {
+const save_warning = "Saving failed!"
+
+pub fn status_line(practice: Practice, is_saved: Bool) {
   pace = practice.verdict?.sent_at else practice.pace
   ui.row(gap: 2, () => {
+    // On a row of its own, this could leave too little room for the signaler or a mistake.
+    if not is_saved {
+      ui.label(save_warning, style: bad, width: :fixed(save_warning.size))
+    }
+
     ui.label("Word {practice.word_number}", style: strong)
     ui.label(pace_text(pace))
     ui.spacer()

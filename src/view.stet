@@ -5,13 +5,19 @@ import ./chart
 import ./menu_view
 import ./practice_view
 import ./report_view
+import ./widgets { bad }
 
 // Enough for the menu, or for two of the smallest figures side by side.
 const min_screen_width = 40
 
 // This runs again after every key or timer, so the state changes only inside handlers.
 pub fn show(edit app: App) {
-  if app.screen is :practice(practice) { practice_view.status_line(practice) }
+  if app.screen is :practice(practice) {
+    practice_view.status_line(practice, is_saved: app.save_warning() is none)
+  } else if app.save_warning() is some(warning) {
+    ui.text(warning, style: bad)
+  }
+
   ui.with_size((columns, rows) => show_with_chart(edit app, columns, rows))
 
   // This is outside the layout, so that no key is lost when the chart covers the signaler.
