@@ -34,9 +34,15 @@ fn quit(program: HostProcess) {
 
 fn start_at_top_speed(program: HostProcess) { press(program, "\x1b[C".repeat(20) + "\r", "Word 1") }
 
+// Each look at the screen replays all of its output, so this doesn't look while the flags move.
+fn watch_word(program: HostProcess) {
+  scenarios.wait(5s)
+  press(program, "", "Take your time")
+}
+
 // Checks an empty answer.
 fn miss_word(program: HostProcess) {
-  press(program, "", "Take your time")
+  watch_word(program)
   press(program, "\r", "It was")
 }
 
@@ -153,7 +159,7 @@ test "a signal in the middle of a slow save loses nothing" with scenarios {
   on_machine(() => {
     ann = launch("Ann")
     start_at_top_speed(ann)
-    press(ann, "", "Take your time")
+    watch_word(ann)
     scenarios.set_disk_fault(:slow(1s))
     ann.type_text("\r")
     scenarios.wait(each(500ms, 1500ms))
@@ -169,7 +175,7 @@ test "whatever fails while a word is saved, no other is lost, and none unless it
     start_at_top_speed(ann)
     miss_word(ann)
     press(ann, "\r", "Word 2")
-    press(ann, "", "Take your time")
+    watch_word(ann)
     simulate(() => {
       ann.type_text("\r")
       scenarios.wait(1s)
