@@ -14,6 +14,8 @@ pub data App {
   // What's chosen on the menu.
   lesson: Lesson = :first,
   starting_pace: Pace = usual_start,
+  // Whether the pace has been changed on this visit to the menu.
+  has_chosen_pace: Bool = false,
   is_chart_open: Bool = false,
   // Which of the checked word's mistakes is on the screen.
   shown_mistake: Size = 0,
@@ -25,8 +27,27 @@ pub data App {
 }
 
 pub fn App.new(seed: u64, take profile: Profile? = none) -> App {
-  App { rng: random.new(seed), profile }
+  var app = App { rng: random.new(seed), profile }
+  app.open_menu()
+  app
 }
+
+// Begins a visit to the menu. With no name, that keeps the choices that it had.
+pub fn App.open_menu(edit self) {
+  (@screen, @has_chosen_pace) = (:menu, false)
+  if @profile is some(profile) {
+    @choose_lesson(profile.history.sessions.last()?.lesson else :first)
+  }
+}
+
+pub fn App.choose_lesson(edit self, lesson: Lesson) {
+  @lesson = lesson
+  if @profile is some(profile) and not @has_chosen_pace {
+    @starting_pace = profile.history.last_pace(lesson) else usual_start
+  }
+}
+
+pub fn App.choose_pace(edit self, pace: Pace) { (@starting_pace, @has_chosen_pace) = (pace, true) }
 
 // Each session's pace starts afresh, so that one on easy letters isn't reported for harder ones.
 pub fn App.start(edit self, now: Moment) {
@@ -53,10 +74,7 @@ pub fn App.toggle_chart(edit self) {
 // like a miss that didn't count.
 pub fn App.finish(edit self) {
   :practice(practice) = copy @screen else return
-  if practice.words_checked == 0 {
-    @screen = :menu
-    return
-  }
+  if practice.words_checked == 0 { return @open_menu() }
 
   if edit @profile is some(profile) { profile.end_session(practice) }
   @last_report = report.lines(practice)

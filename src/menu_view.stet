@@ -5,10 +5,13 @@ import ./alphabet { Letter, capitals, spell }
 import ./app { App }
 import ./figure { Arms }
 import ./lesson { Lesson }
-import ./pace { faster, slower }
-import ./widgets { muted, pace_text, signaler, strong }
+import ./pace { faster, per_minute, slower }
+import ./widgets { good, muted, pace_text, signaler, strong }
 
 const menu_width = 40
+
+// The longest description of a lesson, and a gap.
+const lesson_width = 28
 
 pub fn show(edit app: App) {
   ui.row(height: :fill, () => {
@@ -19,25 +22,34 @@ pub fn show(edit app: App) {
   })
 
   if ui.is_pressed(:enter, help: "start") { app.start(Clock.now()) }
-  if ui.is_pressed(:up) and Int(app.lesson) > 0 { app.lesson = Lesson.all[Int(app.lesson) - 1] }
-  if ui.is_pressed(:down) and Lesson.all.get(Int(app.lesson) + 1) is some(next) {
-    app.lesson = next
+  if ui.is_pressed(:up) and Int(app.lesson) > 0 {
+    app.choose_lesson(Lesson.all[Int(app.lesson) - 1])
   }
 
-  if ui.is_pressed(:left) { app.starting_pace = slower(app.starting_pace) }
-  if ui.is_pressed(:right) { app.starting_pace = faster(app.starting_pace) }
+  if ui.is_pressed(:down) and Lesson.all.get(Int(app.lesson) + 1) is some(next) {
+    app.choose_lesson(next)
+  }
+
+  if ui.is_pressed(:left) { app.choose_pace(slower(app.starting_pace)) }
+  if ui.is_pressed(:right) { app.choose_pace(faster(app.starting_pace)) }
 }
 
 fn choices(app: App) {
   ui.spacer()
   ui.label("Semaphore Reading Practice", style: strong)
+  if app.profile is some(profile) { ui.label("Practicing as {profile.file.name}", style: good) }
   ui.text("Watch the flags and type the word. They dip between doubled letters.", style: muted)
   ui.spacer()
   ui.label("Letters (↑ ↓)", style: strong)
   for lesson in Lesson.all {
     is_chosen = lesson == app.lesson
     marker = if is_chosen { ">" } else { " " }
-    ui.label("{marker} {describe(lesson)}", style: Style { reverse: is_chosen })
+    var line = describe(lesson)
+    if app.profile?.history.best_pace(lesson) is some(best) {
+      line = "{line.pad_end(lesson_width)}best {per_minute(best)}"
+    }
+
+    ui.label("{marker} {line}", style: Style { reverse: is_chosen })
   }
 
   ui.spacer()

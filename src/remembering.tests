@@ -13,6 +13,9 @@ import ./view
 with Fs, Disk, FileInfo, FileControl = FakeDisk.new()
 
 const escape = "\x1b"
+const up = "\x1b[A"
+const down = "\x1b[B"
+const left = "\x1b[D"
 const right = "\x1b[C"
 
 // One run of the program. Dropping it is like killing the program.
@@ -118,4 +121,61 @@ test "a held-up word is kept if it's read, and not if it's missed" {
   _ = ann.press("\r")
   expect ann.answer(ann.word(), gap: 1s).contains("held up")
   expect saved_sessions("Ann") == [(1, 1, none)]
+}
+
+// Returns the menu's highlighted row and the pace that it offers, after these keys.
+fn Scout.choice(edit self, keys: Str = "") -> (Text, Text) {
+  rows = @press(keys)
+    .lines()
+    .map(line => "{line}".char_list().first_items(40).map(char => "{char}").join(""))
+  lesson = rows.first_where(row => row.starts_with(" >")) else panic("this isn't the menu")
+  pace = rows.first_where(row => row.contains("a minute")) else panic("no pace is offered")
+  (lesson[2..].words().list().join(" "), pace.cut_text("letters").0.trim())
+}
+
+const seven = "7 letters: A B C D E F G"
+const thirteen = "13 letters: add H I K L M N"
+
+test "the menu shows a scout's own best, and offers each lesson's pace until one is chosen" {
+  var ann = Scout.new("Ann")
+  expect ann.press("").contains("Practicing as Ann") and ann.choice() == (seven, "25")
+  _ = ann.press("\r?")
+  _ = ann.answer(ann.word())
+  _ = ann.press("?\r")
+  ann.read_words(3)
+
+  ann = Scout.new("ANN")
+  expect ann.choice() == ("{seven} best 30", "30")
+  expect ann.choice(down) == (thirteen, "25")
+  expect ann.choice(left + up) == ("{seven} best 30", "21")
+
+  var ben = Scout.new("Ben")
+  expect not ben.press("").contains("best") and ben.choice() == (seven, "25")
+}
+
+test "each visit to the menu opens on the last lesson, at the pace last sustained there" {
+  var ann = Scout.new("Ann")
+  _ = ann.press("{down}{right.repeat(20)}\r?")
+  ann.read_words(3)
+  expect ann.choice("{escape}?\r") == ("{thirteen} best 250", "250")
+
+  _ = ann.press("{left.repeat(3)}\r?")
+  ann.read_words(3)
+  expect ann.choice("{escape}?\r") == ("{thirteen} best 250", "150")
+
+  // A session with no word isn't the last, and the pace that was chosen for it is forgotten.
+  expect ann.choice("{down}{left}\r{escape}") == ("{thirteen} best 250", "150")
+  ann = Scout.new("Ann")
+  expect ann.choice() == ("{thirteen} best 250", "150") and ann.choice(up) == (seven, "25")
+}
+
+test "two sessions don't add up to a pace" {
+  var ann = Scout.new("Ann")
+  expect ann.press("{right.repeat(4)}\r").starts_with("Word 1  50 letters")
+  ann.read_words(2)
+  expect ann.press(escape).contains("No sustained pace yet")
+  expect ann.press("\r{right.repeat(6)}\r").starts_with("Word 1  75 letters")
+  ann.read_words(1)
+  expect ann.press(escape).contains("No sustained pace yet")
+  expect ann.choice("\r") == (seven, "25")
 }

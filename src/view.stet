@@ -82,7 +82,7 @@ fn show_screen(edit app: App) {
     if was_checked { app.save() }
   } else if app.screen is :report(practice) {
     report_view.show(practice)
-    if ui.is_pressed(:enter, help: "practice again") { app.screen = :menu }
+    if ui.is_pressed(:enter, help: "practice again") { app.open_menu() }
   } else {
     menu_view.show(edit app)
   }
