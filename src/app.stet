@@ -77,7 +77,7 @@ pub fn App.finish(edit self) {
   if practice.words_checked == 0 { return @open_menu() }
 
   if edit @profile is some(profile) { profile.end_session(practice) }
-  @last_report = report.lines(practice)
+  @last_report = report.lines(practice, @profile)
   if sustained(practice.readings) is some(pace) { @starting_pace = pace }
   @screen = :report(practice)
 }

@@ -229,6 +229,20 @@ pub fn Practice.check(edit self) {
 // Held-up words change no pace, so only the scout can slow the signaler down then.
 pub fn Practice.has_outrun_connection(self) -> Bool { @held_up_run >= too_many_held_up }
 
+// Returns the lesson's letters that need work, but not by this session alone, with the worst first.
+pub fn Practice.left_from_before(self) -> List<Letter> {
+  claim every letter: Letter {
+    result.has(letter)
+      == (@lesson.letters().has(letter)
+        and @overall.of(letter).missed > 0
+        and @overall.of(letter).trouble > 0
+        and not (@tally.of(letter).missed > 0 and @tally.of(letter).trouble > 0))
+  }
+
+  (taught, reported) = (@lesson.letters(), @tally.needing_work())
+  @overall.needing_work().filter(letter => taught.has(letter) and not reported.has(letter))
+}
+
 // A word can't be passed over without being checked.
 pub fn Practice.next_word(edit self) {
   claim if old @verdict is none { identical(self, old self) } else { @is_at_new_word() }

@@ -1,4 +1,5 @@
 // These tests play the program as a scout who gave their name, on a fake disk.
+import random
 import system { FakeDisk }
 import zone { Zone }
 import extra/term_ui as ui
@@ -178,4 +179,81 @@ test "two sessions don't add up to a pace" {
   ann.read_words(1)
   expect ann.press(escape).contains("No sustained pace yet")
   expect ann.choice("\r") == (seven, "25")
+}
+
+// Starts a session from the menu, with a seed that makes this its first word.
+fn Scout.start_with(edit self, word: Str) {
+  for seed in 0..10_000 {
+    @app.rng = random.new(seed)
+    var trial = Scout { app: @app, session: ui.Session.new((80, 24)) }
+    trial.app.start(Clock.now())
+    if trial.word() != word { continue }
+    _ = @press("\r")
+    return
+  }
+
+  panic("no such word was drawn")
+}
+
+test "a miss is carried from session to session until it's worked off" {
+  var ann = Scout.new("Ann")
+  ann.start_with("BED")
+  expect ann.answer("beg").contains("It was BED.")
+
+  ann = Scout.new("Ann")
+  ann.start_with("FADED")
+  ann.read_words(1)
+  screen = ann.press(escape)
+  expect screen.contains("Report for Ann") and screen.contains("Still to work on from before: D\n")
+  expect ann.app.last_report[..5] == [
+    "Report for Ann",
+    "No sustained pace yet. It takes three clean words in a row, and few misses.",
+    "1 of 1 word read cleanly, using 7 letters.",
+    "No letters stood out as needing work.",
+    "Still to work on from before: D",
+  ]
+
+  _ = ann.press("\r")
+  ann.start_with("ADDED")
+  ann.read_words(1)
+  last = ann.press(escape)
+  expect last.contains("No letters stood out") and not last.contains("from before")
+}
+
+test "a letter that's missed again is reported once, with this session's counts" {
+  var ann = Scout.new("Ann")
+  ann.start_with("BED")
+  _ = ann.answer("  g")
+  _ = ann.press("{escape}\r")
+  ann.start_with("DAB")
+  _ = ann.answer("cab")
+  _ = ann.press(escape)
+  expect ann.app.last_report[3..6] == [
+    "Letters to work on: D",
+    "  D: missed 1 of 1, read as C",
+    "Still to work on from before: E B",
+  ]
+}
+
+test "a letter outside the lesson isn't sent or reported, and keeps its need" {
+  var ann = Scout.new("Ann")
+  _ = ann.press(down.repeat(4))
+  ann.start_with("JAM")
+  _ = ann.answer(" am")
+  after_miss = file_of("Ann").load().tally.of(:j)
+  _ = ann.press("{escape}q")
+
+  ann = Scout.new("Ann")
+  _ = ann.press("{up.repeat(4)}\r")
+  for _ in 0..20 {
+    expect not ann.word().contains("J")
+    ann.read_words(1)
+  }
+
+  expect not ann.press(escape).contains("J") and not ann.app.last_report.join("").contains("J")
+
+  ann = Scout.new("Ann")
+  _ = ann.press("{down.repeat(4)}\r")
+  expect ann.app.screen is :practice(practice) and practice.overall.of(:j) == after_miss
+  expect after_miss.trouble == 4
 }

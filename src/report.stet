@@ -2,7 +2,10 @@
 import ./alphabet { Letter, capitals }
 import ./pace { per_minute, sustained }
 import ./practice { Practice }
+import ./profile { Profile }
 import ./tally { Tally }
+
+pub fn name_line(profile: Profile) -> Text { "Report for {profile.file.name}" }
 
 pub fn pace_line(practice: Practice) -> Text {
   if sustained(practice.readings) is some(pace) {
@@ -29,6 +32,11 @@ pub fn letters_line(tally: Tally) -> Text {
   }
 }
 
+pub fn from_before_line(practice: Practice) -> Text? {
+  letters = practice.left_from_before()
+  if letters.is_empty() { none } else { "Still to work on from before: {capitals(letters, " ")}" }
+}
+
 // Returns a phrase or two about how a letter went.
 pub fn details(tally: Tally, letter: Letter) -> List<Text> {
   record = tally.of(letter)
@@ -38,11 +46,13 @@ pub fn details(tally: Tally, letter: Letter) -> List<Text> {
 }
 
 // The whole report, for leaving on the terminal.
-pub fn lines(practice: Practice) -> List<Text> {
+pub fn lines(practice: Practice, profile: Profile? = none) -> List<Text> {
   var all: List<Text> = [pace_line(practice), words_line(practice), letters_line(practice.tally)]
+  if profile is some(scout) { all.insert(0, name_line(scout)) }
   for letter in practice.tally.needing_work() {
     all.push("  {letter.capital()}: {details(practice.tally, letter).join(", ")}")
   }
 
+  if from_before_line(practice) is some(line) { all.push(line) }
   all
 }

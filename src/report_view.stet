@@ -3,18 +3,27 @@ import extra/term_ui as ui
 import ./alphabet { Letter, rest }
 import ./figure { Arms }
 import ./practice { Practice }
+import ./profile { Profile }
 import ./report
 import ./tally { Tally }
 import ./widgets { good, muted, signaler, strong }
 
-pub fn show(practice: Practice) {
+pub fn show(practice: Practice, profile: Profile?) {
   ui.column(height: :fill, gap: 1, padding: (0, 1), () => {
     ui.column(() => {
+      if profile is some(scout) {
+        ui.text(report.name_line(scout), style: strong, align: :center)
+      }
+
       ui.text(report.pace_line(practice), style: good, align: :center)
       ui.text(report.words_line(practice), align: :center)
     })
 
-    ui.text(report.letters_line(practice.tally), style: strong, align: :center)
+    ui.column(() => {
+      ui.text(report.letters_line(practice.tally), style: strong, align: :center)
+      if report.from_before_line(practice) is some(line) { ui.text(line, align: :center) }
+    })
+
     ui.with_size((columns, rows) => {
       // The letters that need most work are drawn, as many as there's room for.
       room = columns / figure.columns_for(figure.min_rows)

@@ -81,7 +81,7 @@ fn show_screen(edit app: App) {
     was_checked = practice_view.show(edit practice, edit app.shown_mistake)
     if was_checked { app.save() }
   } else if app.screen is :report(practice) {
-    report_view.show(practice)
+    report_view.show(practice, app.profile)
     if ui.is_pressed(:enter, help: "practice again") { app.open_menu() }
   } else {
     menu_view.show(edit app)
