@@ -4,6 +4,7 @@ import ./lesson { Lesson }
 import ./pace { Pace, sustained, usual_start }
 import ./practice { Practice }
 import ./profile { Profile }
+import ./readiness { suggested_lesson }
 import ./report
 import ./tally { Tally }
 
@@ -35,9 +36,7 @@ pub fn App.new(seed: u64, take profile: Profile? = none) -> App {
 // Begins a visit to the menu. With no name, that keeps the choices that it had.
 pub fn App.open_menu(edit self) {
   (@screen, @has_chosen_pace) = (:menu, false)
-  if @profile is some(profile) {
-    @choose_lesson(profile.history.sessions.last()?.lesson else :first)
-  }
+  if @profile is some(profile) { @choose_lesson(suggested_lesson(profile.history.value)) }
 }
 
 pub fn App.choose_lesson(edit self, lesson: Lesson) {

@@ -16,6 +16,8 @@ pub fn Lesson.letters(self) -> List<Letter> {
   Letter.all.filter(letter => taught.has(letter))
 }
 
+pub fn Lesson.next(self) -> Lesson? { Lesson.all.get(Int(self) + 1) }
+
 pub type Word = List<Letter> where it.size > 0
 
 const word_file: [u8] = embed "words.txt"

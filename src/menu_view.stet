@@ -26,9 +26,7 @@ pub fn show(edit app: App) {
     app.choose_lesson(Lesson.all[Int(app.lesson) - 1])
   }
 
-  if ui.is_pressed(:down) and Lesson.all.get(Int(app.lesson) + 1) is some(next) {
-    app.choose_lesson(next)
-  }
+  if ui.is_pressed(:down) and app.lesson.next() is some(next) { app.choose_lesson(next) }
 
   if ui.is_pressed(:left) { app.choose_pace(slower(app.starting_pace)) }
   if ui.is_pressed(:right) { app.choose_pace(faster(app.starting_pace)) }

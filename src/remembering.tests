@@ -6,9 +6,12 @@ import extra/term_ui as ui
 import ./alphabet { capitals }
 import ./app { App }
 import ./history { History }
+import ./lesson { Lesson }
 import ./pace { Pace }
+import ./practice { Practice }
 import ./profile { Profile }
 import ./record_file { Name, RecordFile }
+import ./sample
 import ./view
 
 with Fs, Disk, FileInfo, FileControl = FakeDisk.new()
@@ -256,4 +259,95 @@ test "a letter outside the lesson isn't sent or reported, and keeps its need" {
   _ = ann.press("{down.repeat(4)}\r")
   expect ann.app.screen is :practice(practice) and practice.overall.of(:j) == after_miss
   expect after_miss.trouble == 4
+}
+
+// Ways in which a session can fall short, and what the report then says.
+table Fault | step: Str {
+  slow      | "sustain 30 or more"
+  chart     | "keep the chart closed for a session"
+  two_fs    | "read F rightly 3 times in all"
+  two_ds    | "work more on D"
+}
+
+// Whether a session of this many clean words, and one more with blanks for its Ds, has no other
+// fault than this one.
+fn has_only(fault: Fault?, start: Practice, clean_words: Int) -> Bool {
+  var practice = copy start
+  for _ in 0..clean_words { sample.answer(edit practice) }
+  if practice.word.count(letter => letter == :d) != if fault == :two_ds { 2 } else { 1 } {
+    return false
+  }
+
+  sample.answer(edit practice, blind_to: :d)
+  Lesson.first.letters().all(letter => {
+    count = practice.tally.of(letter).read_rightly()
+    if letter == :f and fault == :two_fs { count == 2 } else { count >= 3 }
+  })
+}
+
+// Reads from 10 letters a minute up to a sustained 30, and leaves a blank for D in the last word.
+fn Scout.almost_perfect(fault: Fault?) -> Scout {
+  var scout = Scout.new("Ann")
+  clean_words = if fault == :slow { 8 } else { 9 }
+  for seed in 0..10_000 {
+    start = Practice.new(:first, 0, u64(seed))
+    if not has_only(fault, start, clean_words) { continue }
+    scout.app.screen = :practice(start)
+    if fault == :chart { _ = scout.press("??") }
+    scout.read_words(clean_words)
+    _ = scout.answer(scout.word().replace("D", " "))
+    return scout
+  }
+
+  panic("no such words were drawn")
+}
+
+test "a scout who's ready is told the next letters, and the menu opens on them" {
+  var ann = Scout.almost_perfect(none)
+  var after_kill = Scout.new("Ann")
+  ready = "You're ready for more letters: H, I, K, L, M and N."
+  screen = ann.press(escape)
+  expect screen.contains("Sustained pace: 30") and screen.contains(ready)
+  expect ann.app.last_report.last() == ready
+  expect ann.choice("\r") == (thirteen, "25") and after_kill.choice() == (thirteen, "25")
+
+  // That lasts until another session is kept, which can be on any lesson.
+  expect ann.choice("{up}\r{escape}") == (thirteen, "25")
+  _ = ann.press("{up}\r")
+  ann.read_words(1)
+  expect ann.choice("{escape}\r") == ("{seven} best 30", "30")
+}
+
+test "a scout who isn't ready is told just what's lacking" {
+  fault = each(Fault.all)
+  var ann = Scout.almost_perfect(fault)
+  screen = ann.press(escape)
+  expect screen.contains("Before adding letters: {fault.step}.") and not screen.contains("ready")
+  expect ann.choice("\r").0.starts_with(seven)
+}
+
+test "all that's lacking is said, and leaves room to draw the letters to work on" {
+  var ann = Scout.new("Ann")
+  ann.start_with("BED")
+  _ = ann.answer("")
+  _ = ann.press("{escape}\r{down.repeat(3)}")
+  ann.start_with("PUPPY")
+  _ = ann.press("??")
+  _ = ann.answer(" u  y")
+  screen = ann.press(escape)
+  said = screen.words().list().join(" ")
+  expect said.contains(
+    "letters: sustain 30 or more; keep the chart closed for a session; read A, B,"
+  )
+  expect said.contains("U and Y rightly 3 times in all; work more on P.")
+  expect screen.contains("from before: B D E") and screen.contains("missed 3 of 3")
+}
+
+test "the whole alphabet gets neither message" {
+  var ann = Scout.new("Ann")
+  _ = ann.press("{down.repeat(4)}{right.repeat(20)}\r")
+  ann.read_words(each(1, 150))
+  screen = ann.press(escape)
+  expect not screen.contains("ready") and not screen.contains("adding letters")
+  expect ann.choice("\r").0.starts_with("26 letters")
 }

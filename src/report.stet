@@ -1,8 +1,10 @@
 // What the scout is told at the end of a session.
-import ./alphabet { Letter, capitals }
+import ./alphabet { Letter, capitals, spell }
+import ./history { History }
 import ./pace { per_minute, sustained }
 import ./practice { Practice }
 import ./profile { Profile }
+import ./readiness { pace_needed, readings_needed, shortfall }
 import ./tally { Tally }
 
 pub fn name_line(profile: Profile) -> Text { "Report for {profile.file.name}" }
@@ -37,6 +39,34 @@ pub fn from_before_line(practice: Practice) -> Text? {
   if letters.is_empty() { none } else { "Still to work on from before: {capitals(letters, " ")}" }
 }
 
+// This is about the last session. There's nothing to say after one on the whole alphabet.
+pub fn readiness_line(history: History) -> Text? {
+  session = try history.sessions.last()
+  next = try session.lesson.next()
+  lacking = shortfall(session, history.tally)
+  if lacking.is_empty() {
+    return "You're ready for more letters: {listed(spell(next.new_letters))}."
+  }
+
+  var steps = List<Text>()
+  if lacking.is_too_slow { steps.push("sustain {pace_needed} or more") }
+  if lacking.used_chart { steps.push("keep the chart closed for a session") }
+  if not lacking.seldom_read.is_empty() {
+    steps.push("read {listed(lacking.seldom_read)} rightly {readings_needed} times in all")
+  }
+
+  if not lacking.troublesome.is_empty() { steps.push("work more on {listed(lacking.troublesome)}") }
+  "Before adding letters: {steps.join("; ")}."
+}
+
+// Returns such as "A, B and C".
+fn listed(letters: [Letter]) -> Text {
+  require not letters.is_empty()
+
+  (others, last) = (letters[..letters.size - 1], letters[letters.size - 1].capital())
+  if others.is_empty() { last } else { "{capitals(others, ", ")} and {last}" }
+}
+
 // Returns a phrase or two about how a letter went.
 pub fn details(tally: Tally, letter: Letter) -> List<Text> {
   record = tally.of(letter)
@@ -54,5 +84,6 @@ pub fn lines(practice: Practice, profile: Profile? = none) -> List<Text> {
   }
 
   if from_before_line(practice) is some(line) { all.push(line) }
+  if profile is some(scout) and readiness_line(scout.history.value) is some(line) { all.push(line) }
   all
 }

@@ -22,6 +22,9 @@ pub fn show(practice: Practice, profile: Profile?) {
     ui.column(() => {
       ui.text(report.letters_line(practice.tally), style: strong, align: :center)
       if report.from_before_line(practice) is some(line) { ui.text(line, align: :center) }
+      if profile is some(scout) and report.readiness_line(scout.history.value) is some(line) {
+        ui.text(line, align: :center)
+      }
     })
 
     ui.with_size((columns, rows) => {

@@ -21,6 +21,8 @@ pub data Record {
   trouble: Trouble = 0,
 }
 
+pub fn Record.read_rightly(self) -> Int { @sent - @missed }
+
 fn Record.add_trouble(edit self, amount: Int) { @trouble = min(@trouble + amount, max_trouble) }
 
 fn Record.add_miss(edit self) {
