@@ -8,7 +8,7 @@ import ./readiness { suggested_lesson }
 import ./report
 import ./tally { Tally }
 
-pub type Screen = menu | practice(Practice) | report(Practice)
+pub type Screen = menu | progress | practice(Practice) | report(Practice)
 
 pub data App {
   screen: Screen = :menu,

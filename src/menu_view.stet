@@ -22,6 +22,11 @@ pub fn show(edit app: App) {
   })
 
   if ui.is_pressed(:enter, help: "start") { app.start(Clock.now()) }
+  if app.profile is not none
+      and (ui.is_pressed(:char('p'), help: "progress") or ui.is_pressed(:char('P'))) {
+    app.screen = :progress
+  }
+
   if ui.is_pressed(:up) and Int(app.lesson) > 0 {
     app.choose_lesson(Lesson.all[Int(app.lesson) - 1])
   }

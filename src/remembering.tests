@@ -1,9 +1,11 @@
 // These tests play the program as a scout who gave their name, on a fake disk.
 import random
 import system { FakeDisk }
+import tasks
+import time
 import zone { Zone }
 import extra/term_ui as ui
-import ./alphabet { capitals }
+import ./alphabet { Letter, capitals }
 import ./app { App }
 import ./history { History }
 import ./lesson { Lesson }
@@ -43,20 +45,19 @@ fn Scout.word(self) -> Text {
   capitals(practice.word)
 }
 
-// Lets the word go by unseen, with this long between its frames, and checks the answer.
+// Lets the word go by unseen, with this long between its frames.
+fn Scout.let_word_go_by(edit self, gap: Duration = 20ms) {
+  if edit @app.screen is :practice(practice) {
+    var now = 0s
+    while not practice.signal.is_finished() {
+      now += gap
+      practice.tick(now)
+    }
+  }
+}
+
 fn Scout.answer(edit self, keys: Str, gap: Duration = 20ms) -> Text {
-  edit practice = if edit @app.screen is :practice(under_way) {
-    under_way
-  } else {
-    panic("no session")
-  }
-
-  var now = 0s
-  while not practice.signal.is_finished() {
-    now += gap
-    practice.tick(now)
-  }
-
+  @let_word_go_by(gap)
   @press("{keys}\r")
 }
 
@@ -137,6 +138,17 @@ fn Scout.choice(edit self, keys: Str = "") -> (Text, Text) {
   (lesson[2..].words().list().join(" "), pace.cut_text("letters").0.trim())
 }
 
+// Returns the letters and the sessions that P lists, and goes back to the menu.
+fn Scout.progress(edit self) -> (List<Text>, List<Text>) {
+  rows: List<Text> =
+    @press("p").lines()[2..23].map(row => Text(row.trim())).filter(row => row != "")
+  at = rows.find("Sessions, newest first") else panic("no sessions are listed")
+  expect @press(escape).contains("Starting pace")
+  (copy rows[..at], copy rows[at + 1..])
+}
+
+fn today() -> time.Date { time.date(Clock.now()) }
+
 const seven = "7 letters: A B C D E F G"
 const thirteen = "13 letters: add H I K L M N"
 
@@ -149,12 +161,15 @@ test "the menu shows a scout's own best, and offers each lesson's pace until one
   ann.read_words(3)
 
   ann = Scout.new("ANN")
+  expect ann.progress().1 == ["{today()}  7 letters, 4 of 4 clean, chart open for 1, pace 30"]
   expect ann.choice() == ("{seven} best 30", "30")
   expect ann.choice(down) == (thirteen, "25")
   expect ann.choice(left + up) == ("{seven} best 30", "21")
+  expect ann.choice("P{escape}{down}") == (thirteen, "21")
 
   var ben = Scout.new("Ben")
   expect not ben.press("").contains("best") and ben.choice() == (seven, "25")
+  expect ben.progress() == (["None"], ["None yet"])
 }
 
 test "each visit to the menu opens on the last lesson, at the pace last sustained there" {
@@ -182,6 +197,10 @@ test "two sessions don't add up to a pace" {
   ann.read_words(1)
   expect ann.press(escape).contains("No sustained pace yet")
   expect ann.choice("\r") == (seven, "25")
+  expect ann.progress().1 == [
+    "{today()}  7 letters, 1 of 1 clean, chart open for 0, no pace",
+    "{today()}  7 letters, 2 of 2 clean, chart open for 0, no pace",
+  ]
 }
 
 // Starts a session from the menu, with a seed that makes this its first word.
@@ -204,6 +223,12 @@ test "a miss is carried from session to session until it's worked off" {
   expect ann.answer("beg").contains("It was BED.")
 
   ann = Scout.new("Ann")
+  expect ann.progress()
+    == (
+      ["D: missed 1 of 1, read as G"],
+      ["{today()}  7 letters, 0 of 1 clean, chart open for 0, no pace"],
+    )
+
   ann.start_with("FADED")
   ann.read_words(1)
   screen = ann.press(escape)
@@ -221,6 +246,8 @@ test "a miss is carried from session to session until it's worked off" {
   ann.read_words(1)
   last = ann.press(escape)
   expect last.contains("No letters stood out") and not last.contains("from before")
+  _ = ann.press("\r")
+  expect ann.progress().0 == ["None"]
 }
 
 test "a letter that's missed again is reported once, with this session's counts" {
@@ -256,6 +283,7 @@ test "a letter outside the lesson isn't sent or reported, and keeps its need" {
   expect not ann.press(escape).contains("J") and not ann.app.last_report.join("").contains("J")
 
   ann = Scout.new("Ann")
+  expect ann.progress().0 == ["J: missed 1 of 1"]
   _ = ann.press("{down.repeat(4)}\r")
   expect ann.app.screen is :practice(practice) and practice.overall.of(:j) == after_miss
   expect after_miss.trouble == 4
@@ -350,4 +378,108 @@ test "the whole alphabet gets neither message" {
   screen = ann.press(escape)
   expect not screen.contains("ready") and not screen.contains("adding letters")
   expect ann.choice("\r").0.starts_with("26 letters")
+}
+
+test "three held-up misses bring advice, and no session" {
+  var ann = Scout.new("Ann")
+  _ = ann.press("{right.repeat(8)}\r")
+  for number in 1..=3 {
+    expect ann.answer("", gap: 1s).contains("connection can't keep up") == (number == 3)
+    expect ann.press("\r").starts_with("Word {number + 1}  100 letters")
+  }
+
+  _ = ann.press(escape)
+  expect ann.progress() == (["None"], ["None yet"])
+}
+
+test "a session has the local date on which it started" {
+  tokyo = zone.parse_posix("JST-9") else panic("that's a zone")
+  var ann = Scout.new("Ann", tokyo)
+
+  // The menu is left open until 23:59 there on the next day. The words come after midnight.
+  day = today().plus_days(1) else panic("there's a tomorrow")
+  _ = tasks.sleep(day.start_of_day() + 15h - 1m - Clock.now())
+  _ = ann.press("\r")
+  _ = tasks.sleep(2m)
+  ann.read_words(1)
+  _ = ann.press("{escape}\r\r")
+  ann.read_words(1)
+  _ = ann.press("{escape}\r")
+  expect ann.progress().1.map(row => Text(row[..10])) == ["{day.plus_days(1) else day}", "{day}"]
+}
+
+test "the arrows scroll through every letter and session, worst and newest first" {
+  var history = History.new()
+  for words in 1..=30 { history = sample.practiced(history, :first, at_25, words) }
+
+  // The last session misses every letter of the alphabet.
+  var practice = Practice.new(:whole, at_25, 1, history.tally)
+  while practice.overall.needing_work().size < 26 {
+    while not practice.can_check() { practice.tick(0s) }
+    practice.check()
+    practice.next_word()
+  }
+
+  _ = file_of("Ann").lock()
+  file_of("Ann").save(history.after(practice, sample.day))
+  var ann = Scout.new("Ann")
+  rows = each(24, 6)
+  ann.session.resize((80, rows))
+
+  // Each press brings one more row into view, above the key help.
+  first = ann.press("p")
+  var seen = first.lines()[1..rows - 1].map(row => Text(row))
+  for _ in 0..60 - (rows - 2) { seen.push(ann.press(down).lines()[rows - 2]) }
+  for at, letter in practice.overall.needing_work() {
+    record = practice.overall.of(letter)
+    expect seen[1 + at].starts_with(" {letter.capital()}: missed {record.missed} of {record.sent}")
+  }
+
+  expect seen[29].contains("26 letters, 0 of")
+  for at in 0..30 {
+    expect seen[30 + at].contains("7 letters, {30 - at} of {30 - at} clean")
+  }
+
+  expect ann.press(up.repeat(100)) == first
+  expect ann.press("{escape}p{down}") != first
+}
+
+table Key  | sends: Str {
+  enter    | "\r"
+  finish   | "\x1b"
+  progress | "p"
+  chart    | "?"
+  lesson   | "\x1b[B"
+  pace     | "\x1b[C"
+}
+
+type Action = word | press(Key) | resize(u8, u8) | fill_disk | free_disk
+
+// Presses a key once the word has gone by, and returns whether that checked the word.
+fn Scout.press_late(edit self, key: Key) -> Bool {
+  is_unchecked = @app.screen is :practice(before) and before.verdict is none
+  if is_unchecked { @let_word_go_by() }
+  if key != :finish or @app.screen is :practice(_) | :progress { _ = @press(key.sends) }
+  is_unchecked and @app.screen is :practice(after) and after.verdict is not none
+}
+
+test "whatever a scout does, each word is saved once, or there's a warning" (
+  actions: List<Action>,
+) {
+  var ann = Scout.new("Ann"), words = 0
+  for action in actions {
+    match action {
+      :word => for _ in 0..2 {
+        if ann.press_late(:enter) { words += 1 }
+      }
+      :press(key) => if ann.press_late(key) { words += 1 }
+      :resize(columns, rows) => ann.session.resize((Int(columns) / 2, Int(rows) / 6))
+      :fill_disk => Fs.free_bytes = 0
+      :free_disk => Fs.free_bytes = 1 << 20
+    }
+
+    _ = ann.press("")
+    saved = saved_sessions("Ann").sum(((_, checked, _)) => checked)
+    expect if ann.app.save_warning() is none { saved == words } else { saved < words }
+  }
 }

@@ -75,12 +75,16 @@ pub fn details(tally: Tally, letter: Letter) -> List<Text> {
   phrases
 }
 
+pub fn letter_line(tally: Tally, letter: Letter) -> Text {
+  "{letter.capital()}: {details(tally, letter).join(", ")}"
+}
+
 // The whole report, for leaving on the terminal.
 pub fn lines(practice: Practice, profile: Profile? = none) -> List<Text> {
   var all: List<Text> = [pace_line(practice), words_line(practice), letters_line(practice.tally)]
   if profile is some(scout) { all.insert(0, name_line(scout)) }
   for letter in practice.tally.needing_work() {
-    all.push("  {letter.capital()}: {details(practice.tally, letter).join(", ")}")
+    all.push("  {letter_line(practice.tally, letter)}")
   }
 
   if from_before_line(practice) is some(line) { all.push(line) }

@@ -4,6 +4,7 @@ import ./app { App }
 import ./chart
 import ./menu_view
 import ./practice_view
+import ./progress_view
 import ./report_view
 import ./widgets { bad }
 
@@ -32,6 +33,8 @@ pub fn show(edit app: App) {
       app.finish()
       app.save()
     }
+  } else if app.screen is :progress {
+    if ui.is_pressed(:escape, help: "back") { app.screen = :menu }
   } else if ui.is_pressed(:escape, help: "quit") or ui.is_pressed(:char('q')) {
     ui.quit()
   }
@@ -83,6 +86,8 @@ fn show_screen(edit app: App) {
   } else if app.screen is :report(practice) {
     report_view.show(practice, app.profile)
     if ui.is_pressed(:enter, help: "practice again") { app.open_menu() }
+  } else if app.screen is :progress and app.profile is some(profile) {
+    progress_view.show(profile)
   } else {
     menu_view.show(edit app)
   }

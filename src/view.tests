@@ -667,3 +667,9 @@ test "in the smallest window, a letter that was left out or added has a diagram 
   expect scout.press(" edz\r").contains("nothing") and diagrams(scout.look(), 9) == [("B", "B")]
   expect scout.press(right).contains("Typed Z") and diagrams(scout.look(), 18) == [("Z", "Z")]
 }
+
+test "with no name, the menu has no progress to show" {
+  var scout = Scout.new()
+  menu = scout.press("")
+  expect scout.press("pP") == menu and not menu.contains("progress")
+}
