@@ -28,14 +28,14 @@ pub fn History.new() -> History { History { sessions: [], tally: Tally.new() } }
 
 // Returns the history as it would be if a session that began from it ended now. Since that's worked
 // out afresh after each word, no word can be added twice.
-pub fn History.after(self, practice: Practice, date: Date) -> History {
-  claim if practice.words_checked == 0 { result == self }
+pub fn History.after(take self, practice: Practice, date: Date) -> History {
+  claim if practice.words_checked == 0 { result == old self }
 
   // Earlier sessions are left alone, and the new one's pace rests on its own words.
   claim if practice.words_checked != 0 {
     result.tally == practice.overall
-      and result.sessions.size == @sessions.size + 1
-      and result.sessions[..@sessions.size] == @sessions
+      and result.sessions.size == (old @sessions).size + 1
+      and result.sessions[..result.sessions.size - 1] == old @sessions
       and result.sessions.last() is some(added)
       and added.date == date
       and added.lesson == practice.lesson
@@ -55,7 +55,9 @@ pub fn History.after(self, practice: Practice, date: Date) -> History {
     sustained: sustained(practice.readings),
   }
 
-  History { sessions: @sessions + [session], tally: practice.overall }
+  @sessions.push(session)
+  @tally = practice.overall
+  self
 }
 
 pub fn History.best_pace(self, lesson: Lesson) -> Pace? {

@@ -1,30 +1,11 @@
 // Types into the built program, PROGRAM, on a terminal of its own, and checks what it draws.
 import exec
-import net
-import settings
 import tasks
 import extra/tui
-
-// Plays the program's output on `screen`, which is a terminal emulator, until that shows `text`.
-fn wait_for(terminal: net.Conn, edit screen: tui.Pane, text: Str) {
-  while not screen.frame(0).text().contains(text) {
-    output = tasks.limit_waits(10s, () => terminal.next()) catch _ { none }
-    replies = screen.push(output else panic("it didn't show {text}, but {screen.frame(0).text()}"))
-    terminal.add(replies.bytes)
-  }
-}
+import ./pty { wait_for }
 
 fn main() {
-  program = settings.program("PROGRAM") else panic("PROGRAM isn't set")
-  options = exec.Start {
-    input: :terminal,
-    output: :terminal,
-    rows: 60,
-    columns: 200,
-    input_permit: exec.any_input(),
-  }
-
-  :started(child) = exec.start(program, options) else panic("it didn't start")
+  child = pty.start(200, 60)
   terminal = Exec.stream(child, :input) else panic("it has no terminal")
   var screen = tui.Pane.new(200, 60, 0)
   wait_for(terminal, edit screen, "Starting pace")
