@@ -1,10 +1,12 @@
 // The state of the interface. Only `save` uses a port.
 import random
+import ./history { History }
 import ./lesson { Lesson }
 import ./pace { Pace, sustained, usual_start }
 import ./practice { Practice }
 import ./profile { Profile }
 import ./readiness { suggested_lesson }
+import ./record_file { RecordFile }
 import ./report
 import ./tally { Tally }
 
@@ -72,6 +74,10 @@ pub fn App.toggle_chart(edit self) {
 // Ends the session, if one is under way. A word that hasn't been checked is left out of the report,
 // like a miss that didn't count.
 pub fn App.finish(edit self) {
+  // The session is added to the history once, however often this is called.
+  claim @screen is not :practice(_)
+  claim @latest_history() == (old self).latest_history()
+
   :practice(practice) = copy @screen else return
   if practice.words_checked == 0 { return @open_menu() }
 
@@ -85,14 +91,23 @@ pub fn App.save_warning(self) -> Text? {
   "Saving failed, so your latest words aren't in your record. {try @profile?.save_failure}"
 }
 
-// Brings the scout's record up to date. It waits for the disk, so don't call it during a word.
-pub fn App.save(edit self) {
-  edit profile = @profile else return
-  latest = if @screen is :practice(practice) {
+// Returns all that should be in the scout's record, including any session that's under way.
+fn App.latest_history(self) -> History? {
+  profile = try @profile
+  if @screen is :practice(practice) {
     profile.history_with(practice)
   } else {
-    copy profile.history.value
+    profile.history.value
+  }
+}
+
+// Brings the scout's record up to date. It waits for the disk, so don't call it during a word.
+pub fn App.save(edit self) {
+  claim if old @profile is none { RecordFile.save never called }
+  claim if @profile is some(profile) and profile.save_failure is none {
+    profile.saved.value == (old self).latest_history()
   }
 
-  profile.save(latest)
+  latest = @latest_history() else return
+  if edit @profile is some(profile) { profile.save(latest) }
 }

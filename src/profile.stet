@@ -10,7 +10,7 @@ pub type Profile {
   // The sessions that have ended.
   pub readonly history: Frozen<History>,
   // What was last loaded or saved, and why it isn't the latest if it isn't.
-  saved: Frozen<History>,
+  pub readonly saved: Frozen<History>,
   pub readonly save_failure: Text? = none,
   zone: Frozen<Zone>,
   session_began: Moment = Moment.epoch(),

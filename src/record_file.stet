@@ -58,3 +58,5 @@ pub fn decode(contents: [u8]) -> History? {
   if checksum != crc.crc32(0, body) { return none }
   bytes.try_decode<History>(body)
 }
+
+claim every history: History { decode(encode(history)) == history }
