@@ -33,11 +33,17 @@ pub fn RecordFile.lock(self) -> io.Lock {
 
 pub fn RecordFile.load(self) -> History {
   contents = io.read(@path()) catch e {
-    if e.reason is :missing { return History.new() }
+    if e.reason is :missing and not @is_link() { return History.new() }
     fail Problem.unreadable(e)
   }
 
   decode(contents) else fail Problem.damaged
+}
+
+// A link that leads nowhere may be to a record on a disk that isn't plugged in.
+fn RecordFile.is_link(self) -> Bool {
+  found = io.stat_no_follow(@path()) catch e { fail Problem.unreadable(e) }
+  found?.kind == :link
 }
 
 // A signal that ends the program doesn't cut this short.

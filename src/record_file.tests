@@ -1,3 +1,4 @@
+import file_details
 import system { FakeDisk }
 import ./sample { practiced }
 
@@ -50,6 +51,12 @@ test "a record that's empty, or can't be read, isn't taken for a new one" {
   Fs.files["club/data/ann.record"] = []
   expect file_of("Ann").load() fails :damaged
   Fs.denied = ["club/data/ann.record"]
+  expect file_of("Ann").load() fails :unreadable(_)
+}
+
+test "nor is a link to a record that's gone" {
+  _lock = file_of("Ann").lock()
+  file_details.make_symlink("elsewhere", "club/data/ann.record")
   expect file_of("Ann").load() fails :unreadable(_)
 }
 
