@@ -1,7 +1,8 @@
 # Notes
 
 ## Open questions
-None.
+- Should a scout be able to practice, with a warning, when their data folder or lock can't be made, as on a full disk on their first day? They can't: without the lock, nothing shows that another copy isn't using the record. It's reported as unreadable, and they can still practice with no name.
+- Should a letter that was worked off long ago need work again when it's only typed in another's place? It does, as it would within one session, so it can be listed as "from before". One that was never missed is never listed.
 
 ## Rules that must always hold
 1. Every pose is the standard one, as I'd see it facing the signaler. It's never mirrored, in the figure or on the chart.
@@ -25,7 +26,7 @@ None.
 - The word's length isn't shown, and Enter does nothing until the flags reach the last letter. A word can't be replayed or passed over, but an empty answer can be checked, and misses every letter.
 - A held-up word that's read rightly doesn't count toward the pace or change it, but it's in the report and the letters' records. One that's missed is treated like a word that Esc dropped, though it keeps its number on the top row.
 - That miss does count if the chart or a small window hid the signaler before the flags reached the last letter, even in the pause before the first. A stall or a look at the chart after that is ignored, so that it never matters when Enter is pressed.
-- From the third word in a row that the terminal alone held up, read or missed, the scout is told that the connection can't keep up, and to start again slower. The pace still doesn't change. Any other checked word ends the run, as does a new session.
+- From the third word in a row that the terminal alone held up, read or missed, the scout is told that the connection can't keep up, and to start again slower. The pace still doesn't change. Under 40 columns, that takes the place of saying that the word doesn't count. Any other checked word ends the run, as does a new session.
 - A word waits while the window is too small for the signaler, the chart covers the signaler, or the terminal is behind. That can hold it up.
 - A terminal is behind while it takes no output, or confirms a draw later than the quickest of its last 100, by more than the unevenness that README.md says the pace can bear. A confirmation is given up for lost after 30 seconds. Quitting and Ctrl-Z wait up to a second for the last ones.
 - Where two figures don't fit, a mistake's poses are diagrams like the chart's. If those need the room, the rows that spell out what was sent and typed are left out.
@@ -47,6 +48,7 @@ With a name:
 - A scout is ready for more letters if, when a session ends, it sustained 30 or more with the chart open for none of its words, each letter of the lesson has been read rightly three times over all sessions, and none of them that needs work is more than four right readings from being worked off.
 - The report then names the next letters, and the menu opens on that lesson until another session is kept, even if the program was killed before the report. Otherwise the report says all that's lacking. The whole alphabet gets neither message, and any lesson can always be chosen.
 - P on the menu lists every letter that needs work, worst first, with its misses over all sessions and what it's most often read as. Below those are the sessions, newest first.
-- If the record is damaged, unreadable, or in use by another copy, the program says which and exits with 1, leaving it untouched. It counts as unreadable if its folder or its lock can't be made.
+- If the record is damaged, unreadable, or in use by another copy, the program says which and exits with 1, leaving it untouched.
+- If there's no usual data folder and no `--data`, or TZ names a zone that the computer doesn't have, the program says so and exits with 2.
 - If saving fails, practice goes on, and every screen and the report warn of it until a later save catches up. Saving is tried again at each checked word, at the end of a session and on quitting.
 - With 5,000 sessions kept, starting and checking a word still feel instant.

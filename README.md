@@ -1,19 +1,31 @@
 # Semaphore Reading Practice
 
-A figure as tall as your terminal signals words in flag semaphore, and you type what you read. It speeds up after clean readings, eases off after mistakes, and favors words with the letters you confuse. Each pose you miss is shown beside the one you took it for. At the end, you're told the pace you could sustain and the letters that need work.
+A figure as tall as your terminal signals words in flag semaphore, and you type what you read. It speeds up after clean readings, eases off after mistakes, and favors words with the letters you confuse. Each pose you miss is shown beside the one you took it for. At the end, you're told the pace you could sustain and the letters that need work. Give your name, and it remembers you from one practice to the next.
 
 ## Running it
 
     stet build
-    tmp/main
+    tmp/main [NAME] [--data FOLDER]
 
-It needs a UTF-8 terminal, and is at its best in color at 80 by 24 or larger. It saves nothing.
+It needs a UTF-8 terminal, and is at its best in color at 80 by 24 or larger.
+
+A name is 1 to 20 of A to Z, digits and hyphens, beginning with a letter, and capitals make no difference. With no name, nothing is read or saved.
+
+**Records** go in the folder given by `--data`, or else the first of these whose variable is set:
+1. `$XDG_DATA_HOME/semaphore`
+2. `%LOCALAPPDATA%\semaphore`
+3. `$HOME/.local/share/semaphore`, which is the usual one on Linux and a Mac
+
+Ann's record is `ann.record`. Beside it is an empty `ann.lock`, which stays there and never needs removing. The program exits with 1 if the record is damaged, unreadable or in use, and with 2 for a bad name or option.
 
 | Where | Key | What it does |
 |-|-|-|
 | Menu | ↑ ↓ | Chooses the letters, from A to G up to the whole alphabet |
 | | ← → | Chooses the starting pace, from 10 to 250 letters a minute |
 | | Enter | Starts |
+| | P | Shows your progress, if you gave a name |
+| Progress | ↑ ↓ | Scrolls |
+| | Esc | Goes back |
 | Reading | A to Z | Types a letter, while the word is sent or at any time afterward |
 | | Space | Leaves a blank for a pose that you don't know |
 | | Backspace | Erases |
@@ -27,7 +39,7 @@ The flags dip to the rest position between doubled letters.
 
 **Your sustained pace** is the fastest at which you read three words in a row perfectly, each at that pace or faster. You also need three such words for each one that you missed at exactly that pace. Misses at other paces don't count against it, so it's your best stretch of the session, which may not be your latest.
 
-**A word is held up** if its flags take over a tenth longer to reach the last letter than the pace says, as on a stalled connection. It can't earn you a pace. If you miss it, you're shown your mistakes and it counts for nothing, unless the chart or a small window hid the signaler before the last letter.
+**A word is held up** if its flags take over a tenth longer to reach the last letter than the pace says, as on a stalled connection. It can't earn you a pace. If you miss it, you're shown your mistakes and it counts for nothing, unless the chart or a small window hid the signaler before the last letter. From the third in a row that the terminal alone held up, you're told to start again slower.
 
 A stall that's too short or too late to hold a word up can still freeze a swing in another letter's pose, and that miss counts. Too short is a delay of up to a tenth: a third of a second for CAFE at 60 letters a minute, and nearly two seconds at 10. Too late is once the flags reach the last letter, or so shortly before that the stall isn't noticed in time.
 
@@ -40,18 +52,18 @@ A stall that's too short or too late to hold a word up can still freeze a swing 
 Beyond that the word waits for each late draw, which may hold it up.
 
 ## What's proved
-The proofs cover a session, from the choices on the menu to the pose to draw, the marks and the pace. They stop short of the screen, the keyboard and the clock, and cover only calls that return.
+The proofs cover a session, from the choices on the menu to the pose to draw, the marks and the pace, and what's remembered of it. They stop short of the screen, the keyboard, the clock and the disk, and cover only calls that return.
 
 **What you're sent**
 - No two letters have the same flag positions, and none has the rest position.
 - The word that's sent is the one that's checked, and it's sent at the pace that's recorded. Each letter gets the time that the pace says, rounded down to a 20 ms frame.
 - The poses are the word's letters in order, with a rest at each end and between doubled letters. Each differs from the one before it, and stands still for at least 120 ms of frames. A word moves on one frame at a time, however late the frame is.
-- You're sent only the letters of the lesson that you chose. Which letters a lesson has is only tested.
+- You're sent only the letters of the lesson that you chose, whatever is remembered of you. Which letters a lesson has is only tested.
 
 **Your pace**
 - A word can be checked once the flags have reached its last letter and no sooner, and it's recorded at most once. It's clean just if the letters typed were exactly the word.
 - A clean word is recorded unless its frames took over a tenth too long to reach the last letter, by the times that the session is given. One that's held up like that leaves the pace alone.
-- A missed word is recorded unless it was held up like that and the session wasn't told that the signaler was hidden. Then it changes nothing but the marks that are shown. Hiding the signaler after the last letter makes no difference.
+- A missed word is recorded unless it was held up like that and the session wasn't told that the signaler was hidden. Then it changes nothing but the marks that are shown and the count of such words in a row. Hiding the signaler after the last letter makes no difference.
 - The sustained pace is exactly the one described above, for the words that were recorded. Take any one word away, and two others were still read perfectly at that pace or faster.
 - Checking a wrong answer never raises the pace, and checking a right one never lowers it. Typing, waiting, the chart and going on to the next word don't change it.
 - Typing or erasing a key later leaves the session just the same. Once Enter works, pressing it later gives the same marks, pace and letters to work on.
@@ -62,6 +74,14 @@ The proofs cover a session, from the choices on the menu to the pose to draw, th
 - A letter counts as missed only when the marks blame it, so only when it was in a word that you misread. Only a letter that you missed, or typed in another's place, gains trouble.
 - The letters to work on are exactly those that were missed and still have trouble left.
 
+**What's remembered**
+- A session starts from your letters' records, and each recorded word adds the same marks to those as to the session's own. So they too count a letter as missed only when it was in a word that you misread.
+- The letters left from before are exactly those of the lesson that need work over all sessions, and not by this one alone.
+- A session with a kept word adds one entry to your history, with its own lesson, counts and sustained pace, and leaves the earlier entries alone. One with no kept word changes nothing. Ending it doesn't add it again.
+- A lesson's best pace is the fastest that any one session of that lesson sustained. Its last pace was also sustained in one such session, but that it's the latest is only tested.
+- You're judged ready for more letters just if the conditions in NOTES.md hold of the kept counts, and the lesson that's suggested is then the next. Counting the right readings and the words with the chart open is only tested.
+- A history's bytes read back as the same history. After a save, either a failure is noted or your whole history is the one that was last loaded or handed to the disk without error.
+
 ## What's only tested
 - That the poses are the standard ones, and not mirrored. The tests read the figure, the chart, the mistakes and the report off the screen, and compare them with a separate description of the alphabet.
 - That a window that can send a word can show a mistake's two poses. Every size up to 90 by 20 is tried.
@@ -70,7 +90,11 @@ The proofs cover a session, from the choices on the menu to the pose to draw, th
 - That a word waits while the window is too small, or the terminal is behind, as on a stalled or slow connection. That relies on the terminal's confirming each draw. Letters may still flash by after a stall if it doesn't, if something such as tmux or mosh answers for it, if the stall lasts over 30 seconds, or if the round trip and the allowance for unevenness add up to longer than a pose is held.
 - That unevenness within the table pauses no word, and that each letter and dip is still seen with up to 300 ms of it, at every pace.
 - That a session is told when the chart or a small window hides the signaler, and only then.
-- That the report names the pace and the letters that were worked out.
+- That the report, the menu and the progress screen show the paces, letters and sessions that were worked out, and that a session has its local starting date.
+- That each kept word is saved before its verdict is shown, and that you're warned while saving fails. The program is run on a simulated machine with kills, signals, power cuts and a failing disk.
+- That scouts' records are kept apart, that a second copy is refused, and that a damaged or unreadable record is left alone. Every cut and every one-bit change of one record is tried.
+- That starting and checking a word are quick with 5,000 sessions kept. They took under 10 ms when measured, and a script allows 2 seconds. Checking a word waits for the disk, so a slow one delays the verdict.
+- That you're told when the connection can't keep up, in any window that can send a word.
 - Which letters each lesson has, and that the menu and the chart show those.
 - That an answer with a key for each letter, any blanks and one wrong letter is marked key by key. Every such answer to every word is tried.
 - Which of several possible letters is blamed, how quickly trouble is worked off, and that each troublesome letter comes up more often.
@@ -81,4 +105,4 @@ The proofs cover a session, from the choices on the menu to the pose to draw, th
 ## What's checked as it runs
 Indexes, arithmetic and ranges that the compiler couldn't prove are checked each time, as is the deck's having a word to draw. Nothing proves that those checks never fail. If one does during a key or a frame, that event is undone and the last row says so.
 
-NOTES.md has the smaller rules. In src/, practice.stet runs a session, and the files named `view` draw the screens.
+NOTES.md has the smaller rules. In src/, practice.stet runs a session, history.stet is what's remembered, record_file.stet keeps that on the disk, and the files named `view` draw the screens.
