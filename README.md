@@ -79,7 +79,7 @@ The proofs cover a session, from the choices on the menu to the pose to draw, th
 - The letters left from before are exactly those of the lesson that need work over all sessions, and not by this one alone.
 - A session with a kept word adds one entry to your history, with its own lesson, counts and sustained pace, and leaves the earlier entries alone. One with no kept word changes nothing. Ending it doesn't add it again.
 - A lesson's best pace is the fastest that any one session of that lesson sustained. Its last pace was also sustained in one such session, but that it's the latest is only tested.
-- You're judged ready for more letters just if the conditions in NOTES.md hold of the kept counts, and the lesson that's suggested is then the next. Counting the right readings and the words with the chart open is only tested.
+- You're judged ready for more letters just if the conditions in NOTES.md hold of the kept counts, and the lesson that's suggested is then the next, if there is one. Counting the right readings and the words with the chart open is only tested.
 - A history's bytes read back as the same history. After a save, either a failure is noted or your whole history is the one that was last loaded or handed to the disk without error.
 
 ## What's only tested

@@ -48,6 +48,9 @@ fn RecordFile.is_link(self) -> Bool {
 
 // A signal that ends the program doesn't cut this short.
 pub fn RecordFile.save(self, history: History) {
+  claim if succeeds { io.save returned _ }
+  claim before io.save(_, contents, _) { decode(contents) == history }
+
   as_cleanup(() => io.save(@path(), encode(history)))
 }
 
