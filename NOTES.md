@@ -1,15 +1,15 @@
 # Notes
 
 ## Open questions
-- Should a scout be able to practice, with a warning, when their data folder or lock can't be made, as on a full disk on their first day? They can't: without the lock, nothing shows that another copy isn't using the record. It's reported as unreadable, and they can still practice with no name.
-- Should a letter that was worked off long ago need work again when it's only typed in another's place? It does, as it would within one session, so it can be listed as "from before". One that was never missed is never listed.
+- At which pace should a word that was asked for again count toward the sustained pace? A right one counts at the pace of its last sending, since by rule 3 it can't earn one at which it wasn't read. So it ends a run of clean words at the first pace. A wrong one is a miss at the first pace, so that asking can't hide a miss.
+- Should a repeat that's on time make up for a sending that the terminal held up? It doesn't, because of rule 8: what was seen and typed during the stall is still in the answer.
 
 ## Rules that must always hold
 1. Every pose is the standard one, as I'd see it facing the signaler. It's never mirrored, in the figure or on the chart.
 2. I see every letter of a word, and a doubled letter looks like two, however fast the signaler goes, and on an uneven connection too.
 3. The pace I'm told I can sustain rests on several words that I read perfectly at that pace or faster. One lucky word can't earn it.
 4. However long I take to type, it never counts against me.
-5. A mistake never makes the signaler faster, and a clean reading never makes the signaler slower.
+5. A mistake never makes the signaler faster, and a clean reading never makes the signaler slower. That compares the paces at which words are first sent.
 6. I'm only blamed for letters that I got wrong, and those are the ones that come up more often.
 7. If I start with a few letters, I'm sent only those.
 8. A word that the terminal alone held up is never held against me, and never earns me a pace.
@@ -17,13 +17,20 @@
 10. Unless I'm warned, every kept word is in my record exactly once, and in nobody else's, however the program ends. A crash while saving can lose only that word.
 11. A pace that's shown as sustained or best for a lesson was earned within one session of that lesson.
 12. Nothing remembered sends me a letter outside my lesson, or blames me for one that I didn't get wrong.
+13. A repeat is the same word, from its first letter, and is never faster than the sending before it.
+14. However often I ask for a word, it and its letters count once in my report and my record.
 
 ## Other rules
 - Until the first mistake, each clean word raises the pace one step. After a mistake, the next two steps take three clean words each, and then each clean word is a step again.
 - A mistake lowers the pace one step. A word that's more than half wrong, straight after another mistake, lowers it two.
 - A word that's read with the chart open counts toward the pace, and the report says how many were.
 - The dip between doubled letters takes time of its own, which isn't counted in the pace.
-- The word's length isn't shown, and Enter does nothing until the flags reach the last letter. A word can't be replayed or passed over, but an empty answer can be checked, and misses every letter.
+- The word's length isn't shown, and Enter does nothing until the flags reach the last letter. A word can't be passed over, but an empty answer can be checked, and misses every letter.
+- Tab asks for the word again, as often as the scout likes, whenever Enter would check it. It's sent from rest, two steps slower than last time and never below 10, and what's been typed stays. Enter and Tab wait for its last letter.
+- From then until the next word, the top row says "again" and gives the repeat's pace.
+- After a repeat, a right answer leaves the pace where the word was first sent, and a wrong one eases off from there. A right one is among the clean words that a step takes, but a step that falls on it waits for the next word that's read at its first sending.
+- A word is held up if any of its sendings was, and hidden if any of them was.
+- The report's line of words read ends with how many of those words were asked for again, if any were. That number isn't saved.
 - A held-up word that's read rightly doesn't count toward the pace or change it, but it's in the report and the letters' records. One that's missed is treated like a word that Esc dropped, though it keeps its number on the top row.
 - That miss does count if the chart or a small window hid the signaler before the flags reached the last letter, even in the pause before the first. A stall or a look at the chart after that is ignored, so that it never matters when Enter is pressed.
 - From the third word in a row that the terminal alone held up, read or missed, the scout is told that the connection can't keep up, and to start again slower. The pace still doesn't change. Under 40 columns, that takes the place of saying that the word doesn't count. Any other checked word ends the run, as does a new session.
@@ -34,6 +41,7 @@
 - An answer that has a key for each letter, and at most one wrong letter, is marked key by key, however many blanks it has. Others are lined up in the likeliest way.
 - A blank that stands for no letter isn't a mistake. A letter that wasn't sent is, but it isn't held against any letter.
 - A missed letter needs work until it's been read rightly four times for each miss, and two for each time it was typed in another's place, up to twelve in all. Both letters of a mix-up are sent more often, if they're in the lesson.
+- A letter that was worked off, however long ago, needs work again when it's typed in another's place. One that was never missed is never listed.
 - The same word is never sent twice running. Fresh words come first, and after that, one with a letter that needs work comes back sooner.
 - Esc drops a word that hasn't been checked. If there's no word to report on, it goes back to the menu with no report.
 - With no name, nothing is read or saved, and each session starts afresh. The menu then offers the pace that was last sustained.
@@ -48,7 +56,7 @@ With a name:
 - A scout is ready for more letters if, when a session ends, it sustained 30 or more with the chart open for none of its words, each letter of the lesson has been read rightly three times over all sessions, and none of them that needs work is more than four right readings from being worked off.
 - The report then names the next letters, and the menu opens on that lesson until another session is kept, even if the program was killed before the report. Otherwise the report says all that's lacking. The whole alphabet gets neither message, and any lesson can always be chosen.
 - P on the menu lists every letter that needs work, worst first, with its misses over all sessions and what it's most often read as. Below those are the sessions, newest first.
-- If the record is damaged, unreadable, or in use by another copy, the program says which and exits with 1, leaving it untouched.
+- If the record is damaged, unreadable, or in use by another copy, the program says which and exits with 1, leaving it untouched. A data folder or lock that can't be made is reported as unreadable.
 - If there's no usual data folder and no `--data`, or TZ names a zone that the computer doesn't have, the program says so and exits with 2.
 - If saving fails, practice goes on, and every screen and the report warn of it until a later save catches up. Saving is tried again at each checked word, at the end of a session and on quitting.
 - With 5,000 sessions kept, starting and checking a word still feel instant.
