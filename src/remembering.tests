@@ -1,4 +1,5 @@
 // These tests play the program as a scout who gave their name, on a fake disk.
+import codec
 import random
 import system { FakeDisk }
 import tasks
@@ -482,4 +483,39 @@ test "whatever a scout does, each word is saved once, or there's a warning" (
     saved = saved_sessions("Ann").sum(((_, checked, _)) => checked)
     expect if ann.app.save_warning() is none { saved == words } else { saved < words }
   }
+}
+
+// This was written before a word could be asked for again.
+const old_record: List<Text> = [
+  "3586821b82c960997da2062b087624273dd14f138c11f3198e5105000303c0c090198e51e0010100c0c09081",
+  "b692b81a04074717b31ecdf0d7000003600000046000000060040103a1026b49ddb3c00ac401000004600000",
+  "0160020002600000006000000060000000600000006000000060000000600000006000000060000000600000",
+  "0060000000600000006000000060000000600000006000000060000000600000006000000060",
+]
+
+test "an older record still opens, and a session with no repeat is reported as it was" {
+  _ = file_of("Ann").lock()
+  Fs.files["data/ann.record"] = codec.from_hex(old_record.join("")) else panic("that's hex")
+  var ann = Scout.new("Ann")
+  (letters, sessions) = ann.progress()
+  expect letters == ["D: missed 1 of 3, read as G"]
+  expect sessions == [
+    "2027-03-01  7 letters, 0 of 1 clean, chart open for 1, no pace",
+    "2027-03-01  7 letters, 3 of 3 clean, chart open for 0, pace 25",
+  ]
+
+  _ = ann.press("\r")
+  for at, pace in [25, 30, 35] {
+    expect ann.press("").starts_with("Word {at + 1}  {pace} letters")
+    ann.read_words(1)
+  }
+
+  _ = ann.press(escape)
+  expect ann.app.last_report == [
+    "Report for Ann",
+    "Sustained pace: 25 letters a minute",
+    "3 of 3 words read cleanly, using 7 letters.",
+    "No letters stood out as needing work.",
+    "Before adding letters: sustain 30 or more; read C, F and G rightly 3 times in all.",
+  ]
 }
