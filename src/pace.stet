@@ -24,7 +24,12 @@ pub type Grade = clean | slip | lost
 
 // One word, with how fast it was sent and how well it was read. How long the scout took to answer
 // isn't recorded, so it can't affect anything.
-pub data Reading { pace: Pace, grade: Grade }
+pub data Reading {
+  pace: Pace,
+  grade: Grade,
+  // Whether it was read cleanly, but only after it was asked for again.
+  needed_repeat: Bool = false,
+}
 
 // How many clean words in a row show that the scout can keep up.
 pub const run_needed = 3
@@ -49,8 +54,12 @@ pub fn next_pace(earlier: [Reading], latest: Reading) -> Pace {
   run = clean_run(earlier)
   is_searching = run == earlier.size or run + 1 >= 2 * run_needed
   is_struggling = run == 0 and not earlier.is_empty()
+
+  // A word that needed a repeat takes no step, so one that fell on it is still due.
+  is_step_due = run + 1 >= run_needed
+    and earlier.last_items(run + 1 - run_needed).all(reading => reading.needed_repeat)
   match latest.grade {
-    :clean if is_searching or run + 1 == run_needed => faster(latest.pace)
+    :clean if is_searching or is_step_due => faster(latest.pace)
     :clean => latest.pace
     :lost if is_struggling => slower(slower(latest.pace))
     :slip | :lost => slower(latest.pace)

@@ -3,7 +3,7 @@ import ./alphabet { Letter }
 import ./deck { Deck }
 import ./lesson { Lesson, Word }
 import ./marking { Answer, Mark }
-import ./pace { Grade, Pace, Reading, next_pace }
+import ./pace { Grade, Pace, Reading, next_pace, slower }
 import ./signal { Signal, slow_words_are_noticed }
 import ./tally { Tally }
 
@@ -13,6 +13,7 @@ const too_many_held_up = 3
 pub data Verdict {
   marks: List<Mark>,
   grade: Grade,
+  // The pace of the word's first sending.
   sent_at: Pace,
   // This is false for a word that was held up, unless the scout hid the signaler and missed it.
   is_counted: Bool,
@@ -33,19 +34,25 @@ pub type Practice {
   pub readonly words_with_chart: Int = 0,
   is_chart_open: Bool = false,
   has_chart_helped: Bool = false,
-  // Whether the chart or a small window hid the signaler before this word's last letter.
+  // Whether the chart or a small window hid the signaler before this word's last letter, in any of
+  // its sendings.
   pub readonly was_hidden: Bool = false,
+  // Whether a sending of this word was held up, before the one in `signal`.
+  was_held_up_earlier: Bool = false,
   // How many words in a row the terminal alone has held up.
   held_up_run: Int = 0,
-  // The pace of the word that's being sent, or of the next one once it's been checked.
+  // The pace at which this word was first sent, or that of the next one once it's been checked.
   pub readonly pace: Pace,
+  // The pace of this word's latest repeat, if it's been asked for again.
+  pub readonly repeat_pace: Pace? = none,
   pub readonly word: Word,
   pub readonly signal: Signal,
   pub readonly answer: Answer = [],
   pub readonly verdict: Verdict? = none,
 }
-  // The signal is always the one for this word, at the pace that will be, or was, recorded for it.
-  claim @signal.sends(@word, @verdict?.sent_at else @pace)
+  // The signal is always the one for this word, at the pace that's shown for it.
+  claim @signal.sends(@word, @sending_pace())
+  claim @sending_pace() <= (@verdict?.sent_at else @pace)
 
   // Only the letters that the scout chose are ever sent.
   claim @deck.lesson == @lesson and @lesson.allows(@word)
@@ -55,8 +62,19 @@ pub type Practice {
   claim @readings.size <= @words_checked
 
 spec fn Practice.is_at_new_word(self) -> Bool {
-  @signal.is_at_start() and @answer.is_empty() and @verdict is none and not @was_hidden
+  @signal.is_at_start()
+    and @answer.is_empty()
+    and @verdict is none
+    and not @was_hidden
+    and @repeat_pace is none
+    and not @was_held_up_earlier
 }
+
+// Returns the pace of this word's latest sending.
+pub fn Practice.sending_pace(self) -> Pace { @repeat_pace else @verdict?.sent_at else @pace }
+
+// What was typed during a stall stays in the answer, so a repeat that's on time doesn't undo one.
+fn Practice.was_held_up(self) -> Bool { @was_held_up_earlier or @signal.was_held_up() }
 
 pub fn Practice.new(
   lesson: Lesson,
@@ -132,7 +150,21 @@ pub fn Practice.note_hidden(edit self) {
 // A word that's guessed from its first letters, and cut short, wouldn't have been read at its pace.
 pub fn Practice.can_check(self) -> Bool { @verdict is none and @signal.has_shown_word() }
 
+// Starts the word again, two steps slower than it was last sent.
+pub fn Practice.ask_again(edit self) {
+  if not @can_check() { return }
+  pace = slower(slower(@sending_pace()))
+  @was_held_up_earlier = @was_held_up()
+  @repeat_pace = pace
+  @signal = Signal.new(@word, pace)
+}
+
 spec fn Practice.is_right(self) -> Bool { @answer.filter_map(key => key) == @word }
+
+// Whether the last sending was at this pace and kept to it, and no earlier one was held up.
+spec fn Practice.went_by_at(self, pace: Pace) -> Bool {
+  @signal.sends(@word, pace) and @signal.kept_pace(@word, pace) and not @was_held_up_earlier
+}
 
 pub fn Practice.check(edit self) {
   spec is_ready = (old @verdict) is none and (old @signal).has_shown_word()
@@ -141,22 +173,22 @@ pub fn Practice.check(edit self) {
 
   // A miss of a word that the terminal alone held up is shown, and only adds to the run of
   // such words.
-  spec is_excused =
-    (old @signal).was_held_up() and not (old @was_hidden) and not (old self).is_right()
+  spec is_excused = (old self).was_held_up() and not (old @was_hidden) and not (old self).is_right()
   claim if is_excused {
     identical(self, Practice { ..old self, verdict: @verdict, held_up_run: @held_up_run })
   }
 
   claim if is_ready {
-    @held_up_run == if @signal.was_held_up() and not @was_hidden { old @held_up_run + 1 } else { 0 }
+    @held_up_run == if @was_held_up() and not @was_hidden { old @held_up_run + 1 } else { 0 }
   }
 
-  // Any other word is recorded once, unless it was clean and held up. It's recorded at the pace at
-  // which it was sent, and as clean only if it was typed exactly.
-  claim if is_ready and not is_excused and not (@is_right() and @signal.was_held_up()) {
+  // Any other word is recorded once, unless it was clean and held up. It's recorded as clean only
+  // if it was typed exactly, and then at the pace of its last sending. A miss is at its first.
+  claim if is_ready and not is_excused and not (@is_right() and @was_held_up()) {
     @readings.size == (old @readings).size + 1
       and @readings[..@readings.size - 1] == old @readings
-      and @readings[@readings.size - 1].pace == old @pace
+      and @readings[@readings.size - 1].pace
+        == (if @is_right() { (old self).sending_pace() } else { old @pace })
       and (@readings[@readings.size - 1].grade == :clean) == @is_right()
   } else {
     @readings == old @readings and @pace == old @pace
@@ -165,8 +197,10 @@ pub fn Practice.check(edit self) {
   // The scout gets no credit for a pace at which the word didn't really go by, and no blame unless
   // they hid it themselves.
   claim every reading in @readings[(old @readings).size..] {
-    if reading.grade == :clean or not @was_hidden {
-      @signal.sends(@word, reading.pace) and @signal.kept_pace(@word, reading.pace)
+    if reading.grade == :clean {
+      @went_by_at(reading.pace)
+    } else {
+      @was_hidden or @went_by_at(@repeat_pace else reading.pace)
     }
   }
 
@@ -198,7 +232,7 @@ pub fn Practice.check(edit self) {
     }
   }
 
-  proof slow_words_are_noticed(@signal, @word, @verdict?.sent_at else @pace)
+  proof slow_words_are_noticed(@signal, @word, @sending_pace())
   if not @can_check() { return }
   marks = marking.mark(@word, @answer)
   grade = marking.grade(@word, @answer)
@@ -208,9 +242,9 @@ pub fn Practice.check(edit self) {
 
   // A stall can freeze a swing in another letter's pose, so a miss may not be the scout's doing.
   // But one who stops the word to look poses up still needs the signaler to ease off.
-  is_counted = not @signal.was_held_up() or (grade != :clean and @was_hidden)
+  is_counted = not @was_held_up() or (grade != :clean and @was_hidden)
   @verdict = Verdict { marks, grade, sent_at: @pace, is_counted }
-  @held_up_run = if @signal.was_held_up() and not @was_hidden { @held_up_run + 1 } else { 0 }
+  @held_up_run = if @was_held_up() and not @was_hidden { @held_up_run + 1 } else { 0 }
   if grade != :clean and not is_counted { return }
 
   @tally = @tally.after(marks)
@@ -219,7 +253,11 @@ pub fn Practice.check(edit self) {
   if grade == :clean { @words_clean += 1 }
   if @has_chart_helped { @words_with_chart += 1 }
 
-  if is_counted {
+  if not is_counted { return }
+  if grade == :clean and @repeat_pace is some(pace) {
+    // The word was only read at the repeat's pace, so it earns no more than that, and no step up.
+    @readings.push(Reading { pace, grade, needed_repeat: true })
+  } else {
     latest = Reading { pace: @pace, grade }
     @pace = next_pace(@readings, latest)
     @readings.push(latest)
@@ -257,6 +295,8 @@ pub fn Practice.next_word(edit self) {
   @verdict = none
   @has_chart_helped = @is_chart_open
   @was_hidden = false
+  @was_held_up_earlier = false
+  @repeat_pace = none
 }
 
 // The next two functions are only here for their claims. Each puts a key off by one frame, however

@@ -207,3 +207,106 @@ test "an earlier session's miss is drilled and worked off, but isn't this sessio
 
   expect practice.overall.needing_work().is_empty()
 }
+
+// Watches a sending with each of these gaps between its frames, and asks for all but the first.
+fn Practice.watch_sendings(edit self, gaps: [Duration]) {
+  for at, gap in gaps {
+    if at > 0 { @ask_again() }
+    _ = @watch(gap)
+  }
+}
+
+table Turn    | sendings: Int | is_right: Bool {
+  right       | 1             | true
+  wrong       | 1             | false
+  right_again | 2             | true
+  wrong_again | 2             | false
+}
+
+// Returns the pace that follows each word.
+fn Practice.play(edit self, turns: [Turn]) -> List<Int> {
+  var paces = List<Int>()
+  for turn in turns {
+    @watch_sendings(List.filled(turn.sendings, frame_time))
+    if turn.is_right { @type_word() }
+    @check()
+    @next_word()
+    paces.push(@pace)
+  }
+
+  paces
+}
+
+test "each repeat is the same word from rest, two steps slower, and the word counts once" {
+  first: Pace = each(0..=fastest)
+  var practice = Practice.new(:first, first, 1)
+  practice.type_word()
+  var once = copy practice
+  for times in 1..=11 {
+    _ = practice.watch()
+    practice.ask_again()
+
+    // These come too soon.
+    practice.ask_again()
+    practice.check()
+    expect practice.signal == Signal.new(once.word, max(first - 2 * times, 0))
+    expect practice.answer == once.answer and practice.verdict is none
+  }
+
+  (_, _) = (practice.watch(), once.watch())
+  practice.check()
+  once.check()
+  expect practice.tally == once.tally and practice.overall == once.overall
+  expect (practice.words_checked, practice.words_clean, practice.readings.size) == (1, 1, 1)
+  expect practice.pace == first
+}
+
+test "words that needed a repeat earn its pace, and not the one at which they were first sent" {
+  var practice = Practice.new(:first, 10, 1)
+  expect practice.play([:right_again, :right_again, :right_again]) == [10, 10, 10]
+  expect sustained(practice.readings) == 8
+}
+
+test "asking for the hard words doesn't join the lucky ones into a run" {
+  var practice = Practice.new(:first, fastest, 1)
+  _ = practice.play([:right, :right, :right_again, :right, :right])
+  expect sustained(practice.readings) == fastest - 2
+}
+
+test "a miss after a repeat is a miss at the first pace, and eases off from there" {
+  var practice = Practice.new(:first, 10, 1)
+  expect practice.play([:wrong_again, :wrong_again, :right_again, :wrong]) == [9, 7, 7, 6]
+  expect practice.readings.map(reading => reading.pace) == [10, 9, 5, 7]
+}
+
+test "a repeat that's read counts toward a step, and a step that falls on it is only put off" {
+  var early = Practice.new(:first, 10, 1), late = Practice.new(:first, 10, 1)
+  expect early.play([:wrong, :right, :right_again, :right, :right]) == [9, 9, 9, 10, 10]
+  expect late.play([:wrong, :right, :right, :right_again]) == [9, 9, 9, 9]
+  expect late.play([:right, :right, :right_again, :right]) == [10, 10, 10, 11]
+}
+
+test "a word with any sending that the terminal held up earns no pace, and no blame" {
+  var practice = Practice.new(:first, 10, 1), gaps = [frame_time; 3]
+  gaps[each(0..3)] = 2 * frame_time
+  is_right = each(false, true)
+  practice.watch_sendings(gaps)
+  if is_right { practice.type_word() }
+  practice.check()
+  expect practice.readings.is_empty() and practice.pace == 10
+  expect practice.tally.needing_work().is_empty()
+  expect practice.words_checked == if is_right { 1 } else { 0 }
+
+  practice.next_word()
+  expect practice.play([:right]) == [11]
+}
+
+test "a word that's held up three times is only one held-up word" {
+  var practice = Practice.new(:first, 10, 1)
+  for words in 1..=3 {
+    practice.watch_sendings([2 * frame_time; 3])
+    practice.check()
+    expect practice.has_outrun_connection() == (words == 3)
+    practice.next_word()
+  }
+}
