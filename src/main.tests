@@ -308,10 +308,10 @@ test "a pace can be earned over an uneven connection" with Camera = Film {} {
   expect app.last_report[0] == "Sustained pace: 42 letters a minute"
 }
 
-// Sends EGG over a link that's near or far, and checks that no frame of it had to wait.
-fn expect_no_pause(pace: Pace, jitter: Duration) {
-  var unpaused = sending("EGG", pace), now = 0s
-  sent = send_over(Link { one_way: each(1ms, 150ms), jitter, seed: pace }, unpaused)
+// Sends the word over a link that's near or far, and checks that no frame of it had to wait.
+fn expect_no_pause(practice: Practice, jitter: Duration) {
+  var unpaused = copy practice, now = 0s
+  sent = send_over(Link { one_way: each(1ms, 150ms), jitter, seed: practice.pace }, practice)
   while not unpaused.signal.is_finished() {
     now += 20ms
     unpaused.tick(now)
@@ -322,12 +322,23 @@ fn expect_no_pause(pace: Pace, jitter: Duration) {
 
 test "100 ms of unevenness never pauses a word at 60 or slower" with Camera = Film {} {
   set_time_limit(120s)
-  expect_no_pause(each(slowest..=at_60), 100ms)
+  expect_no_pause(sending("EGG", each(slowest..=at_60)), 100ms)
 }
 
 test "each pace bears as much unevenness as README.md says" with Camera = Film {} {
   (pace, ms) = each((at_60, 125), (11, 100), (12, 88), (13, 75), (14, 62), (15, 50), (fastest, 50))
-  expect_no_pause(pace, Duration.from_ms(ms))
+  expect_no_pause(sending("EGG", pace), Duration.from_ms(ms))
+}
+
+test "a repeat bears as much unevenness as its own pace does" with Camera = Film {} {
+  var practice = sending("EGG", fastest)
+  for _ in 0..4 {
+    while not practice.can_check() { practice.tick(0s) }
+    practice.ask_again()
+  }
+
+  expect practice.sending_pace() == at_60
+  expect_no_pause(practice, 125ms)
 }
 
 // Returns the poses that could be read for a tenth of a second, over one draw or several.

@@ -13,15 +13,23 @@ import ./widgets { bad, good, muted, pace_text, signaler, strong }
 const save_warning = "Saving failed!"
 
 pub fn status_line(practice: Practice, is_saved: Bool) {
-  pace = practice.verdict?.sent_at else practice.pace
+  pace = pace_text(practice.sending_pace())
   ui.row(gap: 2, () => {
     // On a row of its own, this could leave too little room for the signaler or a mistake.
     if not is_saved {
       ui.label(save_warning, style: bad, width: :fixed(save_warning.size))
     }
 
-    ui.label("Word {practice.word_number}", style: strong)
-    ui.label(pace_text(pace))
+    if practice.repeat_pace is none {
+      ui.label("Word {practice.word_number}", style: strong)
+      ui.label(pace)
+    } else {
+      // If these could shrink, a narrow window would cut off "again" or the pace's digits.
+      title = "Word {practice.word_number} again"
+      ui.label(title, style: strong, width: :fixed(title.size))
+      ui.label(pace, width: :fixed(pace.size))
+    }
+
     ui.spacer()
     if sustained(practice.readings) is some(best) {
       ui.label("Sustained: {per_minute(best)}", style: good)
@@ -42,6 +50,7 @@ pub fn show(edit practice: Practice, edit shown_mistake: Size) -> Bool {
   } else {
     show_signal(edit practice)
     if ui.is_pressed(:enter, help: "check") { practice.check() }
+    if ui.is_pressed(:tab, help: "again") { practice.ask_again() }
     practice.verdict is not none
   }
 }
@@ -55,7 +64,7 @@ fn show_signal(edit practice: Practice) {
     }
 
     is_frame_due = not practice.signal.is_finished() and ui.every("frame", frame_time)
-    if is_frame_due and not Output.is_behind(Clock.monotonic(), slack(practice.pace)) {
+    if is_frame_due and not Output.is_behind(Clock.monotonic(), slack(practice.sending_pace())) {
       practice.tick(ui.elapsed())
     }
 
@@ -68,6 +77,8 @@ fn show_signal(edit practice: Practice) {
 // Call this in place of showing the signaler. A pass may be given a size that layout then corrects,
 // so this waits a moment, to be sure that the screen really was drawn that way.
 pub fn note_hidden(edit practice: Practice) {
+  // The timer only fires once, so it mustn't be used up before a repeat begins.
+  if practice.signal.has_shown_word() { return }
   if not practice.was_hidden and ui.after("hidden", 1ms) { practice.note_hidden() }
 }
 
@@ -87,8 +98,9 @@ pub fn answer_line(practice: Practice, columns: Int) {
   ui.label(keys.join(" "), style: strong, align: :center)
 }
 
-pub fn read_answer(edit practice: Practice) {
-  if ui.is_pressed(:char(' '), help: "don't know") { practice.type_key(none) }
+pub fn read_answer(edit practice: Practice, is_help_brief: Bool) {
+  blank_help = if is_help_brief { "blank" } else { "don't know" }
+  if ui.is_pressed(:char(' '), help: blank_help) { practice.type_key(none) }
   if ui.is_pressed(:backspace, help: "erase") { practice.erase_key() }
 
   // Some terminals send Ctrl-H for Backspace.

@@ -251,6 +251,25 @@ test "a miss is carried from session to session until it's worked off" {
   expect ann.progress().0 == ["None"]
 }
 
+test "a word that was asked for twice is in the record once" {
+  var ann = Scout.new("Ann")
+  _ = ann.press(right.repeat(5))
+  ann.start_with("BED")
+  for pace in [42, 30] {
+    ann.let_word_go_by()
+    expect ann.press("\t").starts_with("Word 1 again  {pace} letters")
+  }
+
+  verdict = ann.answer("beg")
+  expect verdict.contains("Sent D") and verdict.contains("You typed G")
+  expect verdict.contains("Easing off to 50.")
+
+  ann = Scout.new("Ann")
+  (letters, sessions) = ann.progress()
+  expect letters == ["D: missed 1 of 1, read as G"]
+  expect sessions == ["{today()}  7 letters, 0 of 1 clean, chart open for 0, no pace"]
+}
+
 test "a letter that's missed again is reported once, with this session's counts" {
   var ann = Scout.new("Ann")
   ann.start_with("BED")
@@ -447,6 +466,7 @@ test "the arrows scroll through every letter and session, worst and newest first
 
 table Key  | sends: Str {
   enter    | "\r"
+  again    | "\t"
   finish   | "\x1b"
   progress | "p"
   chart    | "?"

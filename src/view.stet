@@ -19,14 +19,19 @@ pub fn show(edit app: App) {
     ui.text(warning, style: bad)
   }
 
-  ui.with_size((columns, rows) => show_with_chart(edit app, columns, rows))
+  var is_in_view = false
+  ui.with_size((columns, rows) => { is_in_view = show_with_chart(edit app, columns, rows) })
+
+  // While Tab is listed, the keys only fit in 80 columns with shorter words.
+  is_help_brief = is_in_view and app.screen is :practice(current) and current.verdict is none
 
   // This is outside the layout, so that no key is lost when the chart covers the signaler.
   if edit app.screen is :practice(practice) and practice.verdict is none {
-    practice_view.read_answer(edit practice)
+    practice_view.read_answer(edit practice, is_help_brief)
   }
 
-  chart_help = if app.is_chart_open { "hide chart" } else { "chart" }
+  hide_help = if is_help_brief { "hide" } else { "hide chart" }
+  chart_help = if app.is_chart_open { hide_help } else { "chart" }
   if ui.is_pressed(:char('?'), help: chart_help) { app.toggle_chart() }
   if app.screen is :practice(_) {
     if ui.is_pressed(:escape, help: "finish") {
@@ -43,15 +48,18 @@ pub fn show(edit app: App) {
 }
 
 // The chart goes beside the screen if both fit, so that a beginner can look poses up while a word
-// is being sent. Otherwise it covers the screen, and the word waits.
-fn show_with_chart(edit app: App, columns: Int, rows: Int) {
+// is being sent. Otherwise it covers the screen, the word waits, and this returns false.
+fn show_with_chart(edit app: App, columns: Int, rows: Int) -> Bool {
   letters = app.lesson.letters()
   var chart_width = 0
   if app.is_chart_open {
-    needed = chart.columns_needed(letters.size, rows) else return ask_for_room(edit app)
-    if needed > columns { return ask_for_room(edit app) }
-    chart_width = max(needed, min(columns * 9 / 20, columns - min_screen_width))
-    if columns - chart_width < min_screen_width { chart_width = columns }
+    if chart.columns_needed(letters.size, rows) is some(needed) and needed <= columns {
+      chart_width = max(needed, min(columns * 9 / 20, columns - min_screen_width))
+      if columns - chart_width < min_screen_width { chart_width = columns }
+    } else {
+      ask_for_room(edit app)
+      return false
+    }
   }
 
   ui.row(height: :fill, () => {
@@ -71,6 +79,8 @@ fn show_with_chart(edit app: App, columns: Int, rows: Int) {
       practice_view.answer_line(practice, columns)
     }
   }
+
+  chart_width < columns
 }
 
 fn ask_for_room(edit app: App) {

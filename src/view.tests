@@ -418,6 +418,7 @@ test "in a small window the chart covers the signaler, who waits" {
 
 type Action =
   | enter
+  | again
   | letter(u8)
   | blank
   | erase
@@ -432,6 +433,7 @@ test "no keys or window sizes break the screen" (actions: List<Action>) {
   for action in actions {
     match action {
       :enter => scout.session.send_keys("\r")
+      :again => scout.session.send_keys("\t")
       :letter(code) => scout.session.send_keys("{Char('a' + code % 26)}")
       :blank => scout.session.send_keys(" ")
       :erase => scout.session.send_keys("\x7f")
@@ -460,7 +462,7 @@ test "a letter that's looked up and typed while the chart covers the signaler is
   var scout = Scout.sent_word(:usual, fastest, _ => true)
   scout.session.resize((70, 24))
   screen = scout.press("a?bc")
-  expect scout.press("?").lines()[22].trim() == "A B C"
+  expect scout.press("?").lines()[21].trim() == "A B C"
   expect screen.contains("──R──") and screen.lines()[22].trim() == "A B C"
 }
 
@@ -672,4 +674,110 @@ test "with no name, the menu has no progress to show" {
   var scout = Scout.new()
   menu = scout.press("")
   expect scout.press("pP") == menu and not menu.contains("progress")
+}
+
+const at_21 = 4
+const at_60 = 10
+
+// Starts a session on the first lesson, with this word.
+fn Scout.starting_with(word: Str, pace: Pace) -> Scout {
+  for seed in 0..10_000 {
+    scout = Scout.practicing(pace, u64(seed))
+    if scout.word() == word { return scout }
+  }
+
+  panic("no such word was drawn")
+}
+
+// Watches until Enter works, and returns how long that took.
+fn Scout.time_to_last_letter(edit self) -> Duration {
+  var taken = 0s
+  while @app.screen is :practice(practice) and not practice.can_check() {
+    @wait(20ms)
+    taken += 20ms
+  }
+
+  taken
+}
+
+test "Tab sends the word again more slowly, and keeps what was typed" {
+  var scout = Scout.starting_with("CAFE", at_60)
+  _ = scout.watch()
+  screen = scout.press("ca\t")
+  expect screen.starts_with("Word 1 again  42 letters") and screen.lines()[22].trim() == "C A"
+
+  // That's a second at rest, three letters at 42 a minute, and a swing.
+  var timed = Scout { ..Scout.new(), app: scout.app }
+  expect timed.time_to_last_letter() == 1s + 1420ms * 3 + 400ms
+  scout.expect_to_read_word(:usual)
+  expect scout.press("").lines()[22].trim() == "C A"
+  expect scout.press("fe\r").contains("CAFE is right! Staying at 60.")
+  expect scout.press("\r").lines()[0] == "Word 2  60 letters a minute"
+}
+
+test "repeats slow down as far as 10, each with its dip, and a miss eases off from the first pace" {
+  var scout = Scout.starting_with("ADD", at_21)
+  scout.skip_to_end()
+  for pace in [15, 10, 10] {
+    expect scout.press("\t").starts_with("Word 1 again  {pace} letters")
+    scout.expect_to_read_word(:usual)
+  }
+
+  expect scout.press("ad \r").contains("It was ADD. Easing off to 18.")
+}
+
+test "Tab and Enter wait for the last letter of each sending, and typing and erasing don't" {
+  var scout = Scout.starting_with("BED", fastest)
+  for title in ["Word 1  250", "Word 1 again  175", "Word 1 again  120"] {
+    while scout.app.screen is :practice(practice) and not practice.can_check() {
+      screen = scout.press("\t\rb")
+      expect screen.starts_with(title) and screen.lines()[22].trim() == "B"
+      _ = scout.press("\x7f")
+      scout.wait(20ms)
+    }
+
+    expect not scout.press("\t").starts_with(title)
+  }
+}
+
+fn Scout.expect_tab_to_do_nothing(edit self) {
+  before = @look()
+  _ = @press("\t")
+  expect @look().runs() == before.runs()
+}
+
+test "Tab does nothing on the menu, behind the chart, on a verdict or on the report" {
+  var scout = Scout.new()
+  scout.expect_tab_to_do_nothing()
+  _ = scout.press("\r")
+  scout.skip_to_end()
+  scout.session.resize((40, 14))
+  for (keys, shown) in [("?", "──B"), ("?\r", "It was"), (escape, "0 of 1 word")] {
+    expect scout.press(keys).contains(shown)
+    scout.expect_tab_to_do_nothing()
+  }
+}
+
+test "the last row lists Tab with the other keys in 80 columns, with the chart closed or open" {
+  var scout = Scout.practicing(at_60)
+  (keys, chart) = each(("", "chart"), ("?", "hide"))
+  expect scout.press(keys).lines()[23]
+    == "enter check  tab again  space blank  backspace erase  ? {chart}  escape finish"
+}
+
+test "the top row has a repeat's number and pace at any width that can send it" {
+  var scout = Scout.practicing(fastest)
+  scout.skip_to_end()
+  scout.session.resize((each(18..=40), 15))
+  expect scout.press("\t").starts_with("Word 1 again  175")
+}
+
+test "a repeat that begins in a window that's too small is noted as hidden" {
+  var scout = Scout.practicing(fastest)
+  _ = scout.watch()
+  scout.session.resize((80, 8))
+  scout.wait(1s)
+  expect not scout.was_hidden()
+  _ = scout.press("\t")
+  expect scout.is_waiting() and scout.was_hidden()
 }
