@@ -32,6 +32,7 @@ pub type Practice {
   pub readonly words_checked: Int = 0,
   pub readonly words_clean: Int = 0,
   pub readonly words_with_chart: Int = 0,
+  pub readonly words_repeated: Int = 0,
   is_chart_open: Bool = false,
   has_chart_helped: Bool = false,
   // Whether the chart or a small window hid the signaler before this word's last letter, in any of
@@ -252,6 +253,7 @@ pub fn Practice.check(edit self) {
   @words_checked += 1
   if grade == :clean { @words_clean += 1 }
   if @has_chart_helped { @words_with_chart += 1 }
+  if @repeat_pace is not none { @words_repeated += 1 }
 
   if not is_counted { return }
   if grade == :clean and @repeat_pace is some(pace) {

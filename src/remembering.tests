@@ -381,6 +381,8 @@ test "all that's lacking is said, and leaves room to draw the letters to work on
   _ = ann.press("{escape}\r{down.repeat(3)}")
   ann.start_with("PUPPY")
   _ = ann.press("??")
+  ann.let_word_go_by()
+  _ = ann.press(each("", "\t"))
   _ = ann.answer(" u  y")
   screen = ann.press(escape)
   said = screen.words().list().join(" ")

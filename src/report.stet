@@ -20,9 +20,13 @@ pub fn pace_line(practice: Practice) -> Text {
 pub fn words_line(practice: Practice) -> Text {
   words = practice.words_checked.with_noun("word", "words")
   letters = practice.lesson.letters().size
-  line = "{practice.words_clean} of {words} read cleanly, using {letters} letters."
-  if practice.words_with_chart == 0 { return line }
-  "{line} The chart was open for {practice.words_with_chart}."
+  var line = "{practice.words_clean} of {words} read cleanly, using {letters} letters."
+  if practice.words_with_chart > 0 {
+    line += " The chart was open for {practice.words_with_chart}."
+  }
+
+  if practice.words_repeated > 0 { line += " You asked for {practice.words_repeated} again." }
+  line
 }
 
 pub fn letters_line(tally: Tally) -> Text {

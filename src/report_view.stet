@@ -9,7 +9,9 @@ import ./tally { Tally }
 import ./widgets { good, muted, signaler, strong }
 
 pub fn show(practice: Practice, profile: Profile?) {
-  ui.column(height: :fill, gap: 1, padding: (0, 1), () => {
+  // With both counts the line of words wraps in 80 columns, and could crowd out the figures.
+  margin = if practice.words_with_chart > 0 and practice.words_repeated > 0 { 0 } else { 1 }
+  ui.column(height: :fill, gap: 1, padding: (0, margin), () => {
     ui.column(() => {
       if profile is some(scout) {
         ui.text(report.name_line(scout), style: strong, align: :center)

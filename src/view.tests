@@ -713,6 +713,9 @@ test "Tab sends the word again more slowly, and keeps what was typed" {
   expect scout.press("").lines()[22].trim() == "C A"
   expect scout.press("fe\r").contains("CAFE is right! Staying at 60.")
   expect scout.press("\r").lines()[0] == "Word 2  60 letters a minute"
+
+  words = "1 of 1 word read cleanly, using 7 letters. You asked for 1 again."
+  expect scout.press(escape).contains(words) and scout.app.last_report[1] == words
 }
 
 test "repeats slow down as far as 10, each with its dip, and a miss eases off from the first pace" {
@@ -724,6 +727,12 @@ test "repeats slow down as far as 10, each with its dip, and a miss eases off fr
   }
 
   expect scout.press("ad \r").contains("It was ADD. Easing off to 18.")
+  _ = scout.press(escape)
+  expect scout.app.last_report[1..] == [
+    "0 of 1 word read cleanly, using 7 letters. You asked for 1 again.",
+    "Letters to work on: D",
+    "  D: missed 1 of 2",
+  ]
 }
 
 test "Tab and Enter wait for the last letter of each sending, and typing and erasing don't" {
@@ -780,4 +789,33 @@ test "a repeat that begins in a window that's too small is noted as hidden" {
   expect not scout.was_hidden()
   _ = scout.press("\t")
   expect scout.is_waiting() and scout.was_hidden()
+}
+
+test "the report says nothing of a repeat that Esc dropped, or that was a held-up miss" {
+  var scout = Scout.practicing(at_60)
+  scout.read_words(1)
+  scout.skip_to_end()
+  expect scout.press("").starts_with("Word 2  75 letters")
+  expect scout.press("\t").starts_with("Word 2 again  50 letters")
+  scout.wait(2s)
+  if each(false, true) {
+    _ = scout.watch(50ms)
+    expect scout.press("\r").contains("held up")
+  }
+
+  expect not scout.press(escape).contains("asked")
+  expect scout.app.last_report[1] == "1 of 1 word read cleanly, using 7 letters."
+}
+
+test "the words that were asked for again come after those with the chart open" {
+  var scout = Scout.practicing(fastest)
+  for keys in ["??\t", "\r\r", "\r\r", "\t", "\t", "\r{escape}"] {
+    scout.skip_to_end()
+    _ = scout.press(keys)
+  }
+
+  words =
+    "0 of 3 words read cleanly, using 7 letters. The chart was open for 1. You asked for 2 again."
+  expect scout.app.last_report[1] == words
+  expect scout.press("").words().list().join(" ").contains(words)
 }

@@ -10,12 +10,17 @@ fn main() {
   var screen = tui.Pane.new(200, 60, 0)
   wait_for(terminal, edit screen, "Starting pace")
 
-  // Read one word wrongly at top speed, with the chart open. J and Q aren't in the first lesson.
+  // Read one word wrongly at top speed, with the chart open and a repeat. J and Q aren't in the
+  // first lesson.
   terminal.add(("\x1b[C".repeat(20) + "?\r").bytes)
   wait_for(terminal, edit screen, "Word 1  250 letters a minute")
   terminal.add("jqj".bytes)
   wait_for(terminal, edit screen, "J Q J")
   terminal.add("\x7f\x7f\x7f".bytes)
+  wait_for(terminal, edit screen, "Take your time")
+  terminal.add("\t".bytes)
+  wait_for(terminal, edit screen, "Word 1 again  175 letters a minute")
+  wait_for(terminal, edit screen, "Type as you read")
   wait_for(terminal, edit screen, "Take your time")
   terminal.add("jqjqjqj\r".bytes)
   wait_for(terminal, edit screen, "Easing off to 200")
@@ -34,6 +39,7 @@ fn main() {
   // Only the report that's left behind has a letter's details on one line.
   terminal.add("q".bytes)
   wait_for(terminal, edit screen, ": missed ")
+  wait_for(terminal, edit screen, "You asked for 1 again.")
 
   // Read to the end, since it can't end while the terminal's buffer is full.
   while tasks.limit_waits(10s, () => terminal.next()) is not none {}
