@@ -3,7 +3,7 @@ import ./alphabet { Letter }
 import ./deck { Deck }
 import ./lesson { Lesson, Word }
 import ./marking { Answer, Mark }
-import ./pace { Grade, Pace, Reading, next_pace, slower }
+import ./pace { Grade, Pace, Reading, next_pace, per_minute, slower }
 import ./signal { Signal, slow_words_are_noticed }
 import ./tally { Tally }
 
@@ -75,7 +75,11 @@ spec fn Practice.is_at_new_word(self) -> Bool {
 pub fn Practice.sending_pace(self) -> Pace { @repeat_pace else @verdict?.sent_at else @pace }
 
 // What was typed during a stall stays in the answer, so a repeat that's on time doesn't undo one.
-fn Practice.was_held_up(self) -> Bool { @was_held_up_earlier or @signal.was_held_up() }
+fn Practice.was_held_up(self) -> Bool {
+  claim result == (@was_held_up_earlier or @signal.was_held_up())
+
+  @was_held_up_earlier or @signal.was_held_up()
+}
 
 pub fn Practice.new(
   lesson: Lesson,
@@ -153,6 +157,32 @@ pub fn Practice.can_check(self) -> Bool { @verdict is none and @signal.has_shown
 
 // Starts the word again, two steps slower than it was last sent.
 pub fn Practice.ask_again(edit self) {
+  spec is_ready = (old @verdict) is none and (old @signal).has_shown_word()
+  spec last_pace = (old @repeat_pace) else (old @pace)
+  claim if is_ready {
+    @repeat_pace is some(repeat)
+      and repeat == max(last_pace - 2, 0)
+      and @signal.sends(old @word, repeat)
+      and @signal.is_at_start()
+      and not @can_check()
+  } else {
+    identical(self, old self)
+  }
+
+  // Asking never makes the word faster, loses what was typed or counts anything.
+  claim per_minute(@sending_pace()) <= per_minute((old self).sending_pace())
+  claim identical(self, Practice {
+    ..old self,
+    signal: @signal,
+    repeat_pace: @repeat_pace,
+    was_held_up_earlier: @was_held_up_earlier,
+  })
+
+  // A stall is neither forgotten nor made up.
+  claim if is_ready {
+    @was_held_up_earlier == (old @was_held_up_earlier or (old @signal).was_held_up())
+  }
+
   if not @can_check() { return }
   pace = slower(slower(@sending_pace()))
   @was_held_up_earlier = @was_held_up()
@@ -170,6 +200,7 @@ spec fn Practice.went_by_at(self, pace: Pace) -> Bool {
 pub fn Practice.check(edit self) {
   spec is_ready = (old @verdict) is none and (old @signal).has_shown_word()
   claim @word == old @word and @answer == old @answer and @signal == old @signal
+  claim @repeat_pace == old @repeat_pace and @was_held_up_earlier == old @was_held_up_earlier
   claim if is_ready { @verdict is not none } else { identical(self, old self) }
 
   // A miss of a word that the terminal alone held up is shown, and only adds to the run of
@@ -206,6 +237,12 @@ pub fn Practice.check(edit self) {
   }
 
   claim if @is_right() { @pace >= old @pace } else { @pace <= old @pace }
+  claim if @is_right() and @repeat_pace is not none { @pace == old @pace }
+
+  // A miss eases off from the word's first pace, whether or not it was repeated.
+  claim every reading in @readings[(old @readings).size..] {
+    if reading.grade != :clean { @pace == next_pace(old @readings, reading) }
+  }
 
   // The marks that are shown are the ones that are tallied.
   claim if is_ready { @verdict?.marks == marking.mark(@word, @answer) }
@@ -213,6 +250,8 @@ pub fn Practice.check(edit self) {
     @tally == (old @tally).after(marking.mark(@word, @answer))
       and @overall == (old @overall).after(marking.mark(@word, @answer))
       and @words_checked == old @words_checked + 1
+      and @words_clean == old @words_clean + (if @is_right() { 1 } else { 0 })
+      and @words_repeated == old @words_repeated + (if @repeat_pace is none { 0 } else { 1 })
   }
 
   // The scout is told that a word counted just if it did.
@@ -301,8 +340,8 @@ pub fn Practice.next_word(edit self) {
   @repeat_pace = none
 }
 
-// The next two functions are only here for their claims. Each puts a key off by one frame, however
-// late that is. By repeating that, any key can be put off for any length of time.
+// The next three functions are only here for their claims. Each puts a key off by one frame,
+// however late that is. By repeating that, any key can be put off for any length of time.
 
 // It makes no difference whether a key is pressed before a frame or after it.
 pub fn typing_later_costs_nothing(
@@ -336,4 +375,17 @@ pub fn checking_later_costs_nothing(practice: Practice, now: Duration) -> Bool {
     and slow.pace == quick.pace
     and slow.tally == quick.tally
     and slow.overall == quick.overall
+}
+
+// Once Tab works, pressing it later gives the same repeat.
+pub fn asking_later_costs_nothing(practice: Practice, now: Duration) -> ProofOnly<Bool> {
+  require practice.can_check()
+
+  claim result
+
+  var quick = copy practice, slow = copy practice
+  quick.ask_again()
+  slow.tick(now)
+  slow.ask_again()
+  proof_only(identical(slow, quick))
 }
