@@ -30,6 +30,7 @@
 - From then until the next word, the top row says "again" and gives the repeat's pace.
 - After a repeat, a right answer leaves the pace where the word was first sent, and a wrong one eases off from there. A right one is among the clean words that a step takes, but a step that falls on it waits for the next word that's read at its first sending.
 - A word is held up if any of its sendings was, and hidden if any of them was.
+- While the last row lists Tab, it calls Space "blank", and ? "hide" if the chart is open, so that it fits in 80 columns.
 - The report's line of words read ends with how many of those words were asked for again, if any were. That number isn't saved.
 - A held-up word that's read rightly doesn't count toward the pace or change it, but it's in the report and the letters' records. One that's missed is treated like a word that Esc dropped, though it keeps its number on the top row.
 - That miss does count if the chart or a small window hid the signaler before the flags reached the last letter, even in the pause before the first. A stall or a look at the chart after that is ignored, so that it never matters when Enter is pressed.

@@ -1,6 +1,6 @@
 # Semaphore Reading Practice
 
-A figure as tall as your terminal signals words in flag semaphore, and you type what you read. It speeds up after clean readings, eases off after mistakes, and favors words with the letters you confuse. Each pose you miss is shown beside the one you took it for. At the end, you're told the pace you could sustain and the letters that need work. Give your name, and it remembers you from one practice to the next.
+A figure as tall as your terminal signals words in flag semaphore, and you type what you read. It speeds up after clean readings, eases off after mistakes, and favors words with the letters you confuse. If you lose a word, you can ask for it again, more slowly. Each pose you miss is shown beside the one you took it for. At the end, you're told the pace you could sustain and the letters that need work. Give your name, and it remembers you from one practice to the next.
 
 ## Running it
 
@@ -30,6 +30,7 @@ Ann's record is `ann.record`. Beside it is an empty `ann.lock`, which stays ther
 | | Space | Leaves a blank for a pose that you don't know |
 | | Backspace | Erases |
 | | Enter | Checks the word, and then sends the next |
+| | Tab | Sends the word again, two steps slower, once the flags have reached its last letter |
 | | ← → | Steps through a word's mistakes |
 | | Esc | Ends the session, and shows the report |
 | Anywhere | ? | Shows or hides the chart |
@@ -39,7 +40,9 @@ The flags dip to the rest position between doubled letters.
 
 **Your sustained pace** is the fastest at which you read three words in a row perfectly, each at that pace or faster. You also need three such words for each one that you missed at exactly that pace. Misses at other paces don't count against it, so it's your best stretch of the session, which may not be your latest.
 
-**A word is held up** if its flags take over a tenth longer to reach the last letter than the pace says, as on a stalled connection. It can't earn you a pace. If you miss it, you're shown your mistakes and it counts for nothing, unless the chart or a small window hid the signaler before the last letter. From the third in a row that the terminal alone held up, you're told to start again slower.
+**A word that you ask for again** is marked as usual. If it's right, it counts toward your sustained pace at the pace of its last repeat, and the next word comes at the pace at which it was first sent. If it's wrong, it's a miss at that first pace.
+
+**A word is held up** if, in any of its sendings, its flags take over a tenth longer to reach the last letter than the pace says, as on a stalled connection. It can't earn you a pace. If you miss it, you're shown your mistakes and it counts for nothing, unless the chart or a small window hid the signaler before the last letter. From the third in a row that the terminal alone held up, you're told to start again slower.
 
 A stall that's too short or too late to hold a word up can still freeze a swing in another letter's pose, and that miss counts. Too short is a delay of up to a tenth: a third of a second for CAFE at 60 letters a minute, and nearly two seconds at 10. Too late is once the flags reach the last letter, or so shortly before that the stall isn't noticed in time.
 
@@ -56,17 +59,19 @@ The proofs cover a session, from the choices on the menu to the pose to draw, th
 
 **What you're sent**
 - No two letters have the same flag positions, and none has the rest position.
-- The word that's sent is the one that's checked, and it's sent at the pace that's recorded. Each letter gets the time that the pace says, rounded down to a 20 ms frame.
+- The word that's sent is the one that's checked, and it's sent at the pace that's recorded. After a repeat, that's its last pace if it's clean, and its first if not. Each letter gets the time that the pace says, rounded down to a 20 ms frame.
+- A word can be asked for again just when it can be checked. The repeat is the same word from the start, two steps slower than the sending before it or else at the slowest pace, so it's never faster. Asking leaves your answer and every count alone.
 - The poses are the word's letters in order, with a rest at each end and between doubled letters. Each differs from the one before it, and stands still for at least 120 ms of frames. A word moves on one frame at a time, however late the frame is.
 - You're sent only the letters of the lesson that you chose, whatever is remembered of you. Which letters a lesson has is only tested.
 
 **Your pace**
 - A word can be checked once the flags have reached its last letter and no sooner, and it's recorded at most once. It's clean just if the letters typed were exactly the word.
-- A clean word is recorded unless its frames took over a tenth too long to reach the last letter, by the times that the session is given. One that's held up like that leaves the pace alone.
-- A missed word is recorded unless it was held up like that and the session wasn't told that the signaler was hidden. Then it changes nothing but the marks that are shown and the count of such words in a row. Hiding the signaler after the last letter makes no difference.
+- A clean word is recorded unless its frames took over a tenth too long to reach the last letter, in any sending, by the times that the session is given. One that's held up like that leaves the pace alone.
+- A missed word is recorded unless it was held up like that and the session wasn't told that the signaler was hidden. Then it changes nothing but the marks that are shown and the count of such words in a row. Hiding the signaler after a sending's last letter makes no difference.
 - The sustained pace is exactly the one described above, for the words that were recorded. Take any one word away, and two others were still read perfectly at that pace or faster.
-- Checking a wrong answer never raises the pace, and checking a right one never lowers it. Typing, waiting, the chart and going on to the next word don't change it.
-- Typing or erasing a key later leaves the session just the same. Once Enter works, pressing it later gives the same marks, pace and letters to work on.
+- Checking a wrong answer never raises the pace, and checking a right one never lowers it. That's the pace at which words are first sent. Typing, waiting, the chart, asking again, a right answer after a repeat and going on to the next word don't change it.
+- Typing or erasing a key later leaves the session just the same. Once Enter works, pressing it later gives the same marks, pace and letters to work on, and pressing Tab later gives the same repeat.
+- However often a kept word was sent, checking it adds its marks once, one to the words checked, and one to the words asked for again if it was.
 
 **What you're blamed for**
 - The marks account for every letter that was sent or typed, in order, and a mark is a mistake only where the two differ.
@@ -94,11 +99,12 @@ The proofs cover a session, from the choices on the menu to the pose to draw, th
 - That each kept word is saved before its verdict is shown, and that you're warned while saving fails. The program is run on a simulated machine with kills, signals, power cuts and a failing disk.
 - That scouts' records are kept apart, that a second copy is refused, and that a damaged or unreadable record is left alone. Every cut and every one-bit change of one record is tried.
 - That starting and checking a word are quick with 5,000 sessions kept. They took under 10 ms when measured, and a script allows 2 seconds. Checking a word waits for the disk, so a slow one delays the verdict.
+- That Tab asks for a repeat only where Enter works, that the top row, the flags and the report show it, and that a record from before there were repeats still opens.
 - That you're told when the connection can't keep up, in any window that can send a word.
 - Which letters each lesson has, and that the menu and the chart show those.
 - That an answer with a key for each letter, any blanks and one wrong letter is marked key by key. Every such answer to every word is tried.
 - Which of several possible letters is blamed, how quickly trouble is worked off, and that each troublesome letter comes up more often.
-- How quickly the pace settles on a scout's limit.
+- How quickly the pace settles on a scout's limit, and that a repeat only puts off a step up.
 - That quitting and Ctrl-Z leave none of the terminal's replies to be typed at the shell. They can if a reply takes over a second, or if the terminal's very first is still on its way.
 - The keys and the layout, and that no key of an answer is lost behind the chart. A script also plays a session through the built program, and stalls its terminal.
 
