@@ -57,21 +57,24 @@ Beyond that the word waits for each late draw, which may hold it up.
 ## What's proved
 The proofs cover a session, from the choices on the menu to the pose to draw, the marks and the pace, and what's remembered of it. They stop short of the screen, the keyboard, the clock and the disk, and cover only calls that return.
 
+A word is *kept* if it goes into your report and your letters' records. A letter's *trouble* is how many right readings it still needs.
+
 **What you're sent**
 - No two letters have the same flag positions, and none has the rest position.
-- The word that's sent is the one that's checked, and it's sent at the pace that's recorded. After a repeat, that's its last pace if it's clean, and its first if not. Each letter gets the time that the pace says, rounded down to a 20 ms frame.
-- A word can be asked for again just when it can be checked. The repeat is the same word from the start, two steps slower than the sending before it or else at the slowest pace, so it's never faster. Asking leaves your answer and every count alone.
+- The word that's sent is the one that's checked. Each letter gets the time that the pace says, rounded down to a 20 ms frame.
+- You can ask for a word again whenever you could check it, and at no other time. The repeat is the same word from the start, two steps slower than the sending before it or else at the slowest pace, so it's never faster. Asking leaves your answer and every count alone.
 - The poses are the word's letters in order, with a rest at each end and between doubled letters. Each differs from the one before it, and stands still for at least 120 ms of frames. A word moves on one frame at a time, however late the frame is.
 - You're sent only the letters of the lesson that you chose, whatever is remembered of you. Which letters a lesson has is only tested.
 
 **Your pace**
-- A word can be checked once the flags have reached its last letter and no sooner, and it's recorded at most once. It's clean just if the letters typed were exactly the word.
-- A clean word is recorded unless its frames took over a tenth too long to reach the last letter, in any sending, by the times that the session is given. One that's held up like that leaves the pace alone.
-- A missed word is recorded unless it was held up like that and the session wasn't told that the signaler was hidden. Then it changes nothing but the marks that are shown and the count of such words in a row. Hiding the signaler after a sending's last letter makes no difference.
-- The sustained pace is exactly the one described above, for the words that were recorded. Take any one word away, and two others were still read perfectly at that pace or faster.
+- A word can be checked once the flags have reached its last letter and no sooner. It's clean just if the letters typed, leaving out blanks, were exactly the word.
+- A word counts toward your pace at most once, at the pace at which it was sent. After a repeat, that's its last pace if it's clean, and its first if not.
+- A clean word counts unless it was held up, in any sending. Then it's kept, but leaves the pace alone.
+- A missed word counts unless it was held up with the signaler in view. Then you get its marks, but it isn't kept and leaves the pace alone. Hiding the signaler after a sending's last letter makes no difference.
+- The sustained pace is exactly the one described above, for the words that counted. Take any one word away, and two others were still read perfectly at that pace or faster.
 - Checking a wrong answer never raises the pace, and checking a right one never lowers it. That's the pace at which words are first sent. Typing, waiting, the chart, asking again, a right answer after a repeat and going on to the next word don't change it.
 - Typing or erasing a key later leaves the session just the same. Once Enter works, pressing it later gives the same marks, pace and letters to work on, and pressing Tab later gives the same repeat.
-- However often a kept word was sent, checking it adds its marks once, one to the words checked, and one to the words asked for again if it was.
+- However often a kept word was sent, its letters count once, and checking it counts it as one word. That the numbers of words checked, clean and asked for again then carry on unchanged to the next word is only tested.
 
 **What you're blamed for**
 - The marks account for every letter that was sent or typed, in order, and a mark is a mistake only where the two differ.
@@ -80,12 +83,12 @@ The proofs cover a session, from the choices on the menu to the pose to draw, th
 - The letters to work on are exactly those that were missed and still have trouble left.
 
 **What's remembered**
-- A session starts from your letters' records, and each recorded word adds the same marks to those as to the session's own. So they too count a letter as missed only when it was in a word that you misread.
+- A session starts from your letters' records, and each kept word adds the same marks to those as to the session's own. So they too count a letter as missed only when it was in a word that you misread.
 - The letters left from before are exactly those of the lesson that need work over all sessions, and not by this one alone.
-- A session with a kept word adds one entry to your history, with its own lesson, counts and sustained pace, and leaves the earlier entries alone. One with no kept word changes nothing. Ending it doesn't add it again.
+- When a session is added to your history, it makes one entry, with its own lesson, counts and sustained pace, and leaves the earlier entries alone. One with no kept word changes nothing. Ending a session doesn't add it again. That every session does get added, with all its kept words, is only tested.
 - A lesson's best pace is the fastest that any one session of that lesson sustained. Its last pace was also sustained in one such session, but that it's the latest is only tested.
 - You're judged ready for more letters just if the conditions in NOTES.md hold of the kept counts, and the lesson that's suggested is then the next, if there is one. Counting the right readings and the words with the chart open is only tested.
-- A history's bytes read back as the same history. After a save, either a failure is noted or your whole history is the one that was last loaded or handed to the disk without error.
+- A history's bytes read back as the same history. Saving a changed history either hands all of it to the disk without error, or notes the failure.
 
 ## What's only tested
 - That the poses are the standard ones, and not mirrored. The tests read the figure, the chart, the mistakes and the report off the screen, and compare them with a separate description of the alphabet.
@@ -111,4 +114,4 @@ The proofs cover a session, from the choices on the menu to the pose to draw, th
 ## What's checked as it runs
 Indexes, arithmetic and ranges that the compiler couldn't prove are checked each time, as is the deck's having a word to draw. Nothing proves that those checks never fail. If one does during a key or a frame, that event is undone and the last row says so.
 
-NOTES.md has the smaller rules. In src/, practice.stet runs a session, history.stet is what's remembered, record_file.stet keeps that on the disk, and the files named `view` draw the screens.
+NOTES.md has the smaller rules, and REVIEWS.md has the bugs that a review found. In src/, practice.stet runs a session, history.stet is what's remembered, record_file.stet keeps that on the disk, and the files named `view` draw the screens.
