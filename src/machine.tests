@@ -188,3 +188,32 @@ test "whatever fails while a word is saved, no other is lost, and none unless it
     quit(launch("Ann"))
   })
 }
+
+// Lets a second copy in, as someone who tidied the folder would.
+fn remove_anns_lock() {
+  lock = anns_record.replace(".record", ".lock")
+  scenarios.main_host().edit_disk(disk => { expect disk.files.swap_remove(lock) is not none })
+}
+
+test "a copy whose lock was removed warns until it quits, and wipes nothing out" with scenarios {
+  on_machine(() => {
+    first = launch("Ann")
+    start_at_top_speed(first)
+    watch_word(first)
+    remove_anns_lock()
+
+    second = launch("Ann")
+    start_at_top_speed(second)
+    miss_word(second)
+    quit(second)
+    left_by_second = scenarios.read_file_bytes(anns_record)
+
+    press(first, "\r", "Saving failed")
+    press(first, "\r", "Word 2")
+    miss_word(first)
+    quit(first)
+    left_behind = first.terminal_output().cut_text("0 of 2 words").1 else panic("no report")
+    expect left_behind.contains("Saving failed")
+    expect scenarios.read_file_bytes(anns_record) == left_by_second and words_in(anns_record) == [1]
+  })
+}

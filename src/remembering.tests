@@ -1,5 +1,6 @@
 // These tests play the program as a scout who gave their name, on a fake disk.
 import codec
+import io
 import random
 import system { FakeDisk }
 import tasks
@@ -540,4 +541,35 @@ test "an older record still opens, and a session with no repeat is reported as i
     "No letters stood out as needing work.",
     "Before adding letters: sustain 30 or more; read C, F and G rightly 3 times in all.",
   ]
+}
+
+const anns_record = "data/ann.record"
+
+test "a session that a second copy saved is left alone, with a warning" {
+  var first = Scout.new("Ann"), second = Scout.new("Ann")
+  (_, _) = (first.press("\r"), second.press("\r"))
+  second.read_words(3)
+  _ = second.press("{escape}q")
+  left_by_second = copy Fs.files[anns_record]
+
+  for _ in 0..2 {
+    verdict = first.answer(first.word())
+    expect verdict.contains("is right!") and verdict.contains(warning)
+    _ = first.press("\r")
+  }
+
+  expect first.press(escape).contains(warning) and Fs.files[anns_record] == left_by_second
+  var third = Scout.new("Ann")
+  expect third.progress().1 == ["{today()}  7 letters, 3 of 3 clean, chart open for 0, pace 25"]
+}
+
+test "a record that's only been removed is written afresh" {
+  var ann = Scout.new("Ann")
+  _ = ann.press("\r")
+  ann.read_words(1)
+  io.remove(anns_record)
+  expect not ann.answer(ann.word()).contains(warning)
+
+  ann = Scout.new("Ann")
+  expect ann.progress().1 == ["{today()}  7 letters, 2 of 2 clean, chart open for 0, no pace"]
 }
