@@ -573,3 +573,83 @@ test "a record that's only been removed is written afresh" {
   ann = Scout.new("Ann")
   expect ann.progress().1 == ["{today()}  7 letters, 2 of 2 clean, chart open for 0, no pace"]
 }
+
+// One of two copies that are practicing as Ann.
+type Rival {
+  scout: Scout,
+  // The record as this copy last read or wrote it.
+  left: List<u8>?,
+  // How many words it found in the record, and has checked since.
+  words: Int,
+}
+
+fn record_bytes() -> List<u8>? { Fs.files.get(anns_record) }
+fn words_saved() -> Int { saved_sessions("Ann").sum(((_, checked, _)) => checked) }
+
+fn Rival.new() -> Rival {
+  var scout = Scout.new("Ann")
+  _ = scout.press("\r")
+  Rival { scout, left: record_bytes(), words: words_saved() }
+}
+
+// Checks a word, while the disk fails one call after letting this many through.
+fn Rival.expect_fair_save(edit self, calls_before_fault: Int?) {
+  before = record_bytes()
+  if calls_before_fault is some(count) { Fs.failing_calls = [count] }
+  is_warned = @scout.answer(@scout.word()).contains(warning)
+  has_met_fault = calls_before_fault is not none and Fs.failing_calls.is_empty()
+  Fs.failing_calls = []
+  _ = @scout.press("\r")
+  @words += 1
+
+  if before is not none and before != @left {
+    expect is_warned and record_bytes() == before
+  } else {
+    expect if is_warned { has_met_fault } else { words_saved() == @words }
+    if record_bytes() != before { @left = record_bytes() }
+  }
+}
+
+// A save makes fewer calls than this to the disk.
+const calls_in_save = 40
+
+type Calls = Int where 0 <= it <= calls_in_save
+
+type Meddling =
+  | word(is_second: Bool, calls_before_fault: Calls?)
+  | restart(is_second: Bool)
+  | remove
+  | back_up
+  | restore
+  | damage(List<u8>)
+
+test "whoever else changes the record, a save replaces only what its own copy left there" (
+  steps: List<Meddling>,
+) {
+  // Both are sent the same words, so their records can be the same byte for byte.
+  var rivals: List<Rival> = [Rival.new(), Rival.new()], backup = record_bytes()
+  for step in steps {
+    match step {
+      :word(is_second, calls) => rivals[if is_second { 1 } else { 0 }].expect_fair_save(calls)
+      :restart(is_second) => rivals[if is_second { 1 } else { 0 }] = Rival.new() catch :damaged {
+        continue
+      }
+      :remove => io.remove(anns_record)
+      :back_up => backup = record_bytes()
+      :restore => if backup is some(contents) { io.save(anns_record, contents) }
+      :damage(contents) => io.save(anns_record, contents)
+    }
+  }
+}
+
+test "whichever call of a save fails, the next catches up unless another copy has saved" {
+  var rivals: List<Rival> = [Rival.new()]
+  for _ in 0..each(0, 1) { rivals[0].expect_fair_save(none) }
+  rivals.push(Rival.new())
+  calls = each(0..=calls_in_save)
+  rivals[0].expect_fair_save(calls)
+  if calls == calls_in_save { expect rivals[0].scout.app.save_warning() is none }
+
+  if each(false, true) { rivals[1].expect_fair_save(none) }
+  rivals[0].expect_fair_save(none)
+}
