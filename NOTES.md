@@ -19,6 +19,7 @@
 12. Nothing remembered sends me a letter outside my lesson, or blames me for one that I didn't get wrong.
 13. A repeat is the same word, from its first letter, and is never faster than the sending before it.
 14. However often I ask for a word, it and its letters count once in my report and my record.
+15. A save leaves alone a record that something else has changed since this copy last read or wrote it.
 
 ## Other rules
 - Until the first mistake, each clean word raises the pace one step. After a mistake, the next two steps take three clean words each, and then each clean word is a step again.

@@ -18,6 +18,8 @@ A name is 1 to 20 of A to Z, digits and hyphens, beginning with a letter, and ca
 
 Ann's record is `ann.record`. Beside it is an empty `ann.lock`, which stays there and never needs removing. The program exits with 1 if the record is damaged, unreadable or in use, and with 2 for a bad name or option.
 
+If something else changes the record while you practice, such as a second copy after the lock was removed, or a backup that's put back, it's left alone. Practice goes on with a warning that saving failed, and starting the program again takes up the changed record. A record that's only been removed is written afresh. Either is noticed only when there's a word to save. Two copies of this program take turns, but another program's change can still be lost if it comes in the instant between a save's last look at the record and its replacing it. A record that has just the bytes that this copy left there counts as unchanged. So does one with just the bytes of a failed save, if the disk couldn't be read then either.
+
 | Where | Key | What it does |
 |-|-|-|
 | Menu | ↑ ↓ | Chooses the letters, from A to G up to the whole alphabet |
@@ -89,6 +91,7 @@ A word is *kept* if it goes into your report and your letters' records. A letter
 - A lesson's best pace is the fastest that any one session of that lesson sustained. Its last pace was also sustained in one such session, but that it's the latest is only tested.
 - You're judged ready for more letters just if the conditions in NOTES.md hold of the kept counts, and the lesson that's suggested is then the next, if there is one. Counting the right readings and the words with the chart open is only tested.
 - A history's bytes read back as the same history. Saving a changed history either hands all of it to the disk without error, or notes the failure.
+- A save asks to replace only a missing record, or one whose bytes this copy has noted as its own. Noting the right bytes is only tested.
 
 ## What's only tested
 - That the poses are the standard ones, and not mirrored. The tests read the figure, the chart, the mistakes and the report off the screen, and compare them with a separate description of the alphabet.
@@ -100,6 +103,7 @@ A word is *kept* if it goes into your report and your letters' records. A letter
 - That a session is told when the chart or a small window hides the signaler, and only then.
 - That the report, the menu and the progress screen show the paces, letters and sessions that were worked out, and that a session has its local starting date.
 - That each kept word is saved before its verdict is shown, and that you're warned while saving fails. The program is run on a simulated machine with kills, signals, power cuts and a failing disk.
+- That a save leaves alone a record that something else has changed, and otherwise catches up. Two copies save in any order or at once, the record is removed, restored or damaged, and each call to the disk fails in turn.
 - That scouts' records are kept apart, that a second copy is refused, and that a damaged or unreadable record is left alone. Every cut and every one-bit change of one record is tried.
 - That starting and checking a word are quick with 5,000 sessions kept. They took under 10 ms when measured, and a script allows 2 seconds. Checking a word waits for the disk, so a slow one delays the verdict.
 - That Tab asks for a repeat only where Enter works, that the top row, the flags and the report show it, and that a record from before there were repeats still opens.

@@ -17,7 +17,7 @@ pub type Profile {
 }
 
 // The caller has to hold the file's lock for as long as it uses the profile.
-pub fn Profile.load(file: RecordFile, zone: Zone) -> Profile {
+pub fn Profile.load(take file: RecordFile, zone: Zone) -> Profile {
   history = Frozen.of(file.load())
   Profile { file, history, saved: history, zone: Frozen.of(zone) }
 }
@@ -36,7 +36,8 @@ pub fn Profile.end_session(edit self, practice: Practice) {
 pub fn Profile.save(edit self, take latest: History) {
   // The scout is warned unless the latest history is saved.
   claim @save_failure is not none or @saved.value == old latest
-  claim if @saved.value != old @saved.value { RecordFile.save(@file, @saved.value) returned _ }
+  claim if @saved.value != old @saved.value { RecordFile.save(_, @saved.value) returned _ }
+  claim before RecordFile.save(file, _) { file == old @file }
 
   if @save_failure is none and latest == @saved.value { return }
   @file.save(latest) catch e {

@@ -4,6 +4,7 @@
 // a checksum and then the history, which takes about a dozen bytes for each session.
 import bytes
 import crc
+import file_changes { Snapshot }
 import io
 import ./history { History }
 
@@ -18,7 +19,13 @@ fn is_name(text: Str) -> Bool {
 
 pub type Problem = in_use | damaged | unreadable(io.Error)
 
-pub data RecordFile { folder: Path, name: Name }
+pub data RecordFile {
+  folder: Path,
+  name: Name,
+  // The bytes that this copy last read from the file or wrote to it. There's more than one version
+  // only if a save failed and there's no telling which it left.
+  own_versions: Frozen<List<List<u8>>> = Frozen.of([]),
+}
 
 pub fn RecordFile.path(self) -> Path { "{@folder}/{@name.lower_ascii()}.record" }
 
@@ -31,12 +38,13 @@ pub fn RecordFile.lock(self) -> io.Lock {
   }
 }
 
-pub fn RecordFile.load(self) -> History {
+pub fn RecordFile.load(edit self) -> History {
   contents = io.read(@path()) catch e {
     if e.reason is :missing and not @is_link() { return History.new() }
     fail Problem.unreadable(e)
   }
 
+  @own_versions = Frozen.of([contents])
   decode(contents) else fail Problem.damaged
 }
 
@@ -46,12 +54,45 @@ fn RecordFile.is_link(self) -> Bool {
   found?.kind == :link
 }
 
-// A signal that ends the program doesn't cut this short.
-pub fn RecordFile.save(self, history: History) {
-  claim if succeeds { io.save returned _ }
-  claim before io.save(_, contents, _) { decode(contents) == history }
+// Fails, and leaves the record alone, if something else has changed it. The lock can't rule that
+// out, since it can be removed and only this program heeds it.
+pub fn RecordFile.save(edit self, history: History) {
+  spec own_versions = old @own_versions.value
+  claim if succeeds { Snapshot.replace_if_unchanged returned _ }
+  claim before Snapshot.replace_if_unchanged(_, _, contents, _) { decode(contents) == history }
 
-  as_cleanup(() => io.save(@path(), encode(history)))
+  // All that it ever replaces is a version of its own, or no record at all.
+  claim never uses files except [files.read, Snapshot.replace_if_unchanged]
+  claim before Snapshot.replace_if_unchanged(expected, _, _, _) {
+    if expected.bytes is some(replaced) { own_versions.has(replaced) }
+  }
+
+  // A signal that ends the program doesn't cut this short.
+  as_cleanup(() => {
+    found = file_changes.snapshot(@path())
+    if found.bytes is some(there) and not @own_versions.has(there) {
+      fail io.error(@path(), :changed)
+    }
+
+    contents = encode(history)
+    found.replace_if_unchanged(@path(), contents) catch e {
+      if e.reason is not :changed { @note_failed_save(contents) }
+      fail e
+    }
+
+    @own_versions = Frozen.of([contents])
+  })
+}
+
+// A save can fail once its bytes are in place, as when the folder can't be synced. The next one
+// mustn't take those for someone else's.
+fn RecordFile.note_failed_save(edit self, contents: List<u8>) {
+  found = file_changes.snapshot(@path()) catch _ {
+    @own_versions.edit_value(versions => versions.push(contents))
+    return
+  }
+
+  if found.bytes == contents { @own_versions = Frozen.of([contents]) }
 }
 
 const checksum_size = 4

@@ -1,5 +1,6 @@
 import file_details
 import system { FakeDisk }
+import tasks
 import ./sample { practiced }
 
 with Fs, Disk, FileInfo, FileControl = FakeDisk.new()
@@ -61,7 +62,8 @@ test "nor is a link to a record that's gone" {
 }
 
 test "a power cut during a save leaves the old history or the new one" {
-  (file, before) = (file_of("Ann"), two_sessions())
+  var file = file_of("Ann")
+  before = two_sessions()
   after = practiced(before, :second, 5, words: 1)
   _ = file.lock()
   file.save(before)
@@ -76,4 +78,39 @@ test "a power cut during a save leaves the old history or the new one" {
 
   Disk.restart(each(0..10))
   expect file.load() == after or (not is_saved and file.load() == before)
+}
+
+test "a save catches up after one that failed when the record couldn't be read back either" {
+  var file = file_of("Ann")
+  _lock = file.lock()
+  before = two_sessions()
+  file.save(before)
+
+  // Every call fails from this one on.
+  Fs.failing_calls = [each(0..=40)] + List.filled(40, 0)
+  after = practiced(before, :second, 5, words: 1)
+  file.save(after) catch _ {}
+  Fs.failing_calls = []
+
+  // What's then saved has to last through a power cut, even if it's the same.
+  latest = practiced(after, :second, 5, words: each(0, 1))
+  file.save(latest)
+  Disk.restart(each(0..3))
+  expect file_of("Ann").load() == latest
+}
+
+test "of two copies that save at once, any that succeeds has its history in the record" {
+  _ = file_of("Ann").lock()
+  if each(false, true) { file_of("Ann").save(two_sessions()) }
+  var copies = [file_of("Ann"), file_of("Ann")]
+  histories = [0, 1].map(at => practiced(copies[at].load(), :first, 5, words: at + 1))
+  were_saved = simulate(() => tasks.map_index(2, at => {
+    var file = copy copies[at]
+    file.save(histories[at]) catch _ { return false }
+    true
+  }))
+
+  for at, was_saved in were_saved {
+    if was_saved { expect file_of("Ann").load() == histories[at] }
+  }
 }

@@ -46,7 +46,7 @@ fn promptly<E>(step: Str, work: fn() fails E) {
 }
 
 fn main() {
-  file = RecordFile { folder: "semaphore", name: "Ann" }
+  var file = RecordFile { folder: "semaphore", name: "Ann" }
   io.make_folders(file.folder)
   file.save(long_history())
 
