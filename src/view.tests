@@ -819,3 +819,42 @@ test "the words that were asked for again come after those with the chart open" 
   expect scout.app.last_report[1] == words
   expect scout.press("").words().list().join(" ").contains(words)
 }
+
+// Returns a scout whose first word has gone by in this window.
+fn Scout.after_word(lesson: Lesson, window: (Int, Int)) -> Scout {
+  app = App { ..App.new(1), lesson, screen: :practice(Practice.new(lesson, fastest, 1)) }
+  var scout = Scout { app, session: ui.Session.new(window) }
+  scout.skip_to_end()
+  scout
+}
+
+test "where the chart nearly fits beside the signaler, Enter and Tab work or aren't listed" {
+  (lesson, window) = each((3, (72, 21)), (0, (62, 13)), (1, (66, 17)), (2, (72, 17)))
+  var scout = Scout.after_word(Lesson.all[lesson], window)
+  screen = scout.press("a?")
+  is_in_view = screen.contains("█")
+  expect screen.contains("enter") == is_in_view and screen.contains("tab") == is_in_view
+  (key, outcome) = each(("\r", "It was"), ("\t", "Word 1 again"))
+  expect scout.press(key).contains(outcome) == is_in_view
+}
+
+test "where the chart nearly fits beside a verdict, Enter and the arrow work or aren't listed" {
+  (lesson, window) = each((2, (60, 25)), (3, (66, 25)))
+  var scout = Scout.after_word(Lesson.all[lesson], window)
+  screen = scout.press("\r?")
+  is_in_view = screen.contains("It was")
+  expect screen.contains("enter") == is_in_view and screen.contains("right") == is_in_view
+  (key, outcome) = each(("\r", "Word 2"), (right, "(2 of"))
+  expect scout.press(key).contains(outcome) == is_in_view
+}
+
+test "a word is sent, repeated and marked at 72 by 11 and at 26 by 13" {
+  var scout = Scout.starting_with("BED", fastest)
+  (columns, rows) = each((72, 11), (26, 13))
+  scout.session.resize((columns, rows))
+  area = Area { left: 0, top: 1, columns, rows: 8 }
+  expect scout.watch_poses(area) == "_BED_"
+  expect scout.press("\t").starts_with("Word 1 again  175") and scout.watch_poses(area) == "_BED_"
+  _ = scout.press("beg\r")
+  expect diagrams(scout.look(), columns) == [("D", "D"), ("G", "G")]
+}
