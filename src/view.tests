@@ -858,3 +858,73 @@ test "a word is sent, repeated and marked at 72 by 11 and at 26 by 13" {
   _ = scout.press("beg\r")
   expect diagrams(scout.look(), columns) == [("D", "D"), ("G", "G")]
 }
+
+// Each screen, and the keys that lead to it from the end of a word. * stands for the word.
+table Scene    | keys: Str {
+  menu         | "\x1b"
+  signaler     | "a"
+  clean        | "*\r"
+  one_mistake  | "*z\r"
+  all_mistakes | "\r"
+  report       | "\r\x1b"
+}
+
+table ListedKey | sends: Str {
+  enter         | "\r"
+  tab           | "\t"
+  right         | "\x1b[C"
+  space         | " "
+  backspace     | "\x7f"
+  escape        | "\x1b"
+}
+
+// Returns where these keys leave the program, in this window.
+fn outcome_of(keys: Str, app: App, window: (Int, Int)) -> Text {
+  var scout = Scout { app, session: ui.Session.new(window) }
+  scout.session.send_keys(keys)
+  _ = scout.look()
+  if scout.session.has_quit() { return "quit" }
+  :practice(practice) = scout.app.screen else return "at menu: {scout.app.screen is :menu}"
+  progress = (practice.word_number, practice.answer.size, practice.sending_pace())
+  "{progress} checked: {practice.verdict is not none}, mistake {scout.app.shown_mistake}"
+}
+
+test "in any window with the chart open, each key that's listed works as in a large one" {
+  set_time_limit(120s)
+  (lesson, scene) = (each(Lesson.all), each(Scene.all))
+  var scout = Scout.after_word(lesson, (120, 40))
+  _ = scout.press(scene.keys.replace("*", scout.word()))
+  _ = scout.press("?")
+  ignored = outcome_of("", scout.app, (120, 40))
+  usual = ListedKey.all.map(key => outcome_of(key.sends, scout.app, (120, 40)))
+
+  // The chart covers any screen that's narrower, and the keys take one row in any that's wider.
+  for columns in 44..=80 {
+    for rows in 4..=30 {
+      scout.session.resize((columns, rows))
+      last_rows = scout.look().text().lines().last_items(2).join(" ")
+      for key in ListedKey.all {
+        if last_rows.contains(key.name) {
+          outcome = outcome_of(key.sends, scout.app, (columns, rows))
+          expect outcome == usual[Int(key)] and outcome != ignored
+        } else if key == :enter {
+          expect outcome_of(key.sends, scout.app, (columns, rows)) == ignored
+        }
+      }
+    }
+  }
+}
+
+// The narrowest window that can send a word, for each number of rows.
+const least_columns = [(11, 70), (12, 39), (13, 24), (14, 20), (15, 18)]
+
+test "a word is sent in any window that's at least as large as one of the smallest" {
+  (rows, least) = each(least_columns)
+  for columns in least..=90 {
+    var scout = Scout.practicing(fastest)
+    scout.session.resize((columns, rows))
+    screen = scout.press("")
+    expect not scout.is_waiting()
+    expect ["enter", "tab", "space", "erase", "chart", "finish"].all(word => screen.contains(word))
+  }
+}
