@@ -20,6 +20,7 @@
 13. A repeat is the same word, from its first letter, and is never faster than the sending before it.
 14. However often I ask for a word, it and its letters count once in my report and my record.
 15. A save leaves alone a record that something else has changed since this copy last read or wrote it.
+16. Opening the chart never leaves a key listed that it has stopped from working.
 
 ## Other rules
 - Until the first mistake, each clean word raises the pace one step. After a mistake, the next two steps take three clean words each, and then each clean word is a step again.
@@ -31,7 +32,7 @@
 - From then until the next word, the top row says "again" and gives the repeat's pace.
 - After a repeat, a right answer leaves the pace where the word was first sent, and a wrong one eases off from there. A right one is among the clean words that a step takes, but a step that falls on it waits for the next word that's read at its first sending.
 - A word is held up if any of its sendings was, and hidden if any of them was.
-- While the last row lists Tab, it calls Space "blank", and ? "hide" if the chart is open, so that it fits in 80 columns.
+- While the last row lists Tab, it calls Space "blank", and ? "hide" if the chart is open, so that it fits in 80 columns. It says "esc end" for "escape finish" where that's what makes room for the signaler, as at 70 by 11 and 24 by 13.
 - The report's line of words read ends with how many of those words were asked for again, if any were. That number isn't saved.
 - A held-up word that's read rightly doesn't count toward the pace or change it, but it's in the report and the letters' records. One that's missed is treated like a word that Esc dropped, though it keeps its number on the top row.
 - That miss does count if the chart or a small window hid the signaler before the flags reached the last letter, even in the pause before the first. A stall or a look at the chart after that is ignored, so that it never matters when Enter is pressed.
@@ -39,7 +40,8 @@
 - A word waits while the window is too small for the signaler, the chart covers the signaler, or the terminal is behind. That can hold it up.
 - A terminal is behind while it takes no output, or confirms a draw later than the quickest of its last 100, by more than the unevenness that README.md says the pace can bear. A confirmation is given up for lost after 30 seconds. Quitting and Ctrl-Z wait up to a second for the last ones.
 - Where two figures don't fit, a mistake's poses are diagrams like the chart's. If those need the room, the rows that spell out what was sent and typed are left out.
-- Letters, blanks and Backspace still work while the chart covers the signaler. Enter doesn't.
+- The chart goes beside a screen if it leaves that 40 columns, in the rows above that screen's list of keys. Otherwise it covers the screen.
+- Letters, blanks and Backspace still work while the chart covers the signaler. Enter, Tab and a covered screen's other keys don't, and aren't listed.
 - An answer that has a key for each letter, and at most one wrong letter, is marked key by key, however many blanks it has. Others are lined up in the likeliest way.
 - A blank that stands for no letter isn't a mistake. A letter that wasn't sent is, but it isn't held against any letter.
 - A missed letter needs work until it's been read rightly four times for each miss, and two for each time it was typed in another's place, up to twelve in all. Both letters of a mix-up are sent more often, if they're in the lesson.

@@ -113,6 +113,7 @@ A word is *kept* if it goes into your report and your letters' records. A letter
 - Which of several possible letters is blamed, how quickly trouble is worked off, and that each troublesome letter comes up more often.
 - How quickly the pace settles on a scout's limit, and that a repeat only puts off a step up.
 - That quitting and Ctrl-Z leave none of the terminal's replies to be typed at the shell. They can if a reply takes over a second, or if the terminal's very first is still on its way.
+- That each key that's listed with the chart open works. Every window from 44 by 4 to 80 by 30 is tried, in each lesson, on the menu, the signaler, verdicts and the report.
 - The keys and the layout, and that no key of an answer is lost behind the chart. A script also plays a session through the built program, and stalls its terminal.
 
 ## What's checked as it runs

@@ -21,9 +21,8 @@ pub fn show(edit app: App) {
     if not app.is_chart_open { signaler(Arms.holding(Letter.r.pose())) }
   })
 
-  if ui.is_pressed(:enter, help: "start") { app.start(Clock.now()) }
-  if app.profile is not none
-      and (ui.is_pressed(:char('p'), help: "progress") or ui.is_pressed(:char('P'))) {
+  if ui.is_pressed(:enter) { app.start(Clock.now()) }
+  if app.profile is not none and (ui.is_pressed(:char('p')) or ui.is_pressed(:char('P'))) {
     app.screen = :progress
   }
 

@@ -33,8 +33,7 @@ pub fn show(marks: [Mark], edit shown: Size) {
   })
 
   if mistakes.size > 1 {
-    help = "next mistake ({shown + 1} of {mistakes.size})"
-    if ui.is_pressed(:right, help: help) { shown = (shown + 1) % mistakes.size }
+    if ui.is_pressed(:right) { shown = (shown + 1) % mistakes.size }
     if ui.is_pressed(:left) { shown = (shown - 1).floor_mod(mistakes.size) }
   }
 }

@@ -41,7 +41,7 @@ pub fn status_line(practice: Practice, is_saved: Bool) {
 pub fn show(edit practice: Practice, edit shown_mistake: Size) -> Bool {
   if practice.verdict is some(verdict) {
     ui.with_size((columns, _) => show_verdict(practice, verdict, edit shown_mistake, columns))
-    if ui.is_pressed(:enter, help: "next word") {
+    if ui.is_pressed(:enter) {
       practice.next_word()
       shown_mistake = 0
     }
@@ -49,16 +49,21 @@ pub fn show(edit practice: Practice, edit shown_mistake: Size) -> Bool {
     false
   } else {
     show_signal(edit practice)
-    if ui.is_pressed(:enter, help: "check") { practice.check() }
-    if ui.is_pressed(:tab, help: "again") { practice.ask_again() }
+    if ui.is_pressed(:enter) { practice.check() }
+    if ui.is_pressed(:tab) { practice.ask_again() }
     practice.verdict is not none
   }
+}
+
+// The answer takes a row below the signaler.
+pub fn can_send_in(columns: Int, rows: Int) -> Bool {
+  figure.rows_within(columns, rows - 1) >= figure.min_rows
 }
 
 fn show_signal(edit practice: Practice) {
   ui.with_size((columns, rows) => {
     // The word waits while it can't be seen, for lack of room or because the terminal is behind.
-    if figure.rows_within(columns, rows - 1) < figure.min_rows {
+    if not can_send_in(columns, rows) {
       note_hidden(edit practice)
       return ui.text("Make the window larger to see the signaler.", align: :center)
     }
@@ -98,10 +103,9 @@ pub fn answer_line(practice: Practice, columns: Int) {
   ui.label(keys.join(" "), style: strong, align: :center)
 }
 
-pub fn read_answer(edit practice: Practice, is_help_brief: Bool) {
-  blank_help = if is_help_brief { "blank" } else { "don't know" }
-  if ui.is_pressed(:char(' '), help: blank_help) { practice.type_key(none) }
-  if ui.is_pressed(:backspace, help: "erase") { practice.erase_key() }
+pub fn read_answer(edit practice: Practice) {
+  if ui.is_pressed(:char(' ')) { practice.type_key(none) }
+  if ui.is_pressed(:backspace) { practice.erase_key() }
 
   // Some terminals send Ctrl-H for Backspace.
   if ui.is_pressed(:char('h'), mods: :ctrl) { practice.erase_key() }

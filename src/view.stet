@@ -2,8 +2,9 @@
 import extra/term_ui as ui
 import ./app { App }
 import ./chart
+import ./key_list { KeyList }
 import ./menu_view
-import ./practice_view
+import ./practice_view { can_send_in }
 import ./progress_view
 import ./report_view
 import ./widgets { bad }
@@ -19,68 +20,79 @@ pub fn show(edit app: App) {
     ui.text(warning, style: bad)
   }
 
-  var is_in_view = false
-  ui.with_size((columns, rows) => { is_in_view = show_with_chart(edit app, columns, rows) })
-
-  // While Tab is listed, the keys only fit in 80 columns with shorter words.
-  is_help_brief = is_in_view and app.screen is :practice(current) and current.verdict is none
+  ui.with_size((columns, rows) => show_with_keys(edit app, columns, rows))
 
   // This is outside the layout, so that no key is lost when the chart covers the signaler.
   if edit app.screen is :practice(practice) and practice.verdict is none {
-    practice_view.read_answer(edit practice, is_help_brief)
+    practice_view.read_answer(edit practice)
   }
 
-  hide_help = if is_help_brief { "hide" } else { "hide chart" }
-  chart_help = if app.is_chart_open { hide_help } else { "chart" }
-  if ui.is_pressed(:char('?'), help: chart_help) { app.toggle_chart() }
+  if ui.is_pressed(:char('?')) { app.toggle_chart() }
   if app.screen is :practice(_) {
-    if ui.is_pressed(:escape, help: "finish") {
+    if ui.is_pressed(:escape) {
       app.finish()
       app.save()
     }
   } else if app.screen is :progress {
-    if ui.is_pressed(:escape, help: "back") { app.screen = :menu }
-  } else if ui.is_pressed(:escape, help: "quit") or ui.is_pressed(:char('q')) {
+    if ui.is_pressed(:escape) { app.screen = :menu }
+  } else if ui.is_pressed(:escape) or ui.is_pressed(:char('q')) {
     ui.quit()
   }
-
-  ui.key_help()
 }
 
 // The chart goes beside the screen if both fit, so that a beginner can look poses up while a word
-// is being sent. Otherwise it covers the screen, the word waits, and this returns false.
-fn show_with_chart(edit app: App, columns: Int, rows: Int) -> Bool {
-  letters = app.lesson.letters()
-  var chart_width = 0
-  if app.is_chart_open {
-    if chart.columns_needed(letters.size, rows) is some(needed) and needed <= columns {
-      chart_width = max(needed, min(columns * 9 / 20, columns - min_screen_width))
-      if columns - chart_width < min_screen_width { chart_width = columns }
-    } else {
-      ask_for_room(edit app)
-      return false
-    }
+// is being sent. Otherwise it covers the screen, and the word waits.
+fn show_with_keys(edit app: App, columns: Size, rows: Size) {
+  keys = keys_in_view(app, columns, rows)
+  chart_width = width_beside_screen(app, columns, rows - keys.rows(columns)) else {
+    ui.with_size((_, chart_rows) => cover_with_chart(edit app, columns, chart_rows))
+    return KeyList.covered(app).show()
   }
 
-  ui.row(height: :fill, () => {
-    if chart_width < columns { ui.column(width: :fill, () => show_screen(edit app)) }
-    if chart_width > 0 {
-      ui.canvas(width: :fixed(chart_width), (edit frame) => chart.draw(edit frame, letters))
-    }
-  })
+  // This only gets the rows that the keys leave, however many the screen would like.
+  ui.with_size((_, _) => ui.row(height: :fill, () => {
+    ui.column(width: :fill, () => show_screen(edit app))
+    if chart_width > 0 { show_chart(app, chart_width) }
+  }))
 
-  if chart_width == columns
-      and edit app.screen is :practice(practice)
-      and practice.verdict is none {
+  keys.show()
+}
+
+// The keys are shortened only if that's what makes room for the signaler.
+fn keys_in_view(app: App, columns: Size, rows: Size) -> KeyList {
+  usual = KeyList.in_view(app)
+  is_sending = app.screen is :practice(practice) and practice.verdict is none
+  if not is_sending or can_send_in(columns, rows - usual.rows(columns)) { return usual }
+  short = KeyList.shortened(app)
+  if can_send_in(columns, rows - short.rows(columns)) { short } else { usual }
+}
+
+// Returns the chart's width, which is 0 if it's closed, or none if it can't go beside the screen.
+fn width_beside_screen(app: App, columns: Int, rows: Int) -> Int? {
+  if not app.is_chart_open { return 0 }
+  needed = try chart.columns_needed(app.lesson.letters().size, rows)
+  spare = columns - min_screen_width
+  if needed > spare { none } else { max(needed, min(columns * 9 / 20, spare)) }
+}
+
+fn cover_with_chart(edit app: App, columns: Int, rows: Int) {
+  if not chart_fits(app, columns, rows) { return ask_for_room(edit app) }
+  show_chart(app, columns)
+
+  // The answer goes below the chart, if that can spare the row.
+  has_spare_row = chart_fits(app, columns, rows - 1)
+  if edit app.screen is :practice(practice) and practice.verdict is none {
     practice_view.note_hidden(edit practice)
-
-    // A chart that covers the screen has the answer below it, if it can spare the row.
-    if chart.columns_needed(letters.size, rows - 1) is some(needed) and needed <= columns {
-      practice_view.answer_line(practice, columns)
-    }
+    if has_spare_row { practice_view.answer_line(practice, columns) }
   }
+}
 
-  chart_width < columns
+fn chart_fits(app: App, columns: Int, rows: Int) -> Bool {
+  chart.columns_needed(app.lesson.letters().size, rows) is some(needed) and needed <= columns
+}
+
+fn show_chart(app: App, width: Int) {
+  ui.canvas(width: :fixed(width), (edit frame) => chart.draw(edit frame, app.lesson.letters()))
 }
 
 fn ask_for_room(edit app: App) {
@@ -95,7 +107,7 @@ fn show_screen(edit app: App) {
     if was_checked { app.save() }
   } else if app.screen is :report(practice) {
     report_view.show(practice, app.profile)
-    if ui.is_pressed(:enter, help: "practice again") { app.open_menu() }
+    if ui.is_pressed(:enter) { app.open_menu() }
   } else if app.screen is :progress and app.profile is some(profile) {
     progress_view.show(profile)
   } else {

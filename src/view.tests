@@ -902,7 +902,7 @@ test "in any window with the chart open, each key that's listed works as in a la
   for columns in 44..=80 {
     for rows in 4..=30 {
       scout.session.resize((columns, rows))
-      last_rows = scout.look().text().lines().last_items(2).join(" ")
+      last_rows = scout.look().text().replace("is right!", "").lines().last_items(2).join(" ")
       for key in ListedKey.all {
         if last_rows.contains(key.name) {
           outcome = outcome_of(key.sends, scout.app, (columns, rows))
@@ -925,6 +925,6 @@ test "a word is sent in any window that's at least as large as one of the smalle
     scout.session.resize((columns, rows))
     screen = scout.press("")
     expect not scout.is_waiting()
-    expect ["enter", "tab", "space", "erase", "chart", "finish"].all(word => screen.contains(word))
+    expect ["enter", "tab", "space", "erase", "chart", "esc"].all(word => screen.contains(word))
   }
 }
