@@ -398,3 +398,19 @@ test "nor does a second Ctrl-Z, however soon it follows the first" with Camera =
   sent = send_over(Link { one_way: 100ms }, sending("CAFE", at_60))
   expect Shell.all() == [0, 0] and sent.signal.is_finished()
 }
+
+test "a word that a long stall swallowed isn't held against a scout who typed a key"
+    with Camera = Film {} {
+  start = Clock.monotonic()
+  Stdin.after(10s, "cafe\r")
+  Stdin.after(12s, "\r")
+  Stdin.after(12300ms, "a")
+  Stdin.after(70s, "\x7f\r")
+  Stdin.after(72s, "\r")
+  Stdin.after(74s, "\x1b")
+  app = run_over(Link { stops: 12300ms, stall: 42s }, sending("CAFE", at_60))
+  expect screen_at(start + 71s).contains("The word was held up, so it doesn't count.")
+  expect screen_at(start + 73s).starts_with("Word 3  75 letters")
+  expect app.last_report[1..]
+    == ["1 of 1 word read cleanly, using 7 letters.", "No letters stood out as needing work."]
+}
