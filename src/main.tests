@@ -7,6 +7,8 @@ import tasks
 import unix { FakeTerminal }
 import extra/tui
 import ./alphabet { capitals }
+import ./backlog { Backlog }
+import ./output { Output }
 import ./pace { Pace, fastest, per_minute, slowest }
 import ./practice { Practice }
 import ./reader { Area }
@@ -413,4 +415,65 @@ test "a word that a long stall swallowed isn't held against a scout who typed a 
   expect screen_at(start + 73s).starts_with("Word 3  75 letters")
   expect app.last_report[1..]
     == ["1 of 1 word read cleanly, using 7 letters.", "No letters stood out as needing work."]
+}
+
+// Times from the start of the first word, which has its first letter after a second.
+type EarlyMs = Int where 5 <= it <= 2000
+type LateMs = Int where 0 <= it <= 95_000
+
+table Stroke | sends: Str {
+  letter     | "q"
+  erase      | "\x7f"
+  chart      | "?"
+  repaint    | "\x0c"
+}
+
+// Sends BED in a run of the program of its own, and returns whether it was held up.
+fn is_held_up(link: Link, strokes: [(Duration, Stroke)]) -> Bool {
+  for (time, stroke) in strokes { Stdin.after(time, stroke.sends) }
+  with Camera = Film {}, Output = Backlog.new() {
+    var sent = send_over(link, sending("BED", fastest))
+    sent.check()
+    sent.verdict?.is_counted == false
+  }
+}
+
+test "a stall that holds a word up when nothing is typed does so whatever is typed" (
+  stops: EarlyMs,
+  stall: LateMs,
+  strokes: List<(EarlyMs, Stroke)>,
+) {
+  link = Link { stops: Duration.from_ms(stops), stall: Duration.from_ms(stall) }
+  timed = strokes.map(((ms, stroke)) => (Duration.from_ms(ms), stroke))
+  if is_held_up(link, []) { expect is_held_up(link, timed) }
+}
+
+test "a stall from the pause to well into the word holds it up, with a key typed as it begins" {
+  (one_way, stops) = each((1ms, 5ms), (1ms, 500ms), (100ms, 150ms), (1ms, 990ms))
+  link = Link { one_way, stops, stall: each(2s, 29s, 31s, 42s, 95s) }
+  expect is_held_up(link, []) and is_held_up(link, [(stops, :letter)])
+}
+
+test "a word waits unharmed for a stall that began before it, and isn't blamed after a long one"
+    with Camera = Film {} {
+  // The stall begins on the first word's verdict, where a key may be pressed too.
+  start = Clock.monotonic()
+  Stdin.after(5s, "bed\r")
+  Stdin.after(7s, each("", "??", "?"))
+  (next, stall) = each((8s, 5s), (8s, 29s), (8s, 42s), (30s, 42s), (45s, 42s), (45s, 90s))
+  Stdin.after(next, "\r")
+  Stdin.after(next + 300ms, each("", "q"))
+  Stdin.after(110s, "\r")
+  sent = send_over(Link { stops: 6s, stall }, sending("BED", fastest))
+  expect screen_at(start + 111s).starts_with("Word 2")
+  expect sent.words_checked == if stall < 30s { 2 } else { 1 }
+}
+
+test "no word is held against a scout who presses keys blindly through a stall"
+    with Camera = Film {} {
+  (keys, gap) = (each("\r", "q\r", "\t", "\t\r\r"), each(3s, 7s, 31s))
+  stops = each(5ms, 900ms)
+  for count in 0..100s.ms() / gap.ms() { Stdin.after(stops + gap * count, keys) }
+  sent = send_over(Link { stops, stall: 110s }, sending("BED", fastest))
+  expect sent.words_checked == 0 and sent.pace == fastest
 }
