@@ -1,8 +1,7 @@
 # Notes
 
 ## Open questions
-- At which pace should a word that was asked for again count toward the sustained pace? A right one counts at the pace of its last sending, since by rule 3 it can't earn one at which it wasn't read. So it ends a run of clean words at the first pace. A wrong one is a miss at the first pace, so that asking can't hide a miss.
-- Should a repeat that's on time make up for a sending that the terminal held up? It doesn't, because of rule 8: what was seen and typed during the stall is still in the answer.
+- Should words count again on a terminal that stops confirming draws for good, but still shows them? They don't, until the program is started again. It can't be told from a stall that's still going on, and by rules 8 and 17 that has to hold every word up.
 
 ## Rules that must always hold
 1. Every pose is the standard one, as I'd see it facing the signaler. It's never mirrored, in the figure or on the chart.
@@ -21,6 +20,7 @@
 14. However often I ask for a word, it and its letters count once in my report and my record.
 15. A save leaves alone a record that something else has changed since this copy last read or wrote it.
 16. Opening the chart never leaves a key listed that it has stopped from working.
+17. A stall that holds a word up when I type nothing holds it up whatever I type, however long it lasts.
 
 ## Other rules
 - Until the first mistake, each clean word raises the pace one step. After a mistake, the next two steps take three clean words each, and then each clean word is a step again.
@@ -31,14 +31,14 @@
 - Tab asks for the word again, as often as the scout likes, whenever Enter would check it. It's sent from rest, two steps slower than last time and never below 10, and what's been typed stays. Enter and Tab wait for its last letter.
 - From then until the next word, the top row says "again" and gives the repeat's pace.
 - After a repeat, a right answer leaves the pace where the word was first sent, and a wrong one eases off from there. A right one is among the clean words that a step takes, but a step that falls on it waits for the next word that's read at its first sending.
-- A word is held up if any of its sendings was, and hidden if any of them was.
+- A word is held up if any of its sendings was, even if a repeat is on time, and hidden if any of them was.
 - While the last row lists Tab, it calls Space "blank", and ? "hide" if the chart is open, so that it fits in 80 columns. It says "esc end" for "escape finish" where that's what makes room for the signaler, as at 70 by 11 and 24 by 13.
 - The report's line of words read ends with how many of those words were asked for again, if any were. That number isn't saved.
 - A held-up word that's read rightly doesn't count toward the pace or change it, but it's in the report and the letters' records. One that's missed is treated like a word that Esc dropped, though it keeps its number on the top row.
 - That miss does count if the chart or a small window hid the signaler before the flags reached the last letter, even in the pause before the first. A stall or a look at the chart after that is ignored, so that it never matters when Enter is pressed.
 - From the third word in a row that the terminal alone held up, read or missed, the scout is told that the connection can't keep up, and to start again slower. The pace still doesn't change. Under 40 columns, that takes the place of saying that the word doesn't count. Any other checked word ends the run, as does a new session.
-- A word waits while the window is too small for the signaler, the chart covers the signaler, or the terminal is behind. That can hold it up.
-- A terminal is behind while it takes no output, or confirms a draw later than the quickest of its last 100, by more than the unevenness that README.md says the pace can bear. A confirmation is given up for lost after 30 seconds. Quitting and Ctrl-Z wait up to a second for the last ones.
+- A word waits while the window is too small for the signaler, the chart covers the signaler, or the terminal is behind. That can hold it up. The pause before the first letter waits for the terminal only until its own first draw is confirmed, and not for a key's.
+- A terminal is behind while it takes no output, or confirms a draw later than the quickest of its last 100, by more than the unevenness that README.md says the pace can bear. A confirmation is given up for lost after 30 seconds. Words then go on without waiting until the terminal confirms a draw, and any whose draws are late meanwhile is held up. Quitting and Ctrl-Z wait up to a second for the last ones.
 - Where two figures don't fit, a mistake's poses are diagrams like the chart's. If those need the room, the rows that spell out what was sent and typed are left out.
 - The chart goes beside a screen if it leaves that 40 columns, in the rows above that screen's list of keys. Otherwise it covers the screen.
 - Letters, blanks and Backspace still work while the chart covers the signaler. Enter, Tab and a covered screen's other keys don't, and aren't listed.

@@ -44,7 +44,7 @@ The flags dip to the rest position between doubled letters.
 
 **A word that you ask for again** is marked as usual. If it's right, it counts toward your sustained pace at the pace of its last repeat, and the next word comes at the pace at which it was first sent. If it's wrong, it's a miss at that first pace.
 
-**A word is held up** if, in any of its sendings, its flags take over a tenth longer to reach the last letter than the pace says, as on a stalled connection. It can't earn you a pace. If you miss it, you're shown your mistakes and it counts for nothing, unless the chart or a small window hid the signaler before the last letter. From the third in a row that the terminal alone held up, you're told to start again slower.
+**A word is held up** if, in any of its sendings, its flags take over a tenth longer to reach the last letter than the pace says, as on a stalled connection. A word waits up to 30 seconds for a stalled terminal, and one that then goes on while the stall lasts is held up too. It can't earn you a pace. If you miss it, you're shown your mistakes and it counts for nothing, unless the chart or a small window hid the signaler before the last letter. From the third in a row that the terminal alone held up, you're told to start again slower.
 
 A stall that's too short or too late to hold a word up can still freeze a swing in another letter's pose, and that miss counts. Too short is a delay of up to a tenth: a third of a second for CAFE at 60 letters a minute, and nearly two seconds at 10. Too late is once the flags reach the last letter, or so shortly before that the stall isn't noticed in time.
 
@@ -71,6 +71,7 @@ A word is *kept* if it goes into your report and your letters' records. A letter
 **Your pace**
 - A word can be checked once the flags have reached its last letter and no sooner. It's clean just if the letters typed, leaving out blanks, were exactly the word.
 - A word counts toward your pace at most once, at the pace at which it was sent. After a repeat, that's its last pace if it's clean, and its first if not.
+- A word that's noted as going on unseen before its last letter is held up.
 - A clean word counts unless it was held up, in any sending. Then it's kept, but leaves the pace alone.
 - A missed word counts unless it was held up with the signaler in view. Then you get its marks, but it isn't kept and leaves the pace alone. Hiding the signaler after a sending's last letter makes no difference.
 - The sustained pace is exactly the one described above, for the words that counted. Take any one word away, and two others were still read perfectly at that pace or faster.
@@ -99,6 +100,7 @@ A word is *kept* if it goes into your report and your letters' records. A letter
 - That the screen shows each pose. Every doubled letter in the word list is read off it at top speed in five windows, and one is read at every pace.
 - That the screen gives a session one tick for each frame, with the right time, whatever is typed meanwhile.
 - That a word waits while the window is too small, or the terminal is behind, as on a stalled or slow connection. That relies on the terminal's confirming each draw. Letters may still flash by after a stall if it doesn't, if something such as tmux or mosh answers for it, if the stall lasts over 30 seconds, or if the round trip and the allowance for unevenness add up to longer than a pose is held.
+- That a stall that holds a word up does so whatever is typed, and that no word is held against you if it went by in a stall of over 30 seconds. That also relies on the terminal's confirming its draws.
 - That unevenness within the table pauses no word, and that each letter and dip is still seen with up to 300 ms of it, at every pace.
 - That a session is told when the chart or a small window hides the signaler, and only then.
 - That the report, the menu and the progress screen show the paces, letters and sessions that were worked out, and that a session has its local starting date.

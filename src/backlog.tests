@@ -42,3 +42,41 @@ test "a round trip that stays longer comes to be the usual one" {
 
   expect was_late[1] and was_late.last() == false
 }
+
+test "a terminal is silent once it's been given up on, until it confirms a draw" {
+  start = Clock.monotonic()
+  var backlog = Backlog.new()
+  for _ in 0..2 { backlog.draw(start) }
+  backlog.confirm(start + 1ms)
+  for now in [start + 31s, start + 62s] {
+    backlog.draw(now)
+    expect not backlog.is_silent(now + slack, slack)
+    expect backlog.is_silent(now + 1s, slack) and not backlog.is_behind(now + 1s, slack)
+  }
+
+  backlog.confirm(start + 70s)
+  expect not backlog.is_silent(start + 71s, slack)
+}
+
+test "the replies that end a long stall don't make the next one seem usual" {
+  start = Clock.monotonic()
+  var backlog = Backlog.new()
+  for _ in 0..2 { backlog.draw(start) }
+  backlog.confirm(start + 1ms)
+  for _ in 0..200 { backlog.draw(start + 31s) }
+  for _ in 0..=200 { backlog.confirm(start + 42s) }
+  backlog.draw(start + 43s)
+  expect backlog.is_behind(start + 43s + 2 * slack, slack)
+}
+
+test "a pause is unseen until its own draw is confirmed, whatever is drawn for a key" {
+  start = Clock.monotonic()
+  var backlog = Backlog.new()
+  backlog.begin_pause(start)
+  has_own_draw = each(true, false)
+  if has_own_draw { backlog.draw(start) }
+  backlog.draw(start + if has_own_draw { 1ms } else { 100ms })
+  expect backlog.is_pause_unseen() == has_own_draw
+  backlog.confirm(start + 200ms)
+  expect not backlog.is_pause_unseen()
+}

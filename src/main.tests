@@ -459,14 +459,18 @@ test "a word waits unharmed for a stall that began before it, and isn't blamed a
   // The stall begins on the first word's verdict, where a key may be pressed too.
   start = Clock.monotonic()
   Stdin.after(5s, "bed\r")
-  Stdin.after(7s, each("", "??", "?"))
+  verdict_keys = each("", "?")
+  Stdin.after(7s, verdict_keys)
   (next, stall) = each((8s, 5s), (8s, 29s), (8s, 42s), (30s, 42s), (45s, 42s), (45s, 90s))
   Stdin.after(next, "\r")
   Stdin.after(next + 300ms, each("", "q"))
   Stdin.after(110s, "\r")
   sent = send_over(Link { stops: 6s, stall }, sending("BED", fastest))
   expect screen_at(start + 111s).starts_with("Word 2")
-  expect sent.words_checked == if stall < 30s { 2 } else { 1 }
+
+  // It waits for 30 seconds from the first draw that the stall catches.
+  caught = if verdict_keys.is_empty() { next } else { 7s }
+  expect sent.words_checked == if 6s + stall < caught + 30s { 2 } else { 1 }
 }
 
 test "no word is held against a scout who presses keys blindly through a stall"
@@ -476,4 +480,12 @@ test "no word is held against a scout who presses keys blindly through a stall"
   for count in 0..100s.ms() / gap.ms() { Stdin.after(stops + gap * count, keys) }
   sent = send_over(Link { stops, stall: 110s }, sending("BED", fastest))
   expect sent.words_checked == 0 and sent.pace == fastest
+}
+
+test "Ctrl-Z during a stall doesn't let the word go by unseen" with Camera = Film {} {
+  Stdin.after(500ms, "q")
+  Stdin.after(each(600ms, 1100ms), ctrl_z)
+  sent = send_over(Link { stops: 500ms, stall: 20s }, sending("BED", fastest))
+  expect sent.signal.was_held_up()
+  expect_each_letter_was_held(sent)
 }

@@ -18,7 +18,10 @@ pub shared port Output = Backlog {
   end_draw,
   confirm,
   forget,
+  begin_pause,
+  is_pause_unseen,
   is_behind,
+  is_silent,
   expects_confirmation,
 }
 

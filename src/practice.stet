@@ -38,7 +38,8 @@ pub type Practice {
   // Whether the chart or a small window hid the signaler before this word's last letter, in any of
   // its sendings.
   pub readonly was_hidden: Bool = false,
-  // Whether a sending of this word was held up, before the one in `signal`.
+  // Whether this word was held up in a way that the stopwatch in `signal` doesn't show: in an
+  // earlier sending, or by going on while the terminal was silent.
   was_held_up_earlier: Bool = false,
   // How many words in a row the terminal alone has held up.
   held_up_run: Int = 0,
@@ -152,6 +153,16 @@ pub fn Practice.note_hidden(edit self) {
   if not @signal.has_shown_word() { @was_hidden = true }
 }
 
+// Call this if a frame is played that may not reach the screen. That holds the word up.
+pub fn Practice.note_unseen(edit self) {
+  claim identical(self, Practice { ..old self, was_held_up_earlier: @was_held_up_earlier })
+
+  // Once Enter works it makes no difference, so that it never matters when that's pressed.
+  claim if @signal.has_shown_word() { identical(self, old self) } else { @was_held_up() }
+
+  if not @signal.has_shown_word() { @was_held_up_earlier = true }
+}
+
 // A word that's guessed from its first letters, and cut short, wouldn't have been read at its pace.
 pub fn Practice.can_check(self) -> Bool { @verdict is none and @signal.has_shown_word() }
 
@@ -192,7 +203,7 @@ pub fn Practice.ask_again(edit self) {
 
 spec fn Practice.is_right(self) -> Bool { @answer.filter_map(key => key) == @word }
 
-// Whether the last sending was at this pace and kept to it, and no earlier one was held up.
+// Whether the last sending was at this pace and kept to it, and nothing else held it up.
 spec fn Practice.went_by_at(self, pace: Pace) -> Bool {
   @signal.sends(@word, pace) and @signal.kept_pace(@word, pace) and not @was_held_up_earlier
 }

@@ -68,15 +68,26 @@ fn show_signal(edit practice: Practice) {
       return ui.text("Make the window larger to see the signaler.", align: :center)
     }
 
-    is_frame_due = not practice.signal.is_finished() and ui.every("frame", frame_time)
-    if is_frame_due and not Output.is_behind(Clock.monotonic(), slack(practice.sending_pace())) {
-      practice.tick(ui.elapsed())
+    if not practice.signal.is_finished() and ui.every("frame", frame_time) {
+      play_frame(edit practice)
     }
 
     motion = practice.signal.motion()
     signaler(Arms.swinging(motion.from, motion.to, motion.progress))
     answer_line(practice, columns)
   })
+}
+
+// The pause waits only until it's on the screen. If it also waited for the draw of a key, typing
+// could keep a stall off the stopwatch, which starts with the first letter.
+fn play_frame(edit practice: Practice) {
+  if not practice.signal.is_pausing() or Output.is_pause_unseen() {
+    (now, allowed) = (Clock.monotonic(), slack(practice.sending_pace()))
+    if Output.is_behind(now, allowed) { return }
+    if Output.is_silent(now, allowed) { practice.note_unseen() }
+  }
+
+  practice.tick(ui.elapsed())
 }
 
 // Call this in place of showing the signaler. A pass may be given a size that layout then corrects,

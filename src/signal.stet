@@ -136,6 +136,9 @@ pub fn Signal.new(word: [Letter], pace: Pace) -> Signal {
   Signal { cues: cues_for(word, pace) }
 }
 
+// Whether the flags are still at rest before the first letter.
+pub fn Signal.is_pausing(self) -> Bool { @at == 0 }
+
 pub fn Signal.is_finished(self) -> Bool {
   claim result == (@at == @cues.size)
 

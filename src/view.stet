@@ -4,6 +4,7 @@ import ./app { App }
 import ./chart
 import ./key_list { KeyList }
 import ./menu_view
+import ./output { Output }
 import ./practice_view { can_send_in }
 import ./progress_view
 import ./report_view
@@ -21,6 +22,11 @@ pub fn show(edit app: App) {
   }
 
   ui.with_size((columns, rows) => show_with_keys(edit app, columns, rows))
+
+  is_pausing = app.screen is :practice(current) and current.signal.is_pausing()
+  if ui.has_changed("pause", "{is_pausing}") and is_pausing {
+    Output.begin_pause(Clock.monotonic())
+  }
 
   // This is outside the layout, so that no key is lost when the chart covers the signaler.
   if edit app.screen is :practice(practice) and practice.verdict is none {
