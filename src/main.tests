@@ -119,6 +119,8 @@ data Link {
   // Each draw takes up to this much longer to arrive, but none overtakes another.
   jitter: Duration = 0s,
   seed: Int = 0,
+  // Draws from this time on are shown, but any replies are left to the test.
+  replies_until: Duration = 1h,
 }
 
 fn Link.delay(self, since_start: Duration) -> Duration {
@@ -162,7 +164,10 @@ RemoteScreen is ScreenIo {
 
     var pane = tui.Pane.new(80, 24, 0)
     replies = pane.push(text.bytes)
-    if not replies.is_empty() { Stdin.after(arrives - now + @link.one_way, replies) }
+    if not replies.is_empty() and now - @start < @link.replies_until {
+      Stdin.after(arrives - now + @link.one_way, replies)
+    }
+
     :done
   }
 }
@@ -488,4 +493,43 @@ test "Ctrl-Z during a stall doesn't let the word go by unseen" with Camera = Fil
   sent = send_over(Link { stops: 500ms, stall: 20s }, sending("BED", fastest))
   expect sent.signal.was_held_up()
   expect_each_letter_was_held(sent)
+}
+
+test "Alt-Backspace erases, and Esc with another key still ends the session" with Camera = Film {} {
+  start = Clock.monotonic()
+  Stdin.after(10s, "cab")
+  Stdin.after(11s, each("\x1b\x7f", "\x1b\x08"))
+  Stdin.after(12s, "fe\r")
+  Stdin.after(14s, "\r")
+  Stdin.after(16s, "\x1bq")
+  app = run_over(Link {}, sending("CAFE", at_60))
+  expect screen_at(start + 13s).contains("CAFE is right!") and Clock.monotonic() < start + 17s
+  expect app.last_report[1] == "1 of 1 word read cleanly, using 7 letters."
+}
+
+const reply = "\x1b[0n"
+
+// The second word has finished by 20 seconds, when the scout types C and the replies stop.
+fn type_c_unconfirmed() -> App {
+  Stdin.after(10s, "cafe\r\r")
+  Stdin.after(20s, "c")
+  run_over(Link { replies_until: 20s }, sending("CAFE", at_60))
+}
+
+test "a reply that pauses isn't taken for keys" with Camera = Film {} {
+  (cut, pause) = each((1, 200ms), (2, 1500ms), (3, 1500ms))
+  Stdin.after(20002ms, reply[..cut])
+  Stdin.after(20002ms + pause, reply[cut..])
+  expect type_c_unconfirmed().screen is :practice(practice) and practice.answer == [some(:c)]
+}
+
+test "Esc waits a second for a reply that doesn't come, and otherwise not" with Camera = Film {} {
+  start = Clock.monotonic()
+  is_answered = each(false, true)
+  if is_answered { Stdin.after(20002ms, reply) }
+  Stdin.after(21s, "\x1b")
+  _ = type_c_unconfirmed()
+  ended = start + if is_answered { 21050ms } else { 22050ms }
+  expect screen_at(ended - 10ms).starts_with("Word 2")
+  expect screen_at(ended + 10ms).contains("1 of 1 word")
 }
