@@ -533,3 +533,59 @@ test "Esc waits a second for a reply that doesn't come, and otherwise not" with 
   expect screen_at(ended - 10ms).starts_with("Word 2")
   expect screen_at(ended + 10ms).contains("1 of 1 word")
 }
+
+// Each key that works on an answer. The last two are Alt-Backspace.
+table AnswerKey | sends: Str | types: Str? {
+  n             | "n"        | "N"
+  c             | "C"        | "C"
+  blank         | " "        | "_"
+  erase         | "\x7f"     | none
+  alt_delete    | "\x1b\x7f" | none
+  alt_ctrl_h    | "\x1b\x08" | none
+}
+
+type TogetherMs = Int where 0 <= it < 50
+type FirstPauseMs = Int where 0 <= it < 1000
+type PauseMs = Int where 0 <= it <= 2000
+
+// A key or a reply, with the pauses between its bytes.
+type Arrival = key(AnswerKey, TogetherMs) | reply(FirstPauseMs, PauseMs, PauseMs)
+
+// With more, a reply could be given up for lost.
+type Arrivals = List<Arrival> where it.size <= 12
+
+// Sends the bytes with these pauses between them, and returns the time of the last.
+fn send_bytes(bytes: [u8], start: Duration, pauses: [Int]) -> Duration {
+  var time = start
+  for at, byte in bytes {
+    if at > 0 { time += Duration.from_ms(pauses[at - 1]) }
+    Stdin.after(time, [byte])
+  }
+
+  time
+}
+
+test "the answer is just what was typed, however keys and replies are mixed and delayed" (
+  arrivals: Arrivals,
+) with Camera = Film {} {
+  var time = 5s, typed = "", owed = 0
+  for arrival in arrivals {
+    time += 100ms
+    match arrival {
+      :key(key, gap) => {
+        time = send_bytes(key.sends.bytes, time, [gap])
+
+        // Each key that changes the answer is drawn, and so is owed a reply.
+        if key.types is not none or not typed.is_empty() { owed += 1 }
+        if key.types is some(shown) { typed += shown } else { _ = typed.pop() }
+      }
+      :reply(first, second, third) => if owed > 0 {
+        time = send_bytes(reply.bytes, time, [first, second, third])
+        owed -= 1
+      }
+    }
+  }
+
+  sent = send_over(Link { replies_until: 5s }, sending("BED", fastest))
+  expect sent.answer.map(key => key?.capital() else "_").join("") == typed
+}
