@@ -30,7 +30,7 @@ If something else changes the record while you practice, such as a second copy a
 | | Esc | Goes back |
 | Reading | A to Z | Types a letter, while the word is sent or at any time afterward |
 | | Space | Leaves a blank for a pose that you don't know |
-| | Backspace | Erases |
+| | Backspace, Alt-Backspace | Erases |
 | | Enter | Checks the word, and then sends the next |
 | | Tab | Sends the word again, two steps slower, once the flags have reached its last letter |
 | | ← → | Steps through a word's mistakes |
@@ -55,6 +55,12 @@ A stall that's too short or too late to hold a word up can still freeze a swing 
 | Unevenness, in ms | 125 | 100 | 88 | 75 | 62 | 50 |
 
 Beyond that the word waits for each late draw, which may hold it up.
+
+**Esc can't always be told from other input.** Alt-Backspace begins with the same byte, and so does the reply by which the terminal confirms a draw.
+- Esc and a Backspace that comes less than 50 ms later are one Backspace. If the two are further apart, or Alt is pressed with another key, it's Esc and then that key.
+- While a reply is awaited, a lone Esc waits up to a second for the rest of it. So Esc is that much slower on a stalled connection, and a reply that pauses for longer after its first byte is still taken for Esc.
+- Once two bytes of an awaited reply have come, the rest is never a key, however late. So Alt-[ can be ignored meanwhile, an arrow key that pauses there can type its last letter, and if a reply's last byte never comes, an N that's typed next takes its place.
+- A reply is awaited from its draw until it comes, or until a draw over 30 seconds later gives it up for lost. A terminal that has never replied is only awaited for a second after the first draw. A reply that pauses when none is awaited can still be taken for keys.
 
 ## What's proved
 The proofs cover a session, from the choices on the menu to the pose to draw, the marks and the pace, and what's remembered of it. They stop short of the screen, the keyboard, the clock and the disk, and cover only calls that return.
@@ -114,6 +120,7 @@ A word is *kept* if it goes into your report and your letters' records. A letter
 - That an answer with a key for each letter, any blanks and one wrong letter is marked key by key. Every such answer to every word is tried.
 - Which of several possible letters is blamed, how quickly trouble is worked off, and that each troublesome letter comes up more often.
 - How quickly the pace settles on a scout's limit, and that a repeat only puts off a step up.
+- That Alt-Backspace erases, and that a reply isn't taken for keys, within the limits above.
 - That quitting and Ctrl-Z leave none of the terminal's replies to be typed at the shell. They can if a reply takes over a second, or if the terminal's very first is still on its way.
 - That each key that's listed with the chart open works. Every window from 44 by 4 to 80 by 30 is tried, in each lesson, on the menu, the signaler, verdicts and the report.
 - The keys and the layout, and that no key of an answer is lost behind the chart. A script also plays a session through the built program, and stalls its terminal.

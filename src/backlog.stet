@@ -4,6 +4,8 @@ import ./signal { frame_time }
 // A confirmation that takes longer than this is given up for lost.
 const patience = 30s
 
+const first_reply_wait = 1s
+
 // The usual round trip is the quickest of this many, so that it follows a link that changes.
 const trips_kept = 100
 
@@ -85,6 +87,12 @@ pub fn Backlog.is_silent(self, now: MonotonicTime, slack: Duration) -> Bool {
 // Nothing is expected of a terminal that has never confirmed a draw.
 pub fn Backlog.expects_confirmation(self) -> Bool {
   not @unconfirmed.is_empty() and not @round_trips.is_empty()
+}
+
+// A terminal that has never replied is only awaited at first, since it may never reply at all.
+pub fn Backlog.awaits_reply(self, now: MonotonicTime) -> Bool {
+  is_new = not @has_given_up and @longest_wait(now) <= first_reply_wait
+  not @unconfirmed.is_empty() and (is_new or not @round_trips.is_empty())
 }
 
 fn Backlog.usual_trip(self) -> Duration? { @round_trips.map(trip => trip.took).min() }

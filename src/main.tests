@@ -589,3 +589,33 @@ test "the answer is just what was typed, however keys and replies are mixed and 
   sent = send_over(Link { replies_until: 5s }, sending("BED", fastest))
   expect sent.answer.map(key => key?.capital() else "_").join("") == typed
 }
+
+test "the rest of a reply is no key, even after its draw has been given up" with Camera = Film {} {
+  cut = each(2, 3)
+  Stdin.after(20002ms, reply[..cut])
+  Stdin.after(each(21s, 60s), "a")
+  Stdin.after(100s, reply[cut..])
+  expect type_c_unconfirmed().screen is :practice(practice)
+    and practice.answer == [some(:c), some(:a)]
+}
+
+test "the terminal's very first reply may pause too" with Camera = Film {} {
+  Stdin.after(2ms, reply[..1])
+  Stdin.after(200ms, reply[1..])
+  expect send_over(Link { replies_until: 0s }, sending("BED", fastest)).answer.is_empty()
+}
+
+test "Esc doesn't wait on a terminal that never replies" with Camera = Film {} {
+  (start, pressed) = (Clock.monotonic(), each(1500ms, 40s))
+  Stdin.after(pressed - 100ms, "a")
+  Stdin.after(pressed, "\x1b")
+  _ = run_over(Link { replies_until: 0s }, sending("BED", fastest))
+  expect screen_at(start + pressed + 60ms).contains("Starting pace")
+}
+
+test "Esc during a swing waits only for the next reply" with Camera = Film {} {
+  start = Clock.monotonic()
+  Stdin.after(1300ms, "\x1b")
+  _ = run_over(Link { one_way: 50ms }, sending("CAFE", at_60))
+  expect screen_at(start + 1430ms).contains("Starting pace")
+}

@@ -6,9 +6,9 @@
 import screen_io { ScreenIo }
 import tasks
 import ./backlog { Backlog }
+import ./input { InputSorter, Sorted }
 
 const status_request = "\x1b[5n"
-const status_reply = "\x1b[0n"
 
 // How long to wait for the last replies before giving the terminal back.
 const time_to_settle = 1s
@@ -23,27 +23,14 @@ pub shared port Output = Backlog {
   is_behind,
   is_silent,
   expects_confirmation,
+  awaits_reply,
 }
 
 default Output = Backlog.new()
 
-// The bytes of a reply may come in separate reads. This is how many of them have come.
-type ReplyScanner { matched: Size = 0 }
+shared port Input = InputSorter { sort, release, escape_deadline }
 
-shared port Replies = ReplyScanner { count_in }
-
-default Replies = ReplyScanner {}
-
-fn ReplyScanner.count_in(edit self, input: [u8]) -> Int {
-  var count = 0
-  for byte in input {
-    if byte != status_reply[@matched] { @matched = 0 }
-    if byte == status_reply[@matched] { @matched += 1 }
-    if @matched == status_reply.size { (count, @matched) = (count + 1, 0) }
-  }
-
-  count
-}
+default Input = InputSorter.new()
 
 // Passes everything on to the real screen, and tells Output about each draw and each reply.
 pub data WatchedScreen {}
@@ -58,13 +45,16 @@ pub WatchedScreen is ScreenIo {
     outcome
   }
 
-  // term_ui ignores a reply, but would run the whole view again for each, so they're left out.
+  // term_ui takes a reply that pauses for keys, and runs the whole view again for one that
+  // doesn't, so they're left out.
   fn read(self, max_bytes: Size) -> ScreenIo.read {
     loop {
-      outcome = ScreenIo.read(max_bytes)
-      :bytes(input) = outcome else return outcome
-      confirm_draws(input)
-      keys = input.replace(status_reply, "")
+      wait = Input.escape_deadline().map(deadline => deadline - Clock.monotonic()) else forever
+      if wait <= 0s { return :bytes(Input.release()) }
+      outcome = tasks.limit_waits(wait, () => ScreenIo.read(max_bytes))
+      if outcome is :timed_out and not tasks.is_canceled() { continue }
+      :bytes(bytes) = outcome else return outcome
+      keys = take_replies(bytes)
       if not keys.is_empty() { return :bytes(keys) }
     }
   }
@@ -75,8 +65,12 @@ pub WatchedScreen is ScreenIo {
   }
 }
 
-fn confirm_draws(input: [u8]) {
-  for _ in 0..Replies.count_in(input) { Output.confirm(Clock.monotonic()) }
+// Confirms a draw for each reply, and returns the keys.
+fn take_replies(bytes: [u8]) -> List<u8> {
+  now = Clock.monotonic()
+  Sorted { keys, replies } = Input.sort(bytes, now)
+  for _ in 0..replies { Output.confirm(now) }
+  if Output.awaits_reply(now) { keys } else { keys + Input.release() }
 }
 
 // Reads the replies that are still on their way, which would otherwise be typed at the shell.
@@ -85,11 +79,13 @@ pub fn settle() {
     time_to_settle,
     () => while Output.expects_confirmation() {
       match ScreenIo.read(1) {
-        :bytes(input) => confirm_draws(input)
+        :bytes(bytes) => _ = take_replies(bytes)
         :closed | :timed_out | :canceled | :malformed => break
       }
     },
   )
 
+  // Keys that came meanwhile are dropped, and that includes an Esc that's still held back.
+  if Input.escape_deadline() is not none { _ = Input.release() }
   Output.forget()
 }
