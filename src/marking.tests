@@ -120,3 +120,14 @@ test "any word with any blanks and one wrong letter is marked key by key" {
     }
   }
 }
+
+test "a scout who mixes up N and O isn't blamed for the I in ONION" {
+  (o_as_n, n_as_o) = (Mark.mistaken(:o, :n), Mark.mistaken(:n, :o))
+  expect mistakes("onion", "noino") == [o_as_n, n_as_o, o_as_n, n_as_o]
+  expect mistakes("onion", "n_in_") == [o_as_n, :skipped(:n), o_as_n, :skipped(:n)]
+  expect mistakes("onion", "_oi_o") == [:skipped(:o), n_as_o, :skipped(:o), n_as_o]
+}
+
+test "an answer that's only shifted is still lined up" {
+  expect mistakes("faded", "adede") == [:skipped(:f), :extra(:e)]
+}
