@@ -127,6 +127,27 @@ pub spec fn fewest_slips(word: [Letter], answer: [Letter?], i: Int, j: Int) -> I
   min(paired, min(missing, added))
 }
 
+// Like `fewest_slips`, but every blank is a wrong or added key.
+spec fn fewest_edits(word: [Letter], answer: [Letter?], i: Int, j: Int) -> Int {
+  decreases word.size + answer.size - i - j
+  claim 0 <= result
+
+  if not 0 <= i <= word.size or not 0 <= j <= answer.size { return 0 }
+  if i == word.size or j == answer.size { return (word.size - i) + (answer.size - j) }
+  added = fewest_edits(word, answer, i, j + 1) + 1
+  missing = fewest_edits(word, answer, i + 1, j) + 1
+  paired = fewest_edits(word, answer, i + 1, j + 1) + if answer[j] == word[i] { 0 } else { 1 }
+  min(paired, min(missing, added))
+}
+
+// Whether there's a key for each letter, and no other lining-up has fewer wrong, missing and added
+// keys than pairing them off in order.
+spec fn is_best_in_order(word: [Letter], answer: [Letter?]) -> Bool {
+  answer.size == word.size
+    and range_list(0, word.size).count(at => answer[at] != word[at])
+      <= fewest_edits(word, answer, 0, 0)
+}
+
 // Lines the answer up with the word in the likeliest way, so that one dropped letter doesn't make
 // all of those after it wrong.
 pub fn mark(word: [Letter], answer: [Letter?]) -> List<Mark> {
@@ -141,6 +162,14 @@ pub fn mark(word: [Letter], answer: [Letter?]) -> List<Mark> {
   claim if letters_in(answer) == word { mistakes_in(result) == 0 }
   claim if not answer.has(none) {
     3 * mistakes_in(result) <= 4 * fewest_slips(word, answer, 0, 0)
+  }
+
+  // Unless a shift explains the answer better, each letter is judged by the key in its place. So
+  // one that was typed there is never blamed.
+  claim if is_best_in_order(word, answer) {
+    result.size == word.size and every at in 0..word.size {
+      result[at].sent() == word[at] and result[at].typed() == answer[at]
+    }
   }
 
   // costs[i][j] is the least cost of lining up word[i..] with answer[j..].

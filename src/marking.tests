@@ -131,3 +131,21 @@ test "a scout who mixes up N and O isn't blamed for the I in ONION" {
 test "an answer that's only shifted is still lined up" {
   expect mistakes("faded", "adede") == [:skipped(:f), :extra(:e)]
 }
+
+test "a scout who confuses any two letters is blamed for no third, in any word" {
+  set_time_limit(120s)
+  word = each(Lesson.whole.words())
+  for one in Set.of(word) {
+    for other in Letter.all {
+      // They're swapped, or one is read as the other and that one is left blank.
+      for other_as in [some(one), none] {
+        answer: Answer = word.map(letter => {
+          if letter == one { some(other) } else if letter == other { other_as } else { letter }
+        })
+
+        blamed = mark(word, answer).filter(found => found.is_mistake()).map(found => found.sent())
+        expect blamed.all(sent => sent is none or sent == one or sent == other)
+      }
+    }
+  }
+}
