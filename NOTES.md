@@ -42,7 +42,7 @@
 - Where two figures don't fit, a mistake's poses are diagrams like the chart's. If those need the room, the rows that spell out what was sent and typed are left out.
 - The chart goes beside a screen if it leaves that 40 columns, in the rows above that screen's list of keys. Otherwise it covers the screen.
 - Letters, blanks and Backspace still work while the chart covers the signaler. Enter, Tab and a covered screen's other keys don't, and aren't listed.
-- An answer that has a key for each letter, and at most one wrong letter, is marked key by key, however many blanks it has. Others are lined up in the likeliest way.
+- An answer that has a key for each letter, and at most one wrong letter, is marked key by key, however many blanks it has. So is one with a key for each letter if no other lining-up has fewer wrong, missing and added keys, with every blank counted as wrong or added. Others are lined up in the likeliest way.
 - A blank that stands for no letter isn't a mistake. A letter that wasn't sent is, but it isn't held against any letter.
 - A missed letter needs work until it's been read rightly four times for each miss, and two for each time it was typed in another's place, up to twelve in all. Both letters of a mix-up are sent more often, if they're in the lesson.
 - A letter that was worked off, however long ago, needs work again when it's typed in another's place. One that was never missed is never listed.

@@ -88,6 +88,7 @@ A word is *kept* if it goes into your report and your letters' records. A letter
 **What you're blamed for**
 - The marks account for every letter that was sent or typed, in order, and a mark is a mistake only where the two differ.
 - A right answer has no mistakes. One without blanks has at most four for every three wrong, missing or added keys, so one or two slips are never made into more. No such limit is proved for a wrong answer that has blanks.
+- An answer with a key for each letter is marked key by key if no other lining-up has fewer wrong, missing and added keys, with every blank counted as wrong or added. Then no letter that was typed in its place is blamed.
 - A letter counts as missed only when the marks blame it, so only when it was in a word that you misread. Only a letter that you missed, or typed in another's place, gains trouble.
 - The letters to work on are exactly those that were missed and still have trouble left.
 
@@ -118,6 +119,7 @@ A word is *kept* if it goes into your report and your letters' records. A letter
 - That you're told when the connection can't keep up, in any window that can send a word.
 - Which letters each lesson has, and that the menu and the chart show those.
 - That an answer with a key for each letter, any blanks and one wrong letter is marked key by key. Every such answer to every word is tried.
+- That confusing two letters gets no third one blamed. Every pair is tried in every word.
 - Which of several possible letters is blamed, how quickly trouble is worked off, and that each troublesome letter comes up more often.
 - How quickly the pace settles on a scout's limit, and that a repeat only puts off a step up.
 - That Alt-Backspace erases, and that a reply isn't taken for keys, within the limits above.

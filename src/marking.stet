@@ -78,14 +78,19 @@ spec fn Step.fits(self, word: [Letter], answer: [Letter?]) -> Bool {
   }
 }
 
+fn mark_key(sent: Letter, key: Letter?) -> Mark {
+  typed = key else return :skipped(sent)
+  if typed == sent { :right(sent) } else { :mistaken(sent, typed) }
+}
+
 fn pair(sent: Letter, key: Letter?, blank_cost: Int) -> Step {
-  typed = key else return Step { mark: :skipped(sent), letters: 1, keys: 1, cost: blank_cost }
-  if typed == sent {
-    return Step { mark: :right(sent), letters: 1, keys: 1, cost: 0 }
+  cost = match key {
+    none => blank_cost
+    some(typed) if typed == sent => 0
+    some(typed) => if are_similar(sent, typed) { similar_cost } else { usual_cost }
   }
 
-  cost = if are_similar(sent, typed) { similar_cost } else { usual_cost }
-  Step { mark: :mistaken(sent, typed), letters: 1, keys: 1, cost }
+  Step { mark: mark_key(sent, key), letters: 1, keys: 1, cost }
 }
 
 // A blank that stands for no letter isn't a mistake.
@@ -172,6 +177,14 @@ pub fn mark(word: [Letter], answer: [Letter?]) -> List<Mark> {
     }
   }
 
+  if answer.size == word.size {
+    in_order = mark_in_order(word, answer)
+    proof edits_without_blanks(word, answer, 0, 0)
+    proof blanks_are_not_letters(answer)
+    proof right_answer_has_no_slips(word, answer, 0, 0)
+    if in_order.count(each => each.is_mistake()) <= count_edits(word, answer) { return in_order }
+  }
+
   // costs[i][j] is the least cost of lining up word[i..] with answer[j..].
   var costs = List.filled(word.size + 1, List.filled(answer.size + 1, 0))
   for i in reverse 0..word.size + 1 {
@@ -206,6 +219,63 @@ pub fn mark(word: [Letter], answer: [Letter?]) -> List<Mark> {
   proof right_answer_has_no_slips(word, answer, 0, 0)
   proof blanks_are_not_letters(answer)
   marks
+}
+
+// Marks each letter by the key in its place.
+fn mark_in_order(word: [Letter], answer: [Letter?]) -> List<Mark> {
+  require answer.size == word.size
+
+  claim result.size == word.size and every at in 0..word.size {
+    result[at].sent() == word[at]
+      and result[at].typed() == answer[at]
+      and result[at].is_mistake() == (answer[at] != word[at])
+  }
+
+  claim result.filter_map(each => each.sent()) == word
+  claim result.filter_map(each => each.typed()) == letters_in(answer)
+  claim mistakes_in(result) == range_list(0, word.size).count(at => answer[at] != word[at])
+
+  var marks = List<Mark>()
+  for at, sent in word {
+    invariant marks.size == at and every i in 0..at {
+      marks[i].sent() == word[i]
+        and marks[i].typed() == answer[i]
+        and marks[i].is_mistake() == (answer[i] != word[i])
+    }
+
+    invariant marks.filter_map(each => each.sent()) == word[..at]
+    invariant marks.filter_map(each => each.typed()) == letters_in(answer[..at])
+    invariant mistakes_in(marks) == range_list(0, at).count(i => answer[i] != word[i])
+
+    marks.push(mark_key(sent, answer[at]))
+  }
+
+  marks
+}
+
+// Returns the fewest wrong, missing and added keys in any lining-up, with every blank among them.
+fn count_edits(word: [Letter], answer: [Letter?]) -> Int {
+  claim result == fewest_edits(word, answer, 0, 0)
+
+  // later[j] is the count for answer[j..], and the letters after this one.
+  var later = List.filled_by(answer.size + 1, j => answer.size - j)
+  for i in reverse 0..word.size {
+    invariant later.size == answer.size + 1
+    invariant every j in 0..answer.size + 1 { later[j] == fewest_edits(word, answer, i, j) }
+
+    var row = List.filled(answer.size + 1, word.size - i)
+    for j in reverse 0..answer.size {
+      invariant row.size == answer.size + 1
+      invariant every k in j..answer.size + 1 { row[k] == fewest_edits(word, answer, i, k) }
+
+      paired = later[j + 1] + if answer[j] == word[i] { 0 } else { 1 }
+      row[j] = min(paired, min(later[j], row[j + 1]) + 1)
+    }
+
+    later = row
+  }
+
+  later[0]
 }
 
 // Returns none at the end of both the word and the answer. In a tie, the key goes with the letter.

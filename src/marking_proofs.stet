@@ -65,3 +65,16 @@ proof fn blanks_are_not_letters(answer: [Letter?]) {
 
   if not answer.is_empty() { blanks_are_not_letters(answer[..answer.size - 1]) }
 }
+
+proof fn edits_without_blanks(word: [Letter], answer: [Letter?], i: Int, j: Int) {
+  require 0 <= i <= word.size, 0 <= j <= answer.size
+  decreases word.size + answer.size - i - j
+
+  claim if not answer.has(none) {
+    fewest_edits(word, answer, i, j) == fewest_slips(word, answer, i, j)
+  }
+
+  if i < word.size { edits_without_blanks(word, answer, i + 1, j) }
+  if j < answer.size { edits_without_blanks(word, answer, i, j + 1) }
+  if i < word.size and j < answer.size { edits_without_blanks(word, answer, i + 1, j + 1) }
+}
