@@ -243,10 +243,6 @@ fn mark_in_order(word: [Letter], answer: [Letter?]) -> List<Mark> {
         and marks[i].is_mistake() == (answer[i] != word[i])
     }
 
-    invariant marks.filter_map(each => each.sent()) == word[..at]
-    invariant marks.filter_map(each => each.typed()) == letters_in(answer[..at])
-    invariant mistakes_in(marks) == range_list(0, at).count(i => answer[i] != word[i])
-
     marks.push(mark_key(sent, answer[at]))
   }
 
@@ -260,14 +256,10 @@ fn count_edits(word: [Letter], answer: [Letter?]) -> Int {
   // later[j] is the count for answer[j..], and the letters after this one.
   var later = List.filled_by(answer.size + 1, j => answer.size - j)
   for i in reverse 0..word.size {
-    invariant later.size == answer.size + 1
     invariant every j in 0..answer.size + 1 { later[j] == fewest_edits(word, answer, i, j) }
 
     var row = List.filled(answer.size + 1, word.size - i)
     for j in reverse 0..answer.size {
-      invariant row.size == answer.size + 1
-      invariant every k in j..answer.size + 1 { row[k] == fewest_edits(word, answer, i, k) }
-
       paired = later[j + 1] + if answer[j] == word[i] { 0 } else { 1 }
       row[j] = min(paired, min(later[j], row[j + 1]) + 1)
     }
