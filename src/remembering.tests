@@ -653,3 +653,39 @@ test "whichever call of a save fails, the next catches up unless another copy ha
   if each(false, true) { rivals[1].expect_fair_save(none) }
   rivals[0].expect_fair_save(none)
 }
+
+test "words that go from the record after the last one is saved are put back, or warned of" {
+  var ann = Scout.new("Ann")
+  _ = ann.press("\r")
+  ann.read_words(1)
+  backup = copy Fs.files[anns_record]
+  ann.read_words(1)
+
+  meddling = each("remove", "restore", "damage", "add to")
+  match meddling {
+    "remove" => io.remove(anns_record)
+    "restore" => io.save(anns_record, backup)
+    "damage" => io.save(anns_record, "rubbish")
+    else => {
+      var second = Rival.new()
+      second.expect_fair_save(none)
+    }
+  }
+
+  before = record_bytes()
+  is_warned = ann.press(escape).contains(warning)
+  expect is_warned == (meddling is "restore" | "damage")
+  if not is_warned { expect saved_sessions("Ann")[0] == (2, 2, none) }
+  if before is not none { expect record_bytes() == before }
+}
+
+test "a run with no kept word writes nothing and warns of nothing, whatever became of the record" {
+  var ann = Scout.new("Ann")
+  _ = ann.press("\r")
+  ann.read_words(1)
+
+  ann = Scout.new("Ann")
+  if each(false, true) { io.remove(anns_record) } else { io.save(anns_record, "rubbish") }
+  before = record_bytes()
+  expect not ann.press("\r{escape}").contains(warning) and record_bytes() == before
+}
