@@ -12,6 +12,7 @@ pub type Profile {
   // What was last loaded or saved, and why it isn't the latest if it isn't.
   pub readonly saved: Frozen<History>,
   pub readonly save_failure: Text? = none,
+  has_saved_words: Bool = false,
   zone: Frozen<Zone>,
   session_began: Moment = Moment.epoch(),
 }
@@ -39,11 +40,22 @@ pub fn Profile.save(edit self, take latest: History) {
   claim if @saved.value != old @saved.value { RecordFile.save(_, @saved.value) returned _ }
   claim before RecordFile.save(file, _) { file == old @file }
 
-  if @save_failure is none and latest == @saved.value { return }
+  if @save_failure is none and latest == @saved.value and not @has_lost_words() { return }
   @file.save(latest) catch e {
     @save_failure = e.unquoted()
     return
   }
 
-  (@saved, @save_failure) = (Frozen.of(latest), none)
+  (@saved, @save_failure, @has_saved_words) = (Frozen.of(latest), none, true)
+}
+
+// Whether words that this run saved have gone from the record since. Another copy that has only
+// added its own sessions has lost none.
+fn Profile.has_lost_words(self) -> Bool {
+  if not @has_saved_words { return false }
+
+  // This loads through a copy, so that what it finds isn't taken for this run's own.
+  var file = copy @file
+  found = file.load() catch _ { return true }
+  found.sessions.first_items(@saved.sessions.size) != @saved.sessions
 }
