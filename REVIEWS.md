@@ -1,4 +1,5 @@
 # Reviews
+The bugs below have since been fixed, apart from the second review's bug 2, the freeze after a lost confirmation. So have four of the gaps: a stall of over 30 seconds, a record that's put in place, a removed lock, and Alt-Backspace.
 
 ## 2027-01-06, at 9f8ac49
 
