@@ -1,8 +1,5 @@
 # Notes
 
-## Open questions
-- Should words count again on a terminal that stops confirming draws for good, but still shows them? They don't, until the program is started again. It can't be told from a stall that's still going on, and by rules 8 and 17 that has to hold every word up.
-
 ## Rules that must always hold
 1. Every pose is the standard one, as I'd see it facing the signaler. It's never mirrored, in the figure or on the chart.
 2. I see every letter of a word, and a doubled letter looks like two, however fast the signaler goes, and on an uneven connection too.

@@ -16,7 +16,7 @@ A name is 1 to 20 of A to Z, digits and hyphens, beginning with a letter, and ca
 2. `%LOCALAPPDATA%\semaphore`
 3. `$HOME/.local/share/semaphore`, which is the usual one on Linux and a Mac
 
-Ann's record is `ann.record`. Beside it is an empty `ann.lock`, which stays there and never needs removing. The program exits with 1 if the record is damaged, unreadable or in use, and with 2 for a bad name or option.
+Ann's record is `ann.record`. Beside it is an empty `ann.lock`, which stays there and never needs removing. A record that's a link can't be saved, and is refused if it leads out of its folder. The program exits with 1 if the record is damaged, unreadable or in use, and with 2 for a bad name or option.
 
 If something else changes the record while you practice, such as a second copy after the lock was removed, or a backup that's put back, it's left alone. Practice goes on with a warning that saving failed, and starting the program again takes up the changed record. A record that's only been removed is written afresh. That's looked for at each checked word, at the end of a session and on quitting, once a word has been kept. There's no warning if another copy has only added sessions, and this one has nothing more to save. Two copies of this program take turns, but another program's change can still be lost if it comes in the instant between a save's last look at the record and its replacing it. A record that has just the bytes that this copy left there counts as unchanged. So does one with just the bytes of a failed save, if the disk couldn't be read then either.
 
@@ -55,6 +55,12 @@ A stall that's too short or too late to hold a word up can still freeze a swing 
 | Unevenness, in ms | 125 | 100 | 88 | 75 | 62 | 50 |
 
 Beyond that the word waits for each late draw, which may hold it up.
+
+**A narrow connection** holds words up. At 80 by 24, words at 60 letters a minute count over 1 Mbit/s. They're held up at 500 kbit/s, and at 256 kbit/s words at 25 are too, so going slower may not help.
+
+**After a lost confirmation,** each key that's drawn restarts the wait of 30 seconds. Once a terminal stops confirming draws, its words are held up for as long as that lasts.
+
+**SIGTERM** on a distant connection can leave the terminal's replies at the shell.
 
 **Esc can't always be told from other input.** Alt-Backspace begins with the same byte, and so does the reply by which the terminal confirms a draw.
 - Esc and a Backspace that comes less than 50 ms later are one Backspace. If the two are further apart, or Alt is pressed with another key, it's Esc and then that key.
@@ -130,4 +136,4 @@ A word is *kept* if it goes into your report and your letters' records. A letter
 ## What's checked as it runs
 Indexes, arithmetic and ranges that the compiler couldn't prove are checked each time, as is the deck's having a word to draw. Nothing proves that those checks never fail. If one does during a key or a frame, that event is undone and the last row says so.
 
-NOTES.md has the smaller rules, and REVIEWS.md has the bugs that reviews found. In src/, practice.stet runs a session, history.stet is what's remembered, record_file.stet keeps that on the disk, input.stet tells keys from the terminal's replies, and the files named `view` draw the screens.
+NOTES.md has the smaller rules. In src/, practice.stet runs a session, history.stet is what's remembered, record_file.stet keeps that on the disk, input.stet tells keys from the terminal's replies, and the files named `view` draw the screens.
