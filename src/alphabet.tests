@@ -1,4 +1,4 @@
-import ./standard
+import ./testing/standard
 
 test "every pose is the one that's taught" {
   letter = each(Letter.all)

@@ -1,5 +1,5 @@
 import ./lesson { Lesson }
-import ./reader { Area, cells_of, labels, read_diagram }
+import ./testing/reader { Area, cells_of, labels, read_diagram }
 
 test "each diagram shows its letter's standard pose, in the narrowest space that's allowed" {
   letters = each(Lesson.all).letters()

@@ -1,5 +1,5 @@
 import ./alphabet { Letter, rest }
-import ./reader { Area }
+import ./testing/reader { Area }
 
 fn picture(pose: Pose, rows: Int) -> Frame {
   var frame = Frame.new((columns_for(rows), rows))

@@ -1,4 +1,4 @@
-import ./sample { day, practiced }
+import ./testing/sample { day, practiced }
 
 test "a session is kept only if it has a word" {
   expect practiced(History.new(), :first, 5, words: 0) == History.new()

@@ -11,7 +11,8 @@ import ./backlog { Backlog }
 import ./output { Output }
 import ./pace { Pace, fastest, per_minute, slowest }
 import ./practice { Practice }
-import ./reader { Area }
+import ./testing/reader { Area }
+import ./testing/sample
 
 with Env = FakeEnv.new(),
   Log = FakeLog.new(),
@@ -300,10 +301,7 @@ test "a pace can be earned over an uneven connection" with Camera = Film {} {
   for count in 1..=5 {
     Stdin.after(20s * count - 2s, "{capitals(ahead.word)}\r")
     Stdin.after(20s * count, if count < 5 { "\r" } else { "\x1b" })
-    while not ahead.can_check() { ahead.tick(0s) }
-    for letter in copy ahead.word { ahead.type_key(letter) }
-    ahead.check()
-    ahead.next_word()
+    sample.answer(edit ahead)
   }
 
   app = run_over(uneven, practice)
@@ -317,13 +315,9 @@ test "a pace can be earned over an uneven connection" with Camera = Film {} {
 
 // Sends the word over a link that's near or far, and checks that no frame of it had to wait.
 fn expect_no_pause(practice: Practice, jitter: Duration) {
-  var unpaused = copy practice, now = 0s
+  var unpaused = copy practice
   sent = send_over(Link { one_way: each(1ms, 150ms), jitter, seed: practice.pace }, practice)
-  while not unpaused.signal.is_finished() {
-    now += 20ms
-    unpaused.tick(now)
-  }
-
+  _ = sample.watch(edit unpaused)
   expect sent.signal == unpaused.signal and not sent.signal.was_held_up()
 }
 
@@ -340,7 +334,7 @@ test "each pace bears as much unevenness as README.md says" with Camera = Film {
 test "a repeat bears as much unevenness as its own pace does" with Camera = Film {} {
   var practice = sending("EGG", fastest)
   for _ in 0..4 {
-    while not practice.can_check() { practice.tick(0s) }
+    sample.watch_to_last_letter(edit practice)
     practice.ask_again()
   }
 

@@ -1,33 +1,19 @@
 import random
 import ./pace { fastest, sustained }
 import ./signal { frame_time }
-
-// Plays the whole word with this long between frames, and returns the time at its end.
-fn Practice.watch(edit self, gap: Duration = frame_time) -> Duration {
-  var now = 0s
-  while not @signal.is_finished() {
-    now += gap
-    @tick(now)
-  }
-
-  now
-}
-
-fn Practice.type_word(edit self) {
-  for letter in copy @word { @type_key(letter) }
-}
+import ./testing/sample { type_word, watch }
 
 test "a clean word speeds the next one up, and a mistake slows it down" {
   var practice = Practice.new(:whole, 12, 1)
-  _ = practice.watch()
-  practice.type_word()
+  _ = watch(edit practice)
+  type_word(edit practice)
   practice.check()
   expect practice.verdict?.grade == :clean and practice.pace == 13
 
   practice.next_word()
   expect practice.signal == Signal.new(practice.word, 13) and practice.answer.is_empty()
-  _ = practice.watch()
-  practice.type_word()
+  _ = watch(edit practice)
+  type_word(edit practice)
   practice.erase_key()
   practice.check()
   expect practice.verdict?.grade == :slip and practice.pace == 12
@@ -42,14 +28,8 @@ fn words_sent(blind_to: Letter?) -> List<Word> {
     var practice = Practice.new(:first, fastest, u64(seed))
     for _ in 0..10 {
       words.push(practice.word)
-      while not practice.can_check() { practice.tick(0s) }
-      for letter in copy practice.word {
-        practice.type_key(if letter == blind_to { none } else { letter })
-      }
-
-      practice.check()
+      sample.answer(edit practice, blind_to)
       expect practice.tally.needing_work().all(letter => letter == blind_to)
-      practice.next_word()
     }
   }
 
@@ -66,7 +46,7 @@ test "a scout who can't read one letter is blamed for no other, and is soon sent
 
 test "a word can't be checked early, checked twice or passed over" {
   var practice = Practice.new(:first, 12, 1)
-  practice.type_word()
+  type_word(edit practice)
   typed = copy practice
   practice.check()
   practice.next_word()
@@ -74,7 +54,7 @@ test "a word can't be checked early, checked twice or passed over" {
     and practice.word == typed.word
     and practice.answer == typed.answer
 
-  _ = practice.watch()
+  _ = watch(edit practice)
   practice.check()
   practice.check()
   expect practice.readings.size == 1
@@ -82,22 +62,22 @@ test "a word can't be checked early, checked twice or passed over" {
 
 test "a word that the terminal slowed down can't raise the pace, and only eases it if it was hidden" {
   var practice = Practice.new(:whole, 12, 1)
-  _ = practice.watch(2 * frame_time)
-  practice.type_word()
+  _ = watch(edit practice, 2 * frame_time)
+  type_word(edit practice)
   practice.check()
   expect practice.verdict?.is_counted == false
     and practice.readings.is_empty()
     and practice.pace == 12
 
   practice.next_word()
-  _ = practice.watch(2 * frame_time)
+  _ = watch(edit practice, 2 * frame_time)
   practice.check()
   expect practice.pace == 12
 
   // The signaler is hidden before the first letter, so the delay is still the terminal's.
   practice.next_word()
   practice.note_hidden()
-  _ = practice.watch(2 * frame_time)
+  _ = watch(edit practice, 2 * frame_time)
   practice.check()
   expect practice.pace == 11
 }
@@ -106,7 +86,7 @@ test "a word that the terminal slowed down can't raise the pace, and only eases 
 fn session_with_delay(is_right: [Bool], delay: Duration) -> Practice {
   var practice = Practice.new(:first, 14, 1)
   for right in is_right {
-    var now = practice.watch()
+    var now = watch(edit practice)
     for letter in copy practice.word {
       now += delay
       practice.tick(now)
@@ -175,10 +155,8 @@ test "a scout who's sure up to a limit, and gets a third of the words beyond it,
   for seed in 0..40 {
     var practice = Practice.new(:first, 12, u64(seed)), luck = random.new(seed)
     for _ in 0..25 {
-      _ = practice.watch()
-      if practice.pace <= 14 or luck.below(3) == 0 { practice.type_word() }
-      practice.check()
-      practice.next_word()
+      is_read = practice.pace <= 14 or luck.below(3) == 0
+      if is_read { sample.answer(edit practice) } else { sample.answer_with(edit practice, []) }
     }
 
     told.push(sustained(practice.readings) else panic("the scout is sure of slow words"))
@@ -197,12 +175,9 @@ test "an earlier session's miss is drilled and worked off, but isn't this sessio
   var deck = Deck.new(:whole, seed), as_one = one_miss(:j)
   while practice.tally.of(:j).sent < 4 {
     expect practice.word == deck.draw(as_one) and practice.overall.needing_work() == [:j]
-    _ = practice.watch()
-    practice.type_word()
-    practice.check()
     for letter in practice.word { as_one.add(:right(letter)) }
+    sample.answer(edit practice)
     expect practice.overall == as_one and practice.tally.of(:j).missed == 0
-    practice.next_word()
   }
 
   expect practice.overall.needing_work().is_empty()
@@ -212,7 +187,7 @@ test "an earlier session's miss is drilled and worked off, but isn't this sessio
 fn Practice.watch_sendings(edit self, gaps: [Duration]) {
   for at, gap in gaps {
     if at > 0 { @ask_again() }
-    _ = @watch(gap)
+    _ = watch(edit self, gap)
   }
 }
 
@@ -228,9 +203,7 @@ fn Practice.play(edit self, turns: [Turn]) -> List<Int> {
   var paces = List<Int>()
   for turn in turns {
     @watch_sendings(List.filled(turn.sendings, frame_time))
-    if turn.is_right { @type_word() }
-    @check()
-    @next_word()
+    if turn.is_right { sample.answer(edit self) } else { sample.answer_with(edit self, []) }
     paces.push(@pace)
   }
 
@@ -240,10 +213,10 @@ fn Practice.play(edit self, turns: [Turn]) -> List<Int> {
 test "each repeat is the same word from rest, two steps slower, and the word counts once" {
   first: Pace = each(0..=fastest)
   var practice = Practice.new(:first, first, 1)
-  practice.type_word()
+  type_word(edit practice)
   var once = copy practice
   for times in 1..=11 {
-    _ = practice.watch()
+    _ = watch(edit practice)
     practice.ask_again()
 
     // These come too soon.
@@ -253,7 +226,7 @@ test "each repeat is the same word from rest, two steps slower, and the word cou
     expect practice.answer == once.answer and practice.verdict is none
   }
 
-  (_, _) = (practice.watch(), once.watch())
+  (_, _) = (watch(edit practice), watch(edit once))
   practice.check()
   once.check()
   expect practice.tally == once.tally and practice.overall == once.overall
@@ -291,7 +264,7 @@ test "a word with any sending that the terminal held up earns no pace, and no bl
   gaps[each(0..3)] = 2 * frame_time
   is_right = each(false, true)
   practice.watch_sendings(gaps)
-  if is_right { practice.type_word() }
+  if is_right { type_word(edit practice) }
   practice.check()
   expect practice.readings.is_empty() and practice.pace == 10
   expect practice.tally.needing_work().is_empty()

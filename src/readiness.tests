@@ -1,5 +1,5 @@
 import ./marking { Mark }
-import ./sample { day }
+import ./testing/sample { day }
 
 const just_enough = Session {
   date: day,

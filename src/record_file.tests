@@ -1,7 +1,7 @@
 import file_details
 import system { FakeDisk }
 import tasks
-import ./sample { practiced }
+import ./testing/sample { practiced }
 
 with Fs, Disk, FileInfo, FileControl = FakeDisk.new()
 

@@ -15,7 +15,7 @@ import ./pace { Pace }
 import ./practice { Practice }
 import ./profile { Profile }
 import ./record_file { Name, RecordFile }
-import ./sample
+import ./testing/sample
 import ./view
 
 with Fs, Disk, FileInfo, FileControl = FakeDisk.new()
@@ -49,13 +49,7 @@ fn Scout.word(self) -> Text {
 
 // Lets the word go by unseen, with this long between its frames.
 fn Scout.let_word_go_by(edit self, gap: Duration = 20ms) {
-  if edit @app.screen is :practice(practice) {
-    var now = 0s
-    while not practice.signal.is_finished() {
-      now += gap
-      practice.tick(now)
-    }
-  }
+  if edit @app.screen is :practice(practice) { _ = sample.watch(edit practice, gap) }
 }
 
 fn Scout.answer(edit self, keys: Str, gap: Duration = 20ms) -> Text {
@@ -437,11 +431,7 @@ test "the arrows scroll through every letter and session, worst and newest first
 
   // The last session misses every letter of the alphabet.
   var practice = Practice.new(:whole, at_25, 1, history.tally)
-  while practice.overall.needing_work().size < 26 {
-    while not practice.can_check() { practice.tick(0s) }
-    practice.check()
-    practice.next_word()
-  }
+  while practice.overall.needing_work().size < 26 { sample.answer_with(edit practice, []) }
 
   _ = file_of("Ann").lock()
   file_of("Ann").save(history.after(practice, sample.day))

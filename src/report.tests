@@ -1,5 +1,6 @@
 import ./pace { fastest, slowest }
 import ./signal { frame_time }
+import ./testing/sample
 
 // Reads the word perfectly, and returns how long its first letter took, by a count of the frames.
 fn Practice.read_word(edit self) -> Duration {
@@ -10,10 +11,7 @@ fn Practice.read_word(edit self) -> Duration {
     @tick(0s)
   }
 
-  while not @can_check() { @tick(0s) }
-  for letter in copy @word { @type_key(letter) }
-  @check()
-  @next_word()
+  sample.answer(edit self)
   taken
 }
 

@@ -4,8 +4,9 @@ import ./alphabet { Letter, capitals }
 import ./lesson { Lesson }
 import ./pace { Pace, fastest, slowest }
 import ./practice { Practice }
-import ./reader { Area }
+import ./testing/reader { Area }
 import ./figure
+import ./testing/sample
 
 type Scout { app: App, session: ui.Session }
 
@@ -233,9 +234,7 @@ fn Scout.was_hidden(self) -> Bool {
 
 // Lets the word go by unseen, which is much quicker.
 fn Scout.skip_to_end(edit self) {
-  if edit @app.screen is :practice(practice) {
-    while not practice.signal.is_finished() { practice.tick(0s) }
-  }
+  if edit @app.screen is :practice(practice) { _ = sample.watch(edit practice) }
 }
 
 test "in any window, a word is noted as hidden just if it has to wait there" {
@@ -618,17 +617,8 @@ fn expect_c_beside_d(frame: Frame) {
 // Returns a scout who has had two words held up, and is being sent this one.
 fn Scout.twice_held_up(word: Str) -> Scout {
   for seed in 0..10_000 {
-    var practice = Practice.new(:first, fastest, u64(seed)), now = 0s
-    for _ in 0..2 {
-      while not practice.can_check() {
-        now += 1s
-        practice.tick(now)
-      }
-
-      practice.check()
-      practice.next_word()
-    }
-
+    var practice = Practice.new(:first, fastest, u64(seed))
+    for _ in 0..2 { sample.answer_with(edit practice, [], gap: 1s) }
     if capitals(practice.word) != word { continue }
     return Scout { ..Scout.new(), app: App { ..App.new(1), screen: :practice(practice) } }
   }

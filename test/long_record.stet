@@ -7,6 +7,7 @@ import /src/history { History }
 import /src/lesson { Lesson }
 import /src/practice { Practice }
 import /src/record_file { RecordFile }
+import /src/testing/sample
 import ./pty { wait_for }
 
 const sessions = 5000
@@ -21,14 +22,12 @@ fn long_history() -> History {
     lesson = Lesson.all[number % Lesson.all.size]
     var practice = Practice.new(lesson, 18, u64(number), history.tally)
     for _ in 0..5 {
-      while not practice.can_check() { practice.tick(0s) }
-      for letter in copy practice.word {
+      keys = practice.word.map(letter => {
         letters += 1
-        practice.type_key(if letters % 10 == 0 { practice.word[0] } else { letter })
-      }
+        some(if letters % 10 == 0 { practice.word[0] } else { letter })
+      })
 
-      practice.check()
-      practice.next_word()
+      sample.answer_with(edit practice, keys)
     }
 
     history = history.after(practice, time.date(Clock.now()))
