@@ -11,6 +11,7 @@ import ./backlog { Backlog }
 import ./output { Output }
 import ./pace { Pace, fastest, per_minute, slowest }
 import ./practice { Practice }
+import ./testing/paces { at_30, at_60, at_75, at_85, at_100, at_120, at_150 }
 import ./testing/reader { Area }
 import ./testing/sample
 
@@ -206,7 +207,7 @@ fn expect_each_letter_was_held(sent: Practice) {
 
 test "each letter and dip is held on the screen, whenever a link stalls" with Camera = Film {} {
   set_time_limit(120s)
-  (pace, one_way) = each((fastest, 1ms), (fastest, 20ms), (10, 100ms))
+  (pace, one_way) = each((fastest, 1ms), (fastest, 20ms), (at_60, 100ms))
 
   // These go through the whole word, and fall on different frames of each letter.
   stops = 900ms + 17s * each(0..22) / per_minute(pace)
@@ -262,8 +263,6 @@ fn screen_at(time: MonotonicTime) -> Text {
   pane.frame(0).text()
 }
 
-const at_60 = 10
-
 test "a scout who types what a stall showed isn't marked down" with Camera = Film {} {
   start = Clock.monotonic()
   Stdin.after(10s, "acafe\r")
@@ -294,7 +293,7 @@ const uneven = Link { one_way: 15ms, jitter: 100ms }
 
 test "a pace can be earned over an uneven connection" with Camera = Film {} {
   start = Clock.monotonic()
-  practice = Practice.new(:first, 6, 1)
+  practice = Practice.new(:first, at_30, 1)
 
   // A copy of the session says which words will be sent. Each is given 20 seconds.
   var ahead = copy practice
@@ -327,7 +326,15 @@ test "100 ms of unevenness never pauses a word at 60 or slower" with Camera = Fi
 }
 
 test "each pace bears as much unevenness as README.md says" with Camera = Film {} {
-  (pace, ms) = each((at_60, 125), (11, 100), (12, 88), (13, 75), (14, 62), (15, 50), (fastest, 50))
+  (pace, ms) = each(
+    (at_60, 125),
+    (at_75, 100),
+    (at_85, 88),
+    (at_100, 75),
+    (at_120, 62),
+    (at_150, 50),
+    (fastest, 50),
+  )
   expect_no_pause(sending("EGG", pace), Duration.from_ms(ms))
 }
 

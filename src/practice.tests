@@ -1,22 +1,25 @@
 import random
-import ./pace { fastest, sustained }
+import ./pace { fastest, slowest, sustained }
 import ./signal { frame_time }
+import ./testing/paces {
+  at_25, at_30, at_35, at_42, at_50, at_60, at_75, at_85, at_100, at_120, at_175, at_200,
+}
 import ./testing/sample { type_word, watch }
 
 test "a clean word speeds the next one up, and a mistake slows it down" {
-  var practice = Practice.new(:whole, 12, 1)
+  var practice = Practice.new(:whole, at_85, 1)
   _ = watch(edit practice)
   type_word(edit practice)
   practice.check()
-  expect practice.verdict?.grade == :clean and practice.pace == 13
+  expect practice.verdict?.grade == :clean and practice.pace == at_100
 
   practice.next_word()
-  expect practice.signal == Signal.new(practice.word, 13) and practice.answer.is_empty()
+  expect practice.signal == Signal.new(practice.word, at_100) and practice.answer.is_empty()
   _ = watch(edit practice)
   type_word(edit practice)
   practice.erase_key()
   practice.check()
-  expect practice.verdict?.grade == :slip and practice.pace == 12
+  expect practice.verdict?.grade == :slip and practice.pace == at_85
   expect practice.tally.needing_work() == practice.word.last_items(1)
   expect (practice.words_checked, practice.words_clean) == (2, 1)
 }
@@ -45,7 +48,7 @@ test "a scout who can't read one letter is blamed for no other, and is soon sent
 }
 
 test "a word can't be checked early, checked twice or passed over" {
-  var practice = Practice.new(:first, 12, 1)
+  var practice = Practice.new(:first, at_85, 1)
   type_word(edit practice)
   typed = copy practice
   practice.check()
@@ -61,30 +64,30 @@ test "a word can't be checked early, checked twice or passed over" {
 }
 
 test "a word that the terminal slowed down can't raise the pace, and only eases it if it was hidden" {
-  var practice = Practice.new(:whole, 12, 1)
+  var practice = Practice.new(:whole, at_85, 1)
   _ = watch(edit practice, 2 * frame_time)
   type_word(edit practice)
   practice.check()
   expect practice.verdict?.is_counted == false
     and practice.readings.is_empty()
-    and practice.pace == 12
+    and practice.pace == at_85
 
   practice.next_word()
   _ = watch(edit practice, 2 * frame_time)
   practice.check()
-  expect practice.pace == 12
+  expect practice.pace == at_85
 
   // The signaler is hidden before the first letter, so the delay is still the terminal's.
   practice.next_word()
   practice.note_hidden()
   _ = watch(edit practice, 2 * frame_time)
   practice.check()
-  expect practice.pace == 11
+  expect practice.pace == at_75
 }
 
 // Returns a session in which the scout waits this long before each key.
 fn session_with_delay(is_right: [Bool], delay: Duration) -> Practice {
-  var practice = Practice.new(:first, 14, 1)
+  var practice = Practice.new(:first, at_120, 1)
   for right in is_right {
     var now = watch(edit practice)
     for letter in copy practice.word {
@@ -131,7 +134,7 @@ fn Practice.type_along(edit self, keys: [Letter], frames_per_key: Int, late_fram
 }
 
 test "typing along with the word ends the same at any speed, whichever frame is late" {
-  start = Practice.new(:first, fastest - 1, 1)
+  start = Practice.new(:first, at_200, 1)
   keys = each(copy start.word, start.word.reversed())
   var counted = 0
   for late_frame in 0..200 {
@@ -153,9 +156,9 @@ test "typing along with the word ends the same at any speed, whichever frame is 
 test "a scout who's sure up to a limit, and gets a third of the words beyond it, is seldom told more" {
   var told = List<Int>()
   for seed in 0..40 {
-    var practice = Practice.new(:first, 12, u64(seed)), luck = random.new(seed)
+    var practice = Practice.new(:first, at_85, u64(seed)), luck = random.new(seed)
     for _ in 0..25 {
-      is_read = practice.pace <= 14 or luck.below(3) == 0
+      is_read = practice.pace <= at_120 or luck.below(3) == 0
       if is_read { sample.answer(edit practice) } else { sample.answer_with(edit practice, []) }
     }
 
@@ -163,7 +166,7 @@ test "a scout who's sure up to a limit, and gets a third of the words beyond it,
   }
 
   // Six lucky words in a row do happen, and can't be told from skill.
-  expect told.all(pace => pace >= 14) and told.count(pace => pace == 14) >= 36
+  expect told.all(pace => pace >= at_120) and told.count(pace => pace == at_120) >= 36
 }
 
 // Returns a tally in which this letter was left blank once.
@@ -211,7 +214,7 @@ fn Practice.play(edit self, turns: [Turn]) -> List<Int> {
 }
 
 test "each repeat is the same word from rest, two steps slower, and the word counts once" {
-  first: Pace = each(0..=fastest)
+  first: Pace = each(slowest..=fastest)
   var practice = Practice.new(:first, first, 1)
   type_word(edit practice)
   var once = copy practice
@@ -222,7 +225,7 @@ test "each repeat is the same word from rest, two steps slower, and the word cou
     // These come too soon.
     practice.ask_again()
     practice.check()
-    expect practice.signal == Signal.new(once.word, max(first - 2 * times, 0))
+    expect practice.signal == Signal.new(once.word, max(first - 2 * times, slowest))
     expect practice.answer == once.answer and practice.verdict is none
   }
 
@@ -235,47 +238,49 @@ test "each repeat is the same word from rest, two steps slower, and the word cou
 }
 
 test "words that needed a repeat earn its pace, and not the one at which they were first sent" {
-  var practice = Practice.new(:first, 10, 1)
-  expect practice.play([:right_again, :right_again, :right_again]) == [10, 10, 10]
-  expect sustained(practice.readings) == 8
+  var practice = Practice.new(:first, at_60, 1)
+  expect practice.play([:right_again, :right_again, :right_again]) == [at_60, at_60, at_60]
+  expect sustained(practice.readings) == at_42
 }
 
 test "asking for the hard words doesn't join the lucky ones into a run" {
   var practice = Practice.new(:first, fastest, 1)
   _ = practice.play([:right, :right, :right_again, :right, :right])
-  expect sustained(practice.readings) == fastest - 2
+  expect sustained(practice.readings) == at_175
 }
 
 test "a miss after a repeat is a miss at the first pace, and eases off from there" {
-  var practice = Practice.new(:first, 10, 1)
-  expect practice.play([:wrong_again, :wrong_again, :right_again, :wrong]) == [9, 7, 7, 6]
-  expect practice.readings.map(reading => reading.pace) == [10, 9, 5, 7]
+  var practice = Practice.new(:first, at_60, 1)
+  expect practice.play([:wrong_again, :wrong_again, :right_again, :wrong])
+    == [at_50, at_35, at_35, at_30]
+  expect practice.readings.map(reading => reading.pace) == [at_60, at_50, at_25, at_35]
 }
 
 test "a repeat that's read counts toward a step, and a step that falls on it is only put off" {
-  var early = Practice.new(:first, 10, 1), late = Practice.new(:first, 10, 1)
-  expect early.play([:wrong, :right, :right_again, :right, :right]) == [9, 9, 9, 10, 10]
-  expect late.play([:wrong, :right, :right, :right_again]) == [9, 9, 9, 9]
-  expect late.play([:right, :right, :right_again, :right]) == [10, 10, 10, 11]
+  var early = Practice.new(:first, at_60, 1), late = Practice.new(:first, at_60, 1)
+  expect early.play([:wrong, :right, :right_again, :right, :right])
+    == [at_50, at_50, at_50, at_60, at_60]
+  expect late.play([:wrong, :right, :right, :right_again]) == [at_50, at_50, at_50, at_50]
+  expect late.play([:right, :right, :right_again, :right]) == [at_60, at_60, at_60, at_75]
 }
 
 test "a word with any sending that the terminal held up earns no pace, and no blame" {
-  var practice = Practice.new(:first, 10, 1), gaps = [frame_time; 3]
+  var practice = Practice.new(:first, at_60, 1), gaps = [frame_time; 3]
   gaps[each(0..3)] = 2 * frame_time
   is_right = each(false, true)
   practice.watch_sendings(gaps)
   if is_right { type_word(edit practice) }
   practice.check()
-  expect practice.readings.is_empty() and practice.pace == 10
+  expect practice.readings.is_empty() and practice.pace == at_60
   expect practice.tally.needing_work().is_empty()
   expect practice.words_checked == if is_right { 1 } else { 0 }
 
   practice.next_word()
-  expect practice.play([:right]) == [11]
+  expect practice.play([:right]) == [at_75]
 }
 
 test "a word that's held up three times is only one held-up word" {
-  var practice = Practice.new(:first, 10, 1)
+  var practice = Practice.new(:first, at_60, 1)
   for words in 1..=3 {
     practice.watch_sendings([2 * frame_time; 3])
     practice.check()

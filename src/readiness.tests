@@ -1,4 +1,5 @@
 import ./marking { Mark }
+import ./testing/paces { at_30 }
 import ./testing/sample { day }
 
 const just_enough = Session {
@@ -7,7 +8,7 @@ const just_enough = Session {
   words_clean: 9,
   words_checked: 9,
   words_with_chart: 0,
-  sustained: 6,
+  sustained: at_30,
 }
 
 // Each of A to G has been read rightly three times, and then these marks were made.

@@ -1,6 +1,7 @@
 import file_details
 import system { FakeDisk }
 import tasks
+import ./testing/paces { at_25, at_50 }
 import ./testing/sample { practiced }
 
 with Fs, Disk, FileInfo, FileControl = FakeDisk.new()
@@ -8,7 +9,8 @@ with Fs, Disk, FileInfo, FileControl = FakeDisk.new()
 fn file_of(name: Name) -> RecordFile { RecordFile { folder: "club/data", name } }
 
 fn two_sessions() -> History {
-  practiced(practiced(History.new(), :first, 5, words: 4), :whole, 9, words: 6, blind_to: :e)
+  one_session = practiced(History.new(), :first, at_25, words: 4)
+  practiced(one_session, :whole, at_50, words: 6, blind_to: :e)
 }
 
 test "a name is 1 to 20 letters, digits and hyphens, and begins with a letter" {
@@ -64,7 +66,7 @@ test "nor is a link to a record that's gone" {
 test "a power cut during a save leaves the old history or the new one" {
   var file = file_of("Ann")
   before = two_sessions()
-  after = practiced(before, :second, 5, words: 1)
+  after = practiced(before, :second, at_25, words: 1)
   _ = file.lock()
   file.save(before)
 
@@ -88,12 +90,12 @@ test "a save catches up after one that failed when the record couldn't be read b
 
   // Every call fails from this one on.
   Fs.failing_calls = [each(0..=40)] + List.filled(40, 0)
-  after = practiced(before, :second, 5, words: 1)
+  after = practiced(before, :second, at_25, words: 1)
   file.save(after) catch _ {}
   Fs.failing_calls = []
 
   // What's then saved has to last through a power cut, even if it's the same.
-  latest = practiced(after, :second, 5, words: each(0, 1))
+  latest = practiced(after, :second, at_25, words: each(0, 1))
   file.save(latest)
   Disk.restart(each(0..3))
   expect file_of("Ann").load() == latest
@@ -103,7 +105,7 @@ test "of two copies that save at once, any that succeeds has its history in the 
   _ = file_of("Ann").lock()
   if each(false, true) { file_of("Ann").save(two_sessions()) }
   var copies = [file_of("Ann"), file_of("Ann")]
-  histories = [0, 1].map(at => practiced(copies[at].load(), :first, 5, words: at + 1))
+  histories = [0, 1].map(at => practiced(copies[at].load(), :first, at_25, words: at + 1))
   were_saved = simulate(() => tasks.map_index(2, at => {
     var file = copy copies[at]
     file.save(histories[at]) catch _ { return false }

@@ -15,8 +15,9 @@ import ./pace { Pace }
 import ./practice { Practice }
 import ./profile { Profile }
 import ./record_file { Name, RecordFile }
-import ./testing/sample
 import ./view
+import ./testing/paces { at_10, at_25 }
+import ./testing/sample
 
 with Fs, Disk, FileInfo, FileControl = FakeDisk.new()
 
@@ -71,7 +72,6 @@ fn saved_sessions(name: Name) -> List<(Int, Int, Pace?)> {
   sessions.map(session => (session.words_clean, session.words_checked, session.sustained))
 }
 
-const at_25 = 5
 const warning = "Saving failed"
 
 test "a failed save is warned of, until a later one catches up" {
@@ -333,7 +333,7 @@ fn Scout.almost_perfect(fault: Fault?) -> Scout {
   var scout = Scout.new("Ann")
   clean_words = if fault == :slow { 8 } else { 9 }
   for seed in 0..10_000 {
-    start = Practice.new(:first, 0, u64(seed))
+    start = Practice.new(:first, at_10, u64(seed))
     if not has_only(fault, start, clean_words) { continue }
     scout.app.screen = :practice(start)
     if fault == :chart { _ = scout.press("??") }

@@ -1,11 +1,12 @@
 // These tests play the program as a scout would, by looking at the screen and pressing keys.
 import extra/tui { Frame }
 import ./alphabet { Letter, capitals }
+import ./figure
 import ./lesson { Lesson }
 import ./pace { Pace, fastest, slowest }
 import ./practice { Practice }
+import ./testing/paces { at_21, at_50, at_60, at_100, at_120, at_150, at_200 }
 import ./testing/reader { Area }
-import ./figure
 import ./testing/sample
 
 type Scout { app: App, session: ui.Session }
@@ -124,7 +125,7 @@ test "a word with a doubled letter can be read off the screen at top speed, even
 }
 
 test "a clean reading speeds the signaler up, and a mistake eases off" {
-  var scout = Scout.practicing(15)
+  var scout = Scout.practicing(at_150)
   expect scout.press("").starts_with("Word 1  150 letters a minute")
   word = scout.watch()
   expect scout.press("{word.lower_ascii()}\r").contains("{word} is right! Speeding up to 175.")
@@ -134,20 +135,20 @@ test "a clean reading speeds the signaler up, and a mistake eases off" {
 }
 
 test "keys appear as they're pressed, and can be erased" {
-  var scout = Scout.practicing(15)
+  var scout = Scout.practicing(at_150)
   expect scout.press("aB 1!qc\x7f").lines()[22].trim() == "A B _ Q"
   expect scout.press("x".repeat(200) + "y").lines()[22].trim().ends_with("X X Y")
 }
 
 test "Enter does nothing until the whole word has been shown" {
-  var scout = Scout.practicing(15)
+  var scout = Scout.practicing(at_150)
   _ = scout.press("\r\r\r")
   word = scout.watch()
   expect scout.press("{word}\r").contains("is right!")
 }
 
 test "a scout can take an hour over each key" {
-  var scout = Scout.practicing(15)
+  var scout = Scout.practicing(at_150)
   for key in scout.watch().char_list() {
     scout.session.advance(1h)
     _ = scout.press("{key}")
@@ -158,7 +159,7 @@ test "a scout can take an hour over each key" {
 
 test "keys that are pressed between frames don't disturb the flags or the verdict" {
   frames_per_key = each(1, 7, 19)
-  var idle = Scout.practicing(fastest - 1), scout = Scout.practicing(fastest - 1)
+  var idle = Scout.practicing(at_200), scout = Scout.practicing(at_200)
   var keys = "{scout.word()}q\x7f".char_list().reversed(), frames = 0
   (_, _) = (idle.look(), scout.look())
   while idle.session.next_timeout() is not none or not keys.is_empty() {
@@ -174,7 +175,7 @@ test "keys that are pressed between frames don't disturb the flags or the verdic
 }
 
 test "a stall on the last letter doesn't cost a slow typist the word" {
-  var scout = Scout.practicing(fastest - 1)
+  var scout = Scout.practicing(at_200)
   _ = scout.press(scout.word())
   while scout.app.screen is :practice(practice) and not practice.can_check() {
     scout.session.advance(20ms)
@@ -203,7 +204,7 @@ fn Scout.is_waiting(edit self) -> Bool {
 }
 
 test "the word waits while the window is too small" {
-  var scout = Scout.practicing(15)
+  var scout = Scout.practicing(at_150)
   scout.session.resize((60, 10))
   expect scout.press("").contains("Make the window larger") and scout.is_waiting()
   scout.session.advance(1m)
@@ -215,7 +216,7 @@ test "the word waits while the window is too small" {
 test "in any window, the word moves only while the signaler is on the screen" {
   (columns, has_chart) = (each(1..=90), each(false, true))
   for rows in 1..=26 {
-    var scout = Scout.practicing(15)
+    var scout = Scout.practicing(at_150)
     scout.session.resize((columns, rows))
     screen = scout.press(if has_chart { "?" } else { "" })
     if scout.is_waiting() {
@@ -240,7 +241,7 @@ fn Scout.skip_to_end(edit self) {
 test "in any window, a word is noted as hidden just if it has to wait there" {
   (columns, has_chart) = (each(1..=90), each(false, true))
   for rows in 1..=26 {
-    var scout = Scout.practicing(15)
+    var scout = Scout.practicing(at_150)
     _ = scout.press(if has_chart { "?" } else { "" })
     scout.session.resize((columns, rows))
     _ = scout.look()
@@ -269,7 +270,7 @@ fn Scout.compared_poses(edit self) -> (Text, Text) {
 }
 
 test "each missed pose is shown beside the one it was mistaken for" {
-  var scout = Scout.practicing(15)
+  var scout = Scout.practicing(at_150)
   word = scout.watch()
   (first, last) = (word[..1], word[word.size - 1..])
   screen = scout.press("q{word[1..word.size - 1]}w\r")
@@ -287,7 +288,7 @@ test "each missed pose is shown beside the one it was mistaken for" {
 }
 
 test "a letter that was left out, or added, is shown by itself" {
-  var scout = Scout.practicing(15)
+  var scout = Scout.practicing(at_150)
   word = scout.watch()
   expect scout.press(" {word[1..]}z\r").contains("You typed nothing here")
   expect scout.compared_poses() == (word[..1], "?")
@@ -304,7 +305,7 @@ fn Scout.read_words(edit self, count: Int) {
 }
 
 test "a session ends with the pace that was sustained, and the letters that need work" {
-  var scout = Scout.practicing(14)
+  var scout = Scout.practicing(at_120)
   scout.read_words(4)
   expect scout.press("").lines()[0].ends_with("Sustained: 150")
   word = scout.watch()
@@ -376,7 +377,7 @@ test "the letters that the menu lists are the ones on the chart, and the only on
 }
 
 test "the next session starts afresh, at the pace that was sustained" {
-  var scout = Scout.practicing(15)
+  var scout = Scout.practicing(at_150)
   scout.read_words(3)
   _ = scout.press(escape)
   expect scout.press("\r\r").lines()[0].trim() == "Word 1  150 letters a minute"
@@ -408,7 +409,7 @@ test "the word goes on beside the chart, and the report says how often that was 
 }
 
 test "in a small window the chart covers the signaler, who waits" {
-  var scout = Scout.practicing(15)
+  var scout = Scout.practicing(at_150)
   scout.session.resize((40, 14))
   expect scout.press("?").contains("──B") and scout.is_waiting()
   _ = scout.press("?")
@@ -451,7 +452,7 @@ test "no keys or window sizes break the screen" (actions: List<Action>) {
 }
 
 test "the chart narrows to leave room for the signaler" {
-  var scout = Scout.practicing(15)
+  var scout = Scout.practicing(at_150)
   scout.session.resize((60, 18))
   screen = scout.press("?")
   expect screen.contains("──B") and screen.contains("Type as you read")
@@ -480,7 +481,7 @@ test "every key reaches the answer, in any window, with the chart open or closed
 }
 
 test "Backspace erases, whichever of its two codes the terminal sends" {
-  var scout = Scout.practicing(15)
+  var scout = Scout.practicing(at_150)
   backspace = each("\x7f", "\x08")
   expect scout.press("abx{backspace}c").lines()[22].trim() == "A B C"
 }
@@ -495,7 +496,7 @@ fn Scout.wait(edit self, time: Duration) {
 }
 
 test "a held-up miss breaks no run, and is left out of the report" {
-  var scout = Scout.practicing(9)
+  var scout = Scout.practicing(at_50)
   scout.read_words(2)
 
   // The chart fits beside the signaler, so it's no reason for the miss to count.
@@ -517,7 +518,7 @@ test "a held-up miss breaks no run, and is left out of the report" {
 }
 
 test "a miss counts if the chart or a small window held the word up" {
-  var scout = Scout.sent_word(:usual, 13, word => word == "HELM")
+  var scout = Scout.sent_word(:usual, at_100, word => word == "HELM")
   scout.session.resize((70, 24))
   scout.wait(1300ms)
   if each(true, false) {
@@ -549,7 +550,7 @@ test "looking poses up after the last letter doesn't make a held-up miss count" 
 const advice = "The connection can't keep up. Start again slower."
 
 test "from the third held-up word in a row, the scout is told to start again slower" {
-  var scout = Scout.practicing(13)
+  var scout = Scout.practicing(at_100)
   is_read = each(false, true)
   for number in 1..=4 {
     word = scout.watch(50ms)
@@ -665,9 +666,6 @@ test "with no name, the menu has no progress to show" {
   menu = scout.press("")
   expect scout.press("pP") == menu and not menu.contains("progress")
 }
-
-const at_21 = 4
-const at_60 = 10
 
 // Starts a session on the first lesson, with this word.
 fn Scout.starting_with(word: Str, pace: Pace) -> Scout {

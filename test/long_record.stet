@@ -7,6 +7,7 @@ import /src/history { History }
 import /src/lesson { Lesson }
 import /src/practice { Practice }
 import /src/record_file { RecordFile }
+import /src/testing/paces { at_250 }
 import /src/testing/sample
 import ./pty { wait_for }
 
@@ -20,7 +21,7 @@ fn long_history() -> History {
   var history = History.new(), letters = 0
   for number in 0..sessions {
     lesson = Lesson.all[number % Lesson.all.size]
-    var practice = Practice.new(lesson, 18, u64(number), history.tally)
+    var practice = Practice.new(lesson, at_250, u64(number), history.tally)
     for _ in 0..5 {
       keys = practice.word.map(letter => {
         letters += 1
