@@ -4,6 +4,7 @@ import extra/tui
 import server/scenarios { CommandResult, HostProcess, becomes_true, run_command, start_command }
 import ./main
 import ./record_file
+import ./testing/key_codes { ctrl_c, escape, right }
 
 fn on_machine(scene: fn()) {
   scenarios.run(main.main, autostart: false, settings: ["HOME=home"], scene)
@@ -28,11 +29,11 @@ fn launch(arguments: Str) -> HostProcess {
 }
 
 fn quit(program: HostProcess) {
-  program.type_text("\x03")
+  program.type_text(ctrl_c)
   expect program.wait_for_exit(10s) == 130
 }
 
-fn start_at_top_speed(program: HostProcess) { press(program, "\x1b[C".repeat(20) + "\r", "Word 1") }
+fn start_at_top_speed(program: HostProcess) { press(program, right.repeat(20) + "\r", "Word 1") }
 
 // Each look at the screen replays all of its output, so this doesn't look while the flags move.
 fn watch_word(program: HostProcess) {
@@ -67,8 +68,8 @@ test "a word that's been shown as checked is kept once, however the program ends
       "term" => ann.signal(:term)
       "hangup" => ann.signal(:hup)
       "power" => scenarios.power_loss()
-      "ctrl-c" => ann.type_text("\x03")
-      else => ann.type_text("\x1bq")
+      "ctrl-c" => ann.type_text(ctrl_c)
+      else => ann.type_text("{escape}q")
     }
 
     expect ann.wait_for_exit(10s) is not none and words_in(anns_record) == [2]
@@ -131,7 +132,7 @@ test "a bad name creates nothing, and nor does a session with no name" with scen
     nobody = launch(each("", "--data club"))
     start_at_top_speed(nobody)
     miss_word(nobody)
-    press(nobody, "\x1b", "0 of 1 word")
+    press(nobody, escape, "0 of 1 word")
     quit(nobody)
     expect disk_contents() == before
   })

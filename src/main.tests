@@ -11,9 +11,10 @@ import ./backlog { Backlog }
 import ./output { Output }
 import ./pace { Pace, fastest, per_minute, slowest }
 import ./practice { Practice }
+import ./testing/key_codes { ctrl_c, ctrl_z, escape }
 import ./testing/paces { at_30, at_60, at_75, at_85, at_100, at_120, at_150 }
-import ./testing/reader { Area }
-import ./testing/sample
+import ./testing/reader
+import ./testing/sample { sending }
 
 with Env = FakeEnv.new(),
   Log = FakeLog.new(),
@@ -26,7 +27,7 @@ with Env = FakeEnv.new(),
 test "Esc quits, and the terminal is put back" {
   // If the Esc were lost, the program would rightly keep running.
   run_as_written()
-  Stdin.after(2s, "\x1b")
+  Stdin.after(2s, escape)
   expect main() == 0 and Terminal.mode is :normal
   expect Stdout.out.contains("quit")
 }
@@ -35,7 +36,7 @@ test "Ctrl-C isn't a success, but the report is still printed" {
   run_as_written()
   Stdin.after(1s, "\r")
   Stdin.after(30s, "\r")
-  Stdin.after(31s, "\x03")
+  Stdin.after(31s, ctrl_c)
   expect main() == 130
   expect Stdout.out.contains("0 of 1 word read cleanly, using 7 letters.\nLetters to work on: ")
 }
@@ -86,7 +87,7 @@ fn letters_seen(draws: [(MonotonicTime, Text)], hold: Duration = 100ms) -> Text 
     _ = pane.push(text.bytes)
     stood = draws[at + 1].0 - time
     if stood < 100ms { continue }
-    pose = reader.read_pose(pane.frame(0), Area { left: 0, top: 1, columns: 80, rows: 21 })
+    pose = reader.read_pose(pane.frame(0), reader.usual_signaler)
     if (pose == "_" or stood >= hold) and pose != last {
       seen += pose
       last = pose
@@ -99,11 +100,11 @@ fn letters_seen(draws: [(MonotonicTime, Text)], hold: Duration = 100ms) -> Text 
 test "the word waits for a terminal that stops taking output" with Camera = Film {} {
   run_as_written()
   practice = Practice.new(:first, fastest, 1)
-  var app = App { ..App.new(1), screen: :practice(practice) }
+  var app = sample.app_during(practice)
 
   // The flags are at rest, or holding a letter, when the terminal stops.
   stops = Clock.monotonic() + each(0ms, 500ms, 1130ms, 1610ms)
-  Stdin.after(30s, "\x03")
+  Stdin.after(30s, ctrl_c)
   _ = terminal.full_screen(time_to_stop, screen => with ScreenIo = screen.io() {
     with ScreenIo = StallingScreen { stops, resumes: stops + 10s } { run_view(edit app) }
   })
@@ -177,8 +178,8 @@ RemoteScreen is ScreenIo {
 // Runs the session over the link, and returns the app as it is two minutes later.
 fn run_over(link: Link, practice: Practice) -> App {
   run_as_written()
-  var app = App { ..App.new(1), screen: :practice(practice) }
-  Stdin.after(2m, "\x03")
+  var app = sample.app_during(practice)
+  Stdin.after(2m, ctrl_c)
   _ = terminal.full_screen(time_to_stop, screen => with ScreenIo = screen.io() {
     with ScreenIo = RemoteScreen { link, start: Clock.monotonic() } { run_view(edit app) }
   })
@@ -230,11 +231,11 @@ test "a word counts over a distant link, but not over one too slow for it" with 
 
 test "the terminal's replies aren't taken for keys, or left for the shell" with Camera = Film {} {
   run_as_written()
-  var app = App { ..App.new(1), screen: :practice(Practice.new(:first, fastest, 1)) }
+  var app = sample.app_during(Practice.new(:first, fastest, 1))
 
   // Ctrl-C comes in the middle of a swing, with replies still on their way.
   Stdin.after(1220ms, "a")
-  Stdin.after(1300ms, "\x03")
+  Stdin.after(1300ms, ctrl_c)
   _ = terminal.full_screen(time_to_stop, screen => with ScreenIo = screen.io() {
     remote = RemoteScreen { link: Link { one_way: 100ms }, start: Clock.monotonic() }
     _ = with ScreenIo = remote { run_view(edit app) }
@@ -242,16 +243,6 @@ test "the terminal's replies aren't taken for keys, or left for the shell" with 
   })
 
   expect app.screen is :practice(practice) and practice.answer == [some(:a)]
-}
-
-// Returns a session on the first lesson that starts with this word.
-fn sending(word: Str, pace: Pace) -> Practice {
-  for seed in 0..10_000 {
-    practice = Practice.new(:first, pace, u64(seed))
-    if capitals(practice.word) == word { return practice }
-  }
-
-  panic("no such word was drawn")
 }
 
 fn screen_at(time: MonotonicTime) -> Text {
@@ -267,7 +258,7 @@ test "a scout who types what a stall showed isn't marked down" with Camera = Fil
   start = Clock.monotonic()
   Stdin.after(10s, "acafe\r")
   Stdin.after(12s, "\r")
-  Stdin.after(14s, "\x1b")
+  Stdin.after(14s, escape)
   app = run_over(Link { stops: 1110ms, stall: 1s }, sending("CAFE", at_60))
   expect letters_seen(Camera.all(), 500ms).starts_with("ACAFE")
 
@@ -299,7 +290,7 @@ test "a pace can be earned over an uneven connection" with Camera = Film {} {
   var ahead = copy practice
   for count in 1..=5 {
     Stdin.after(20s * count - 2s, "{capitals(ahead.word)}\r")
-    Stdin.after(20s * count, if count < 5 { "\r" } else { "\x1b" })
+    Stdin.after(20s * count, if count < 5 { "\r" } else { escape })
     sample.answer(edit ahead)
   }
 
@@ -354,7 +345,7 @@ fn poses_read(draws: [(MonotonicTime, Text)]) -> Text {
   var pane = tui.Pane.new(80, 24, 0), spans = List<(Text, Duration)>()
   for at, (time, text) in draws[..draws.size - 1] {
     _ = pane.push(text.bytes)
-    pose = reader.read_pose(pane.frame(0), Area { left: 0, top: 1, columns: 80, rows: 21 })
+    pose = reader.read_pose(pane.frame(0), reader.usual_signaler)
     if spans.last()?.0 != pose { spans.push((pose, 0s)) }
     spans[spans.size - 1].1 += draws[at + 1].0 - time
   }
@@ -387,8 +378,6 @@ test "a stall on an uneven link makes the word wait, at every pace" with Camera 
   if pace <= at_60 { expect letters_seen(Camera.all(), letter / 2) == "GAFFE" }
 }
 
-const ctrl_z = "\x1a"
-
 test "Ctrl-Z leaves no reply for the shell, and the word then goes on" with Camera = Film {} {
   // These are in the first swing, just after it, and in the second.
   Stdin.after(1050ms, "a")
@@ -415,7 +404,7 @@ test "a word that a long stall swallowed isn't held against a scout who typed a 
   Stdin.after(12300ms, "a")
   Stdin.after(70s, "\x7f\r")
   Stdin.after(72s, "\r")
-  Stdin.after(74s, "\x1b")
+  Stdin.after(74s, escape)
   app = run_over(Link { stops: 12300ms, stall: 42s }, sending("CAFE", at_60))
   expect screen_at(start + 71s).contains("The word was held up, so it doesn't count.")
   expect screen_at(start + 73s).starts_with("Word 3  75 letters")
@@ -502,7 +491,7 @@ test "Alt-Backspace erases, and Esc with another key still ends the session" wit
   Stdin.after(11s, each("\x1b\x7f", "\x1b\x08"))
   Stdin.after(12s, "fe\r")
   Stdin.after(14s, "\r")
-  Stdin.after(16s, "\x1bq")
+  Stdin.after(16s, "{escape}q")
   app = run_over(Link {}, sending("CAFE", at_60))
   expect screen_at(start + 13s).contains("CAFE is right!") and Clock.monotonic() < start + 17s
   expect app.last_report[1] == "1 of 1 word read cleanly, using 7 letters."
@@ -528,7 +517,7 @@ test "Esc waits a second for a reply that doesn't come, and otherwise not" with 
   start = Clock.monotonic()
   is_answered = each(false, true)
   if is_answered { Stdin.after(20002ms, reply) }
-  Stdin.after(21s, "\x1b")
+  Stdin.after(21s, escape)
   _ = type_c_unconfirmed()
   ended = start + if is_answered { 21050ms } else { 22050ms }
   expect screen_at(ended - 10ms).starts_with("Word 2")
@@ -609,14 +598,14 @@ test "the terminal's very first reply may pause too" with Camera = Film {} {
 test "Esc doesn't wait on a terminal that never replies" with Camera = Film {} {
   (start, pressed) = (Clock.monotonic(), each(1500ms, 40s))
   Stdin.after(pressed - 100ms, "a")
-  Stdin.after(pressed, "\x1b")
+  Stdin.after(pressed, escape)
   _ = run_over(Link { replies_until: 0s }, sending("BED", fastest))
   expect screen_at(start + pressed + 60ms).contains("Starting pace")
 }
 
 test "Esc during a swing waits only for the next reply" with Camera = Film {} {
   start = Clock.monotonic()
-  Stdin.after(1300ms, "\x1b")
+  Stdin.after(1300ms, escape)
   _ = run_over(Link { one_way: 50ms }, sending("CAFE", at_60))
   expect screen_at(start + 1430ms).contains("Starting pace")
 }

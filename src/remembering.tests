@@ -1,70 +1,21 @@
 // These tests play the program as a scout who gave their name, on a fake disk.
 import codec
 import io
-import random
 import system { FakeDisk }
 import tasks
 import time
 import zone { Zone }
-import extra/term_ui as ui
-import ./alphabet { Letter, capitals }
-import ./app { App }
 import ./history { History }
 import ./lesson { Lesson }
 import ./pace { Pace }
 import ./practice { Practice }
-import ./profile { Profile }
 import ./record_file { Name, RecordFile }
-import ./view
+import ./testing/key_codes { down, escape, left, right, up }
 import ./testing/paces { at_10, at_25 }
 import ./testing/sample
+import ./testing/scout { Scout, file_of }
 
 with Fs, Disk, FileInfo, FileControl = FakeDisk.new()
-
-const escape = "\x1b"
-const up = "\x1b[A"
-const down = "\x1b[B"
-const left = "\x1b[D"
-const right = "\x1b[C"
-
-// One run of the program. Dropping it is like killing the program.
-type Scout { app: App, session: ui.Session }
-
-fn file_of(name: Name) -> RecordFile { RecordFile { folder: "data", name } }
-
-fn Scout.new(name: Name, zone: Zone = Zone.new_utc()) -> Scout {
-  _ = file_of(name).lock()
-  Scout { app: App.new(1, Profile.load(file_of(name), zone)), session: ui.Session.new((80, 24)) }
-}
-
-fn Scout.press(edit self, keys: Str) -> Text {
-  edit app = @app
-  @session.send_keys(keys, uses_alt: false)
-  @session.render((edit provider) => with ui.View = edit provider { view.show(edit app) }).text()
-}
-
-fn Scout.word(self) -> Text {
-  :practice(practice) = @app.screen else panic("no session is under way")
-  capitals(practice.word)
-}
-
-// Lets the word go by unseen, with this long between its frames.
-fn Scout.let_word_go_by(edit self, gap: Duration = 20ms) {
-  if edit @app.screen is :practice(practice) { _ = sample.watch(edit practice, gap) }
-}
-
-fn Scout.answer(edit self, keys: Str, gap: Duration = 20ms) -> Text {
-  @let_word_go_by(gap)
-  @press("{keys}\r")
-}
-
-// Reads words rightly, and leaves the next one on the screen.
-fn Scout.read_words(edit self, count: Int) {
-  for _ in 0..count {
-    expect @answer(@word()).contains("is right!")
-    _ = @press("\r")
-  }
-}
 
 // Returns the clean words, checked words and sustained pace of each session that's on the disk.
 fn saved_sessions(name: Name) -> List<(Int, Int, Pace?)> {
@@ -75,7 +26,7 @@ fn saved_sessions(name: Name) -> List<(Int, Int, Pace?)> {
 const warning = "Saving failed"
 
 test "a failed save is warned of, until a later one catches up" {
-  var ann = Scout.new("Ann")
+  var ann = Scout.named("Ann")
   _ = ann.press("\r")
   ann.read_words(1)
 
@@ -90,7 +41,7 @@ test "a failed save is warned of, until a later one catches up" {
 }
 
 test "the warning stays through the report, the menu and the next session" {
-  var ann = Scout.new("Ann")
+  var ann = Scout.named("Ann")
   Fs.free_bytes = 0
   _ = ann.press("\r")
   ann.read_words(2)
@@ -104,7 +55,7 @@ test "the warning stays through the report, the menu and the next session" {
 }
 
 test "in the smallest window, the warning is whole and takes no room from a mistake" {
-  var ann = Scout.new("Ann"), ben = Scout.new("Ben")
+  var ann = Scout.named("Ann"), ben = Scout.named("Ben")
   ann.session.resize((18, 15))
   ben.session.resize((18, 15))
   (_, _) = (ann.press("\r"), ben.press("\r"))
@@ -116,31 +67,12 @@ test "in the smallest window, the warning is whole and takes no room from a mist
 }
 
 test "a held-up word is kept if it's read, and not if it's missed" {
-  var ann = Scout.new("Ann")
+  var ann = Scout.named("Ann")
   _ = ann.press("\r")
   expect ann.answer("", gap: 1s).contains("held up") and file_of("Ann").load() == History.new()
   _ = ann.press("\r")
   expect ann.answer(ann.word(), gap: 1s).contains("held up")
   expect saved_sessions("Ann") == [(1, 1, none)]
-}
-
-// Returns the menu's highlighted row and the pace that it offers, after these keys.
-fn Scout.choice(edit self, keys: Str = "") -> (Text, Text) {
-  rows = @press(keys)
-    .lines()
-    .map(line => "{line}".char_list().first_items(40).map(char => "{char}").join(""))
-  lesson = rows.first_where(row => row.starts_with(" >")) else panic("this isn't the menu")
-  pace = rows.first_where(row => row.contains("a minute")) else panic("no pace is offered")
-  (lesson[2..].words().list().join(" "), pace.cut_text("letters").0.trim())
-}
-
-// Returns the letters and the sessions that P lists, and goes back to the menu.
-fn Scout.progress(edit self) -> (List<Text>, List<Text>) {
-  rows: List<Text> =
-    @press("p").lines()[2..23].map(row => Text(row.trim())).filter(row => row != "")
-  at = rows.find("Sessions, newest first") else panic("no sessions are listed")
-  expect @press(escape).contains("Starting pace")
-  (copy rows[..at], copy rows[at + 1..])
 }
 
 fn today() -> time.Date { time.date(Clock.now()) }
@@ -149,27 +81,27 @@ const seven = "7 letters: A B C D E F G"
 const thirteen = "13 letters: add H I K L M N"
 
 test "the menu shows a scout's own best, and offers each lesson's pace until one is chosen" {
-  var ann = Scout.new("Ann")
+  var ann = Scout.named("Ann")
   expect ann.press("").contains("Practicing as Ann") and ann.choice() == (seven, "25")
   _ = ann.press("\r?")
   _ = ann.answer(ann.word())
   _ = ann.press("?\r")
   ann.read_words(3)
 
-  ann = Scout.new("ANN")
+  ann = Scout.named("ANN")
   expect ann.progress().1 == ["{today()}  7 letters, 4 of 4 clean, chart open for 1, pace 30"]
   expect ann.choice() == ("{seven} best 30", "30")
   expect ann.choice(down) == (thirteen, "25")
   expect ann.choice(left + up) == ("{seven} best 30", "21")
   expect ann.choice("P{escape}{down}") == (thirteen, "21")
 
-  var ben = Scout.new("Ben")
+  var ben = Scout.named("Ben")
   expect not ben.press("").contains("best") and ben.choice() == (seven, "25")
   expect ben.progress() == (["None"], ["None yet"])
 }
 
 test "each visit to the menu opens on the last lesson, at the pace last sustained there" {
-  var ann = Scout.new("Ann")
+  var ann = Scout.named("Ann")
   _ = ann.press("{down}{right.repeat(20)}\r?")
   ann.read_words(3)
   expect ann.choice("{escape}?\r") == ("{thirteen} best 250", "250")
@@ -180,12 +112,12 @@ test "each visit to the menu opens on the last lesson, at the pace last sustaine
 
   // A session with no word isn't the last, and the pace that was chosen for it is forgotten.
   expect ann.choice("{down}{left}\r{escape}") == ("{thirteen} best 250", "150")
-  ann = Scout.new("Ann")
+  ann = Scout.named("Ann")
   expect ann.choice() == ("{thirteen} best 250", "150") and ann.choice(up) == (seven, "25")
 }
 
 test "two sessions don't add up to a pace" {
-  var ann = Scout.new("Ann")
+  var ann = Scout.named("Ann")
   expect ann.press("{right.repeat(4)}\r").starts_with("Word 1  50 letters")
   ann.read_words(2)
   expect ann.press(escape).contains("No sustained pace yet")
@@ -199,26 +131,12 @@ test "two sessions don't add up to a pace" {
   ]
 }
 
-// Starts a session from the menu, with a seed that makes this its first word.
-fn Scout.start_with(edit self, word: Str) {
-  for seed in 0..10_000 {
-    @app.rng = random.new(seed)
-    var trial = Scout { app: @app, session: ui.Session.new((80, 24)) }
-    trial.app.start(Clock.now())
-    if trial.word() != word { continue }
-    _ = @press("\r")
-    return
-  }
-
-  panic("no such word was drawn")
-}
-
 test "a miss is carried from session to session until it's worked off" {
-  var ann = Scout.new("Ann")
+  var ann = Scout.named("Ann")
   ann.start_with("BED")
   expect ann.answer("beg").contains("It was BED.")
 
-  ann = Scout.new("Ann")
+  ann = Scout.named("Ann")
   expect ann.progress()
     == (
       ["D: missed 1 of 1, read as G"],
@@ -247,11 +165,11 @@ test "a miss is carried from session to session until it's worked off" {
 }
 
 test "a word that was asked for twice is in the record once" {
-  var ann = Scout.new("Ann")
+  var ann = Scout.named("Ann")
   _ = ann.press(right.repeat(5))
   ann.start_with("BED")
   for pace in [42, 30] {
-    ann.let_word_go_by()
+    ann.skip_to_end()
     expect ann.press("\t").starts_with("Word 1 again  {pace} letters")
   }
 
@@ -259,14 +177,14 @@ test "a word that was asked for twice is in the record once" {
   expect verdict.contains("Sent D") and verdict.contains("You typed G")
   expect verdict.contains("Easing off to 50.")
 
-  ann = Scout.new("Ann")
+  ann = Scout.named("Ann")
   (letters, sessions) = ann.progress()
   expect letters == ["D: missed 1 of 1, read as G"]
   expect sessions == ["{today()}  7 letters, 0 of 1 clean, chart open for 0, no pace"]
 }
 
 test "a letter that's missed again is reported once, with this session's counts" {
-  var ann = Scout.new("Ann")
+  var ann = Scout.named("Ann")
   ann.start_with("BED")
   _ = ann.answer("  g")
   _ = ann.press("{escape}\r")
@@ -281,14 +199,14 @@ test "a letter that's missed again is reported once, with this session's counts"
 }
 
 test "a letter outside the lesson isn't sent or reported, and keeps its need" {
-  var ann = Scout.new("Ann")
+  var ann = Scout.named("Ann")
   _ = ann.press(down.repeat(4))
   ann.start_with("JAM")
   _ = ann.answer(" am")
   after_miss = file_of("Ann").load().tally.of(:j)
   _ = ann.press("{escape}q")
 
-  ann = Scout.new("Ann")
+  ann = Scout.named("Ann")
   _ = ann.press("{up.repeat(4)}\r")
   for _ in 0..20 {
     expect not ann.word().contains("J")
@@ -297,10 +215,10 @@ test "a letter outside the lesson isn't sent or reported, and keeps its need" {
 
   expect not ann.press(escape).contains("J") and not ann.app.last_report.join("").contains("J")
 
-  ann = Scout.new("Ann")
+  ann = Scout.named("Ann")
   expect ann.progress().0 == ["J: missed 1 of 1"]
   _ = ann.press("{down.repeat(4)}\r")
-  expect ann.app.screen is :practice(practice) and practice.overall.of(:j) == after_miss
+  expect ann.practice().overall.of(:j) == after_miss
   expect after_miss.trouble == 4
 }
 
@@ -329,25 +247,20 @@ fn has_only(fault: Fault?, start: Practice, clean_words: Int) -> Bool {
 }
 
 // Reads from 10 letters a minute up to a sustained 30, and leaves a blank for D in the last word.
-fn Scout.almost_perfect(fault: Fault?) -> Scout {
-  var scout = Scout.new("Ann")
+fn almost_perfect(fault: Fault?) -> Scout {
   clean_words = if fault == :slow { 8 } else { 9 }
-  for seed in 0..10_000 {
-    start = Practice.new(:first, at_10, u64(seed))
-    if not has_only(fault, start, clean_words) { continue }
-    scout.app.screen = :practice(start)
-    if fault == :chart { _ = scout.press("??") }
-    scout.read_words(clean_words)
-    _ = scout.answer(scout.word().replace("D", " "))
-    return scout
-  }
-
-  panic("no such words were drawn")
+  found = sample.seed_where(seed => has_only(fault, Practice.new(:first, at_10, seed), clean_words))
+  var scout = Scout.named("Ann")
+  scout.app.screen = :practice(Practice.new(:first, at_10, found))
+  if fault == :chart { _ = scout.press("??") }
+  scout.read_words(clean_words)
+  _ = scout.answer(scout.word().replace("D", " "))
+  scout
 }
 
 test "a scout who's ready is told the next letters, and the menu opens on them" {
-  var ann = Scout.almost_perfect(none)
-  var after_kill = Scout.new("Ann")
+  var ann = almost_perfect(none)
+  var after_kill = Scout.named("Ann")
   ready = "You're ready for more letters: H, I, K, L, M and N."
   screen = ann.press(escape)
   expect screen.contains("Sustained pace: 30") and screen.contains(ready)
@@ -363,20 +276,20 @@ test "a scout who's ready is told the next letters, and the menu opens on them" 
 
 test "a scout who isn't ready is told just what's lacking" {
   fault = each(Fault.all)
-  var ann = Scout.almost_perfect(fault)
+  var ann = almost_perfect(fault)
   screen = ann.press(escape)
   expect screen.contains("Before adding letters: {fault.step}.") and not screen.contains("ready")
   expect ann.choice("\r").0.starts_with(seven)
 }
 
 test "all that's lacking is said, and leaves room to draw the letters to work on" {
-  var ann = Scout.new("Ann")
+  var ann = Scout.named("Ann")
   ann.start_with("BED")
   _ = ann.answer("")
   _ = ann.press("{escape}\r{down.repeat(3)}")
   ann.start_with("PUPPY")
   _ = ann.press("??")
-  ann.let_word_go_by()
+  ann.skip_to_end()
   _ = ann.press(each("", "\t"))
   _ = ann.answer(" u  y")
   screen = ann.press(escape)
@@ -389,7 +302,7 @@ test "all that's lacking is said, and leaves room to draw the letters to work on
 }
 
 test "the whole alphabet gets neither message" {
-  var ann = Scout.new("Ann")
+  var ann = Scout.named("Ann")
   _ = ann.press("{down.repeat(4)}{right.repeat(20)}\r")
   ann.read_words(each(1, 150))
   screen = ann.press(escape)
@@ -398,7 +311,7 @@ test "the whole alphabet gets neither message" {
 }
 
 test "three held-up misses bring advice, and no session" {
-  var ann = Scout.new("Ann")
+  var ann = Scout.named("Ann")
   _ = ann.press("{right.repeat(8)}\r")
   for number in 1..=3 {
     expect ann.answer("", gap: 1s).contains("connection can't keep up") == (number == 3)
@@ -411,7 +324,7 @@ test "three held-up misses bring advice, and no session" {
 
 test "a session has the local date on which it started" {
   tokyo = zone.parse_posix("JST-9") else panic("that's a zone")
-  var ann = Scout.new("Ann", tokyo)
+  var ann = Scout.named("Ann", tokyo)
 
   // The menu is left open until 23:59 there on the next day. The words come after midnight.
   day = today().plus_days(1) else panic("there's a tomorrow")
@@ -435,7 +348,7 @@ test "the arrows scroll through every letter and session, worst and newest first
 
   _ = file_of("Ann").lock()
   file_of("Ann").save(history.after(practice, sample.day))
-  var ann = Scout.new("Ann")
+  var ann = Scout.named("Ann")
   rows = each(24, 6)
   ann.session.resize((80, rows))
 
@@ -460,11 +373,11 @@ test "the arrows scroll through every letter and session, worst and newest first
 table Key  | sends: Str {
   enter    | "\r"
   again    | "\t"
-  finish   | "\x1b"
+  finish   | escape
   progress | "p"
   chart    | "?"
-  lesson   | "\x1b[B"
-  pace     | "\x1b[C"
+  lesson   | down
+  pace     | right
 }
 
 type Action = word | press(Key) | resize(u8, u8) | fill_disk | free_disk
@@ -472,7 +385,7 @@ type Action = word | press(Key) | resize(u8, u8) | fill_disk | free_disk
 // Presses a key once the word has gone by, and returns whether that checked the word.
 fn Scout.press_late(edit self, key: Key) -> Bool {
   is_unchecked = @app.screen is :practice(before) and before.verdict is none
-  if is_unchecked { @let_word_go_by() }
+  if is_unchecked { @skip_to_end() }
   if key != :finish or @app.screen is :practice(_) | :progress { _ = @press(key.sends) }
   is_unchecked and @app.screen is :practice(after) and after.verdict is not none
 }
@@ -480,7 +393,7 @@ fn Scout.press_late(edit self, key: Key) -> Bool {
 test "whatever a scout does, each word is saved once, or there's a warning" (
   actions: List<Action>,
 ) {
-  var ann = Scout.new("Ann"), words = 0
+  var ann = Scout.named("Ann"), words = 0
   for action in actions {
     match action {
       :word => for _ in 0..2 {
@@ -509,7 +422,7 @@ const old_record: List<Text> = [
 test "an older record still opens, and a session with no repeat is reported as it was" {
   _ = file_of("Ann").lock()
   Fs.files["data/ann.record"] = codec.from_hex(old_record.join("")) else panic("that's hex")
-  var ann = Scout.new("Ann")
+  var ann = Scout.named("Ann")
   (letters, sessions) = ann.progress()
   expect letters == ["D: missed 1 of 3, read as G"]
   expect sessions == [
@@ -536,7 +449,7 @@ test "an older record still opens, and a session with no repeat is reported as i
 const anns_record = "data/ann.record"
 
 test "a session that a second copy saved is left alone, with a warning" {
-  var first = Scout.new("Ann"), second = Scout.new("Ann")
+  var first = Scout.named("Ann"), second = Scout.named("Ann")
   (_, _) = (first.press("\r"), second.press("\r"))
   second.read_words(3)
   _ = second.press("{escape}q")
@@ -549,18 +462,18 @@ test "a session that a second copy saved is left alone, with a warning" {
   }
 
   expect first.press(escape).contains(warning) and Fs.files[anns_record] == left_by_second
-  var third = Scout.new("Ann")
+  var third = Scout.named("Ann")
   expect third.progress().1 == ["{today()}  7 letters, 3 of 3 clean, chart open for 0, pace 25"]
 }
 
 test "a record that's only been removed is written afresh" {
-  var ann = Scout.new("Ann")
+  var ann = Scout.named("Ann")
   _ = ann.press("\r")
   ann.read_words(1)
   io.remove(anns_record)
   expect not ann.answer(ann.word()).contains(warning)
 
-  ann = Scout.new("Ann")
+  ann = Scout.named("Ann")
   expect ann.progress().1 == ["{today()}  7 letters, 2 of 2 clean, chart open for 0, no pace"]
 }
 
@@ -577,7 +490,7 @@ fn record_bytes() -> List<u8>? { Fs.files.get(anns_record) }
 fn words_saved() -> Int { saved_sessions("Ann").sum(((_, checked, _)) => checked) }
 
 fn Rival.new() -> Rival {
-  var scout = Scout.new("Ann")
+  var scout = Scout.named("Ann")
   _ = scout.press("\r")
   Rival { scout, left: record_bytes(), words: words_saved() }
 }
@@ -645,7 +558,7 @@ test "whichever call of a save fails, the next catches up unless another copy ha
 }
 
 test "words that go from the record after the last one is saved are put back, or warned of" {
-  var ann = Scout.new("Ann")
+  var ann = Scout.named("Ann")
   _ = ann.press("\r")
   ann.read_words(1)
   backup = copy Fs.files[anns_record]
@@ -670,11 +583,11 @@ test "words that go from the record after the last one is saved are put back, or
 }
 
 test "a run with no kept word writes nothing and warns of nothing, whatever became of the record" {
-  var ann = Scout.new("Ann")
+  var ann = Scout.named("Ann")
   _ = ann.press("\r")
   ann.read_words(1)
 
-  ann = Scout.new("Ann")
+  ann = Scout.named("Ann")
   if each(false, true) { io.remove(anns_record) } else { io.save(anns_record, "rubbish") }
   before = record_bytes()
   expect not ann.press("\r{escape}").contains(warning) and record_bytes() == before

@@ -5,54 +5,11 @@ import ./figure
 import ./lesson { Lesson }
 import ./pace { Pace, fastest, slowest }
 import ./practice { Practice }
+import ./testing/key_codes { down, escape, left, right, up }
 import ./testing/paces { at_21, at_50, at_60, at_100, at_120, at_150, at_200 }
 import ./testing/reader { Area }
-import ./testing/sample
-
-type Scout { app: App, session: ui.Session }
-
-fn Scout.new() -> Scout { Scout { app: App.new(1), session: ui.Session.new((80, 24)) } }
-
-fn Scout.practicing(pace: Pace, seed: u64 = 1) -> Scout {
-  app = App { ..App.new(seed), screen: :practice(Practice.new(:first, pace, seed)) }
-  Scout { app, session: ui.Session.new((80, 24)) }
-}
-
-fn Scout.look(edit self) -> Frame {
-  edit app = @app
-  @session.render((edit provider) => with ui.View = edit provider { show(edit app) })
-}
-
-fn Scout.press(edit self, keys: Str) -> Text {
-  @session.send_keys(keys)
-  @look().text()
-}
-
-fn Scout.word(self) -> Text {
-  :practice(practice) = @app.screen else panic("no session is under way")
-  capitals(practice.word)
-}
-
-// Watches until the signaler stops, and returns each pose that stood still for six frames, with _
-// for the rest position.
-fn Scout.watch_poses(edit self, area: Area, gap: Duration = 20ms) -> Text {
-  (top, bottom) = (area.top, area.top + area.rows)
-  var seen = "", last = @look(), still = 1
-  while @session.next_timeout() is not none {
-    @session.advance(gap)
-    frame = @look()
-    still = if frame.runs()[top..bottom] == last.runs()[top..bottom] { still + 1 } else { 1 }
-    if still == 6 { seen += reader.read_pose(frame, area) }
-    last = frame
-  }
-
-  seen
-}
-
-// Returns the word that's seen in an 80 by 24 window.
-fn Scout.watch(edit self, gap: Duration = 20ms) -> Text {
-  @watch_poses(Area { left: 0, top: 1, columns: 80, rows: 21 }, gap).replace("_", "")
-}
+import ./testing/sample { sending }
+import ./testing/scout { Scout }
 
 // Each window's size, and the part of it that the signaler fills.
 table Window   | columns: Int | rows: Int | has_chart: Bool | top: Int | width: Int | height: Int {
@@ -63,29 +20,13 @@ table Window   | columns: Int | rows: Int | has_chart: Bool | top: Int | width: 
   large        | 120          | 40        | false           | 1        | 120        | 37
 }
 
-// Starts a session on the whole alphabet, whose first word passes this test.
-fn Scout.sent_word(window: Window, pace: Pace, is_wanted: fn(Str) -> Bool) -> Scout {
-  for seed in 0..10_000 {
-    practice = Practice.new(:whole, pace, u64(seed))
-    if not is_wanted(capitals(practice.word)) { continue }
-    app = App { ..App.new(1), lesson: :whole, screen: :practice(practice) }
-    var scout = Scout { app, session: ui.Session.new((window.columns, window.rows)) }
-    if window.has_chart { _ = scout.press("?") }
-    return scout
-  }
-
-  panic("no such word was drawn")
-}
-
-// The flags have to be seen at rest before the word, after it, and between doubled letters.
-fn Scout.expect_to_read_word(edit self, window: Window) {
-  var expected = "_"
-  for letter in @word().char_list() {
-    expected += if expected.ends_with("{letter}") { "_{letter}" } else { "{letter}" }
-  }
-
+// The word is the first of a session on the whole alphabet that passes this test.
+fn expect_to_read_in(window: Window, pace: Pace, is_wanted: fn(Str) -> Bool) {
+  practice = sample.sending_where(:whole, pace, is_wanted)
+  var scout = Scout.during(practice, (window.columns, window.rows))
+  if window.has_chart { _ = scout.press("?") }
   area = Area { left: 0, top: window.top, columns: window.width, rows: window.height }
-  expect @watch_poses(area) == "{expected}_"
+  scout.expect_to_read_word(area)
 }
 
 const doubled: List<Text> = [
@@ -100,27 +41,16 @@ test "those are all the doubled letters in the word list" {
 
 test "each doubled letter is seen as two with a rest between, at top speed in each window" {
   (window, pair) = (each(Window.all), each(doubled))
-  var scout = Scout.sent_word(window, fastest, word => word.contains(pair))
-  scout.expect_to_read_word(window)
+  expect_to_read_in(window, fastest, word => word.contains(pair))
 }
 
 test "a doubled letter that ends a word is seen as two at every pace, in the smallest window" {
-  var scout = Scout.sent_word(
-    :smallest,
-    each(slowest..=fastest),
-    word => word[word.size - 2] == word[word.size - 1],
-  )
-  scout.expect_to_read_word(:smallest)
+  pace = each(slowest..=fastest)
+  expect_to_read_in(:smallest, pace, word => word[word.size - 2] == word[word.size - 1])
 }
 
 test "a word with a doubled letter can be read off the screen at top speed, even if it stalls" {
-  var scout = Scout.practicing(fastest)
-  for seed in 0..100 {
-    scout = Scout.practicing(fastest, u64(seed))
-    if scout.word().contains("EE") { break }
-  }
-
-  expect scout.word().contains("EE")
+  var scout = Scout.during(sample.sending_where(:first, fastest, word => word.contains("EE")))
   expect scout.watch(each(20ms, 3s)) == scout.word()
 }
 
@@ -177,7 +107,7 @@ test "keys that are pressed between frames don't disturb the flags or the verdic
 test "a stall on the last letter doesn't cost a slow typist the word" {
   var scout = Scout.practicing(at_200)
   _ = scout.press(scout.word())
-  while scout.app.screen is :practice(practice) and not practice.can_check() {
+  while not scout.practice().can_check() {
     scout.session.advance(20ms)
     _ = scout.look()
   }
@@ -191,16 +121,6 @@ test "a word that was held up says so" {
   var scout = Scout.practicing(fastest)
   word = scout.watch(50ms)
   expect scout.press("{word}\r").contains("doesn't count toward your pace")
-}
-
-// Whether the screen has stopped moving, a few frames from now.
-fn Scout.is_waiting(edit self) -> Bool {
-  for _ in 0..3 {
-    @session.advance(20ms)
-    _ = @look()
-  }
-
-  @session.next_timeout() is none
 }
 
 test "the word waits while the window is too small" {
@@ -228,16 +148,6 @@ test "in any window, the word moves only while the signaler is on the screen" {
   }
 }
 
-fn Scout.was_hidden(self) -> Bool {
-  :practice(practice) = @app.screen else panic("no session is under way")
-  practice.was_hidden
-}
-
-// Lets the word go by unseen, which is much quicker.
-fn Scout.skip_to_end(edit self) {
-  if edit @app.screen is :practice(practice) { _ = sample.watch(edit practice) }
-}
-
 test "in any window, a word is noted as hidden just if it has to wait there" {
   (columns, has_chart) = (each(1..=90), each(false, true))
   for rows in 1..=26 {
@@ -246,21 +156,17 @@ test "in any window, a word is noted as hidden just if it has to wait there" {
     scout.session.resize((columns, rows))
     _ = scout.look()
     is_waiting = scout.is_waiting()
-    expect scout.was_hidden() == is_waiting
+    expect scout.practice().was_hidden == is_waiting
     if has_chart { continue }
 
     // Each later word is judged afresh, even if no frame is drawn between the keys that start it.
     for keys in ["\r\r", "\r\r", "{escape}\r\r"] {
       scout.skip_to_end()
-      scout.session.send_keys(keys, uses_alt: false)
-      _ = scout.look()
-      expect scout.is_waiting() == is_waiting and scout.was_hidden() == is_waiting
+      _ = scout.press(keys)
+      expect scout.is_waiting() == is_waiting and scout.practice().was_hidden == is_waiting
     }
   }
 }
-
-const left = "\x1b[D"
-const right = "\x1b[C"
 
 // Returns the two poses that are side by side after a mistake.
 fn Scout.compared_poses(edit self) -> (Text, Text) {
@@ -295,18 +201,9 @@ test "a letter that was left out, or added, is shown by itself" {
   expect scout.press(right).contains("Sent nothing here") and scout.compared_poses() == ("?", "Z")
 }
 
-const escape = "\x1b"
-
-fn Scout.read_words(edit self, count: Int) {
-  for _ in 0..count {
-    word = @watch()
-    _ = @press("{word}\r\r")
-  }
-}
-
 test "a session ends with the pace that was sustained, and the letters that need work" {
   var scout = Scout.practicing(at_120)
-  scout.read_words(4)
+  scout.read_words(4, is_watched: true)
   expect scout.press("").lines()[0].ends_with("Sustained: 150")
   word = scout.watch()
   _ = scout.press("z{word[1..]}\r")
@@ -338,14 +235,11 @@ test "the report draws each letter that needs work above its name" {
 
 test "two clean words aren't a pace, and the word that was under way isn't a miss" {
   var scout = Scout.practicing(fastest)
-  scout.read_words(2)
+  scout.read_words(2, is_watched: true)
   screen = scout.press(escape)
   expect screen.contains("No sustained pace yet") and screen.contains("2 of 2 words")
   expect screen.contains("No letters stood out")
 }
-
-const up = "\x1b[A"
-const down = "\x1b[B"
 
 test "the menu starts on the first seven letters, and chooses the letters and the pace" {
   var scout = Scout.new()
@@ -353,7 +247,7 @@ test "the menu starts on the first seven letters, and chooses the letters and th
   expect scout.press(down.repeat(9) + up).contains("> 21 letters: add Q T U Y")
   expect scout.press(left.repeat(30)).contains("10 letters a minute")
   expect scout.press(right.repeat(30) + left + "\r").starts_with("Word 1  200 letters a minute")
-  scout.read_words(1)
+  scout.read_words(1, is_watched: true)
   expect scout.press(escape).contains("using 21 letters")
 }
 
@@ -378,7 +272,7 @@ test "the letters that the menu lists are the ones on the chart, and the only on
 
 test "the next session starts afresh, at the pace that was sustained" {
   var scout = Scout.practicing(at_150)
-  scout.read_words(3)
+  scout.read_words(3, is_watched: true)
   _ = scout.press(escape)
   expect scout.press("\r\r").lines()[0].trim() == "Word 1  150 letters a minute"
 
@@ -403,7 +297,7 @@ test "the word goes on beside the chart, and the report says how often that was 
 
   // A look at the chart between words doesn't help with the next one.
   _ = scout.press("???\r")
-  scout.read_words(2)
+  scout.read_words(2, is_watched: true)
   screen = scout.press(escape)
   expect screen.contains("Sustained pace: 250") and screen.contains("The chart was open for 1.")
 }
@@ -432,22 +326,26 @@ test "no keys or window sizes break the screen" (actions: List<Action>) {
   var scout = Scout.practicing(fastest)
   for action in actions {
     match action {
-      :enter => scout.session.send_keys("\r")
-      :again => scout.session.send_keys("\t")
-      :letter(code) => scout.session.send_keys("{Char('a' + code % 26)}")
-      :blank => scout.session.send_keys(" ")
-      :erase => scout.session.send_keys("\x7f")
-      :chart => scout.session.send_keys("?")
-      :finish => scout.session.send_keys(escape)
+      :enter => _ = scout.press("\r")
+      :again => _ = scout.press("\t")
+      :letter(code) => _ = scout.press("{Char('a' + code % 26)}")
+      :blank => _ = scout.press(" ")
+      :erase => _ = scout.press("\x7f")
+      :chart => _ = scout.press("?")
+      :finish => _ = scout.press(escape)
       :arrow(is_vertical, is_forward) => {
         arrows = if is_vertical { [up, down] } else { [left, right] }
-        scout.session.send_keys(arrows[if is_forward { 1 } else { 0 }])
+        _ = scout.press(arrows[if is_forward { 1 } else { 0 }])
       }
-      :wait => scout.skip_to_end()
-      :resize(columns, rows) => scout.session.resize((Int(columns) / 2, Int(rows) / 6))
+      :wait => {
+        scout.skip_to_end()
+        _ = scout.look()
+      }
+      :resize(columns, rows) => {
+        scout.session.resize((Int(columns) / 2, Int(rows) / 6))
+        _ = scout.look()
+      }
     }
-
-    _ = scout.look()
   }
 }
 
@@ -459,7 +357,7 @@ test "the chart narrows to leave room for the signaler" {
 }
 
 test "a letter that's looked up and typed while the chart covers the signaler is kept" {
-  var scout = Scout.sent_word(:usual, fastest, _ => true)
+  var scout = Scout.during(Practice.new(:whole, fastest, 0))
   scout.session.resize((70, 24))
   screen = scout.press("a?bc")
   expect scout.press("?").lines()[21].trim() == "A B C"
@@ -468,14 +366,13 @@ test "a letter that's looked up and typed while the chart covers the signaler is
 
 test "every key reaches the answer, in any window, with the chart open or closed" {
   (lesson, has_chart) = (each(Lesson.first, Lesson.whole), each(false, true))
-  app = App { ..App.new(1), lesson, screen: :practice(Practice.new(lesson, fastest, 1)) }
+  start = Practice.new(lesson, fastest, 1)
   for columns in 1..100 by 7 {
     for rows in 1..30 by 3 {
-      var scout = Scout { app, session: ui.Session.new((columns, rows)) }
+      var scout = Scout.during(start, (columns, rows))
       if has_chart { _ = scout.press("?") }
       _ = scout.press("aQ x\x7fz")
-      :practice(practice) = scout.app.screen else panic("the session ended")
-      expect practice.answer == [some(:a), some(:q), none, some(:z)]
+      expect scout.practice().answer == [some(:a), some(:q), none, some(:z)]
     }
   }
 }
@@ -486,18 +383,9 @@ test "Backspace erases, whichever of its two codes the terminal sends" {
   expect scout.press("abx{backspace}c").lines()[22].trim() == "A B C"
 }
 
-// Lets this much time go by, a frame at a time.
-fn Scout.wait(edit self, time: Duration) {
-  _ = @look()
-  for _ in 0..time.ms() / 20 {
-    @session.advance(20ms)
-    _ = @look()
-  }
-}
-
 test "a held-up miss breaks no run, and is left out of the report" {
   var scout = Scout.practicing(at_50)
-  scout.read_words(2)
+  scout.read_words(2, is_watched: true)
 
   // The chart fits beside the signaler, so it's no reason for the miss to count.
   _ = scout.press(each("", "?"))
@@ -508,7 +396,7 @@ test "a held-up miss breaks no run, and is left out of the report" {
   expect scout.press("").contains("The word was held up, so it doesn't count.")
 
   expect scout.press("\r").starts_with("Word 4  75 letters")
-  scout.read_words(1)
+  scout.read_words(1, is_watched: true)
   _ = scout.press(escape)
   expect scout.app.last_report == [
     "Sustained pace: 50 letters a minute",
@@ -518,7 +406,7 @@ test "a held-up miss breaks no run, and is left out of the report" {
 }
 
 test "a miss counts if the chart or a small window held the word up" {
-  var scout = Scout.sent_word(:usual, at_100, word => word == "HELM")
+  var scout = Scout.during(sending("HELM", at_100, :whole))
   scout.session.resize((70, 24))
   scout.wait(1300ms)
   if each(true, false) {
@@ -532,14 +420,14 @@ test "a miss counts if the chart or a small window held the word up" {
   }
 
   scout.wait(3s)
-  expect scout.app.screen is :practice(practice) and practice.signal.was_held_up()
+  expect scout.practice().signal.was_held_up()
   expect scout.press("heln\r").contains("It was HELM. Easing off to 85.")
   _ = scout.press(escape)
   expect scout.app.last_report.last() == "  M: missed 1 of 1, read as N"
 }
 
 test "looking poses up after the last letter doesn't make a held-up miss count" {
-  var scout = Scout.sent_word(:usual, fastest, _ => true)
+  var scout = Scout.during(Practice.new(:whole, fastest, 0))
   _ = scout.watch(50ms)
   scout.session.resize((70, 24))
   expect not scout.press("?").contains("check")
@@ -562,7 +450,7 @@ test "from the third held-up word in a row, the scout is told to start again slo
 }
 
 test "a word that's on time, or that the scout hid, ends a run of held-up words" {
-  var scout = Scout.twice_held_up("BED")
+  var scout = Scout.during(sample.twice_held_up("BED", fastest))
   if each(false, true) {
     scout.session.resize((80, 8))
     scout.wait(100ms)
@@ -588,7 +476,7 @@ fn diagrams(frame: Frame, columns: Int) -> List<(Text, Text)> {
 }
 
 test "a short or narrow window shows a mistake's poses" {
-  var scout = Scout.sent_word(:usual, fastest, word => word == "BED")
+  var scout = Scout.during(sending("BED", fastest, :whole))
   scout.session.resize(each((80, 11), (80, 12), (30, 20)))
   scout.wait(3s)
   screen = scout.press("beg\r")
@@ -615,34 +503,24 @@ fn expect_c_beside_d(frame: Frame) {
   }
 }
 
-// Returns a scout who has had two words held up, and is being sent this one.
-fn Scout.twice_held_up(word: Str) -> Scout {
-  for seed in 0..10_000 {
-    var practice = Practice.new(:first, fastest, u64(seed))
-    for _ in 0..2 { sample.answer_with(edit practice, [], gap: 1s) }
-    if capitals(practice.word) != word { continue }
-    return Scout { ..Scout.new(), app: App { ..App.new(1), screen: :practice(practice) } }
-  }
-
-  panic("no such word was drawn")
-}
-
 test "any window that can send a word can show a mistake, and say what came of it" {
   set_time_limit(120s)
 
   // The longest word, several mistakes and a hold-up leave the least room for the poses.
   has_chart = each(false, true)
   (gap, outcome) = each((20ms, "200."), (1s, "count."), (1s, "slower."))
-  var sender = Scout.sent_word(:usual, fastest, word => word == "CABBAGE")
-  if outcome == "slower." { sender = Scout.twice_held_up("CABBAGE") }
-  sender.app.lesson = :first
+  var sender = Scout.during(sending("CABBAGE", fastest))
+  if outcome == "slower." {
+    sender = Scout.during(sample.twice_held_up("CABBAGE", fastest))
+  }
+
   if has_chart { _ = sender.press("?") }
-  var checker = Scout { app: sender.app, session: ui.Session.new((80, 24)) }
+  var checker = Scout.new(sender.app)
   _ = checker.watch(gap)
 
   for columns in 1..=90 {
     for rows in 1..=20 {
-      var scout = Scout { app: sender.app, session: ui.Session.new((columns, rows)) }
+      var scout = Scout.new(sender.app, (columns, rows))
       _ = scout.look()
       if scout.is_waiting() { continue }
       scout.app = checker.app
@@ -655,7 +533,7 @@ test "any window that can send a word can show a mistake, and say what came of i
 }
 
 test "in the smallest window, a letter that was left out or added has a diagram by itself" {
-  var scout = Scout.sent_word(:smallest, fastest, word => word == "BED")
+  var scout = Scout.during(sending("BED", fastest, :whole), (18, 15))
   scout.wait(3s)
   expect scout.press(" edz\r").contains("nothing") and diagrams(scout.look(), 9) == [("B", "B")]
   expect scout.press(right).contains("Typed Z") and diagrams(scout.look(), 18) == [("Z", "Z")]
@@ -667,20 +545,10 @@ test "with no name, the menu has no progress to show" {
   expect scout.press("pP") == menu and not menu.contains("progress")
 }
 
-// Starts a session on the first lesson, with this word.
-fn Scout.starting_with(word: Str, pace: Pace) -> Scout {
-  for seed in 0..10_000 {
-    scout = Scout.practicing(pace, u64(seed))
-    if scout.word() == word { return scout }
-  }
-
-  panic("no such word was drawn")
-}
-
 // Watches until Enter works, and returns how long that took.
 fn Scout.time_to_last_letter(edit self) -> Duration {
   var taken = 0s
-  while @app.screen is :practice(practice) and not practice.can_check() {
+  while not @practice().can_check() {
     @wait(20ms)
     taken += 20ms
   }
@@ -689,15 +557,15 @@ fn Scout.time_to_last_letter(edit self) -> Duration {
 }
 
 test "Tab sends the word again more slowly, and keeps what was typed" {
-  var scout = Scout.starting_with("CAFE", at_60)
+  var scout = Scout.during(sending("CAFE", at_60))
   _ = scout.watch()
   screen = scout.press("ca\t")
   expect screen.starts_with("Word 1 again  42 letters") and screen.lines()[22].trim() == "C A"
 
   // That's a second at rest, three letters at 42 a minute, and a swing.
-  var timed = Scout { ..Scout.new(), app: scout.app }
+  var timed = Scout.new(scout.app)
   expect timed.time_to_last_letter() == 1s + 1420ms * 3 + 400ms
-  scout.expect_to_read_word(:usual)
+  scout.expect_to_read_word()
   expect scout.press("").lines()[22].trim() == "C A"
   expect scout.press("fe\r").contains("CAFE is right! Staying at 60.")
   expect scout.press("\r").lines()[0] == "Word 2  60 letters a minute"
@@ -707,11 +575,11 @@ test "Tab sends the word again more slowly, and keeps what was typed" {
 }
 
 test "repeats slow down as far as 10, each with its dip, and a miss eases off from the first pace" {
-  var scout = Scout.starting_with("ADD", at_21)
+  var scout = Scout.during(sending("ADD", at_21))
   scout.skip_to_end()
   for pace in [15, 10, 10] {
     expect scout.press("\t").starts_with("Word 1 again  {pace} letters")
-    scout.expect_to_read_word(:usual)
+    scout.expect_to_read_word()
   }
 
   expect scout.press("ad \r").contains("It was ADD. Easing off to 18.")
@@ -724,9 +592,9 @@ test "repeats slow down as far as 10, each with its dip, and a miss eases off fr
 }
 
 test "Tab and Enter wait for the last letter of each sending, and typing and erasing don't" {
-  var scout = Scout.starting_with("BED", fastest)
+  var scout = Scout.during(sending("BED", fastest))
   for title in ["Word 1  250", "Word 1 again  175", "Word 1 again  120"] {
-    while scout.app.screen is :practice(practice) and not practice.can_check() {
+    while not scout.practice().can_check() {
       screen = scout.press("\t\rb")
       expect screen.starts_with(title) and screen.lines()[22].trim() == "B"
       _ = scout.press("\x7f")
@@ -774,14 +642,14 @@ test "a repeat that begins in a window that's too small is noted as hidden" {
   _ = scout.watch()
   scout.session.resize((80, 8))
   scout.wait(1s)
-  expect not scout.was_hidden()
+  expect not scout.practice().was_hidden
   _ = scout.press("\t")
-  expect scout.is_waiting() and scout.was_hidden()
+  expect scout.is_waiting() and scout.practice().was_hidden
 }
 
 test "the report says nothing of a repeat that Esc dropped, or that was a held-up miss" {
   var scout = Scout.practicing(at_60)
-  scout.read_words(1)
+  scout.read_words(1, is_watched: true)
   scout.skip_to_end()
   expect scout.press("").starts_with("Word 2  75 letters")
   expect scout.press("\t").starts_with("Word 2 again  50 letters")
@@ -809,16 +677,15 @@ test "the words that were asked for again come after those with the chart open" 
 }
 
 // Returns a scout whose first word has gone by in this window.
-fn Scout.after_word(lesson: Lesson, window: (Int, Int)) -> Scout {
-  app = App { ..App.new(1), lesson, screen: :practice(Practice.new(lesson, fastest, 1)) }
-  var scout = Scout { app, session: ui.Session.new(window) }
+fn after_word(lesson: Lesson, window: (Int, Int)) -> Scout {
+  var scout = Scout.during(Practice.new(lesson, fastest, 1), window)
   scout.skip_to_end()
   scout
 }
 
 test "where the chart nearly fits beside the signaler, Enter and Tab work or aren't listed" {
   (lesson, window) = each((3, (72, 21)), (0, (62, 13)), (1, (66, 17)), (2, (72, 17)))
-  var scout = Scout.after_word(Lesson.all[lesson], window)
+  var scout = after_word(Lesson.all[lesson], window)
   screen = scout.press("a?")
   is_in_view = screen.contains("█")
   expect screen.contains("enter") == is_in_view and screen.contains("tab") == is_in_view
@@ -828,7 +695,7 @@ test "where the chart nearly fits beside the signaler, Enter and Tab work or are
 
 test "where the chart nearly fits beside a verdict, Enter and the arrow work or aren't listed" {
   (lesson, window) = each((2, (60, 25)), (3, (66, 25)))
-  var scout = Scout.after_word(Lesson.all[lesson], window)
+  var scout = after_word(Lesson.all[lesson], window)
   screen = scout.press("\r?")
   is_in_view = screen.contains("It was")
   expect screen.contains("enter") == is_in_view and screen.contains("right") == is_in_view
@@ -837,7 +704,7 @@ test "where the chart nearly fits beside a verdict, Enter and the arrow work or 
 }
 
 test "a word is sent, repeated and marked at 72 by 11 and at 26 by 13" {
-  var scout = Scout.starting_with("BED", fastest)
+  var scout = Scout.during(sending("BED", fastest))
   (columns, rows) = each((72, 11), (26, 13))
   scout.session.resize((columns, rows))
   area = Area { left: 0, top: 1, columns, rows: 8 }
@@ -849,28 +716,27 @@ test "a word is sent, repeated and marked at 72 by 11 and at 26 by 13" {
 
 // Each screen, and the keys that lead to it from the end of a word. * stands for the word.
 table Scene    | keys: Str {
-  menu         | "\x1b"
+  menu         | escape
   signaler     | "a"
   clean        | "*\r"
   one_mistake  | "*z\r"
   all_mistakes | "\r"
-  report       | "\r\x1b"
+  report       | "\r{escape}"
 }
 
 table ListedKey | sends: Str {
   enter         | "\r"
   tab           | "\t"
-  right         | "\x1b[C"
+  right         | right
   space         | " "
   backspace     | "\x7f"
-  escape        | "\x1b"
+  escape        | escape
 }
 
 // Returns where these keys leave the program, in this window.
 fn outcome_of(keys: Str, app: App, window: (Int, Int)) -> Text {
-  var scout = Scout { app, session: ui.Session.new(window) }
-  scout.session.send_keys(keys)
-  _ = scout.look()
+  var scout = Scout.new(app, window)
+  _ = scout.press(keys)
   if scout.session.has_quit() { return "quit" }
   :practice(practice) = scout.app.screen else return "at menu: {scout.app.screen is :menu}"
   progress = (practice.word_number, practice.answer.size, practice.sending_pace())
@@ -880,7 +746,7 @@ fn outcome_of(keys: Str, app: App, window: (Int, Int)) -> Text {
 test "in any window with the chart open, each key that's listed works as in a large one" {
   set_time_limit(120s)
   (lesson, scene) = (each(Lesson.all), each(Scene.all))
-  var scout = Scout.after_word(lesson, (120, 40))
+  var scout = after_word(lesson, (120, 40))
   _ = scout.press(scene.keys.replace("*", scout.word()))
   _ = scout.press("?")
   ignored = outcome_of("", scout.app, (120, 40))

@@ -7,6 +7,7 @@ import /src/history { History }
 import /src/lesson { Lesson }
 import /src/practice { Practice }
 import /src/record_file { RecordFile }
+import /src/testing/key_codes { escape, right }
 import /src/testing/paces { at_250 }
 import /src/testing/sample
 import ./pty { wait_for }
@@ -57,7 +58,7 @@ fn main() {
   terminal.add("p".bytes)
   promptly("listing the sessions", () => wait_for(terminal, edit screen, "Progress for Ann"))
 
-  terminal.add(("\x1b" + "\x1b[C".repeat(20) + "\r").bytes)
+  terminal.add((escape + right.repeat(20) + "\r").bytes)
   wait_for(terminal, edit screen, "Take your time")
   terminal.add("\r".bytes)
   promptly("checking a word", () => wait_for(terminal, edit screen, "Easing off"))

@@ -2,6 +2,7 @@
 import exec
 import tasks
 import extra/tui
+import /src/testing/key_codes { escape, right }
 import ./pty { wait_for }
 
 fn main() {
@@ -12,7 +13,7 @@ fn main() {
 
   // Read one word wrongly at top speed, with the chart open and a repeat. J and Q aren't in the
   // first lesson.
-  terminal.add(("\x1b[C".repeat(20) + "?\r").bytes)
+  terminal.add((right.repeat(20) + "?\r").bytes)
   wait_for(terminal, edit screen, "Word 1  250 letters a minute")
   terminal.add("jqj".bytes)
   wait_for(terminal, edit screen, "J Q J")
@@ -33,7 +34,7 @@ fn main() {
   wait_for(terminal, edit screen, "Take your time")
   if Clock.monotonic() - resumed < 300ms { panic("the word went on while it couldn't be seen") }
 
-  terminal.add("\x1b".bytes)
+  terminal.add(escape.bytes)
   wait_for(terminal, edit screen, "Letters to work on")
 
   // Only the report that's left behind has a letter's details on one line.

@@ -6,6 +6,9 @@ import ./standard
 // A part of the screen that holds one figure, in its middle and at its full height.
 pub data Area { left: Int, top: Int, columns: Int, rows: Int }
 
+// The part of an 80 by 24 window that the signaler fills.
+pub const usual_signaler = Area { left: 0, top: 1, columns: 80, rows: 21 }
+
 fn is_cloth(color: Color) -> Bool { color is :numbered(196) | :numbered(220) }
 
 // Returns the pixels of cloth in the area, as offsets from its middle in picture heights.

@@ -2,7 +2,8 @@
 //
 // The program doesn't use this. It isn't a .tests file, since the scripts in test/ need it too.
 import time { Date }
-import ../alphabet { Letter }
+import ../alphabet { Letter, capitals }
+import ../app { App }
 import ../history { History }
 import ../lesson { Lesson }
 import ../pace { Pace }
@@ -10,6 +11,42 @@ import ../practice { Practice }
 import ../signal { frame_time }
 
 pub const day: Date = Date.of(2027, 1, 6) else panic("that's a date")
+
+// Returns the first seed that passes this test.
+pub fn seed_where(is_wanted: fn(u64) -> Bool) -> u64 {
+  for seed in 0..10_000 {
+    if is_wanted(u64(seed)) { return u64(seed) }
+  }
+
+  panic("no seed draws the words that were wanted")
+}
+
+// Returns a new session whose first word passes this test.
+pub fn sending_where(lesson: Lesson, pace: Pace, is_wanted: fn(Str) -> Bool) -> Practice {
+  start = seed_where(seed => is_wanted(capitals(Practice.new(lesson, pace, seed).word)))
+  Practice.new(lesson, pace, start)
+}
+
+// Returns a new session whose first word is this one.
+pub fn sending(word: Str, pace: Pace, lesson: Lesson = :first) -> Practice {
+  sending_where(lesson, pace, drawn => drawn == word)
+}
+
+// Returns a session on the first lesson that has had two words held up, and is sending this one.
+pub fn twice_held_up(word: Str, pace: Pace) -> Practice {
+  after_two_held_up(pace, seed_where(seed => capitals(after_two_held_up(pace, seed).word) == word))
+}
+
+fn after_two_held_up(pace: Pace, seed: u64) -> Practice {
+  var practice = Practice.new(:first, pace, seed)
+  for _ in 0..2 { answer_with(edit practice, [], gap: 1s) }
+  practice
+}
+
+// Returns the app of a scout who gave no name, and is in this session.
+pub fn app_during(take practice: Practice) -> App {
+  App { ..App.new(1), lesson: practice.lesson, screen: :practice(practice) }
+}
 
 // Plays the whole word with this long between frames, and returns the time at its end.
 pub fn watch(edit practice: Practice, gap: Duration = frame_time) -> Duration {
