@@ -30,7 +30,7 @@ const time_to_stop = 5s
 // No key here needs the mouse or Alt, and Esc has to work even if another key follows it at once.
 const screen_options = ui.Options { uses_mouse: false, uses_alt: false }
 
-fn run_view(edit app: App) -> ui.Ending {
+pub fn run_view(edit app: App) -> ui.Ending {
   ending = with ScreenIo = WatchedScreen {} {
     ui.run(edit app, screen_options, (edit draft, edit provider) => with ui.View = edit provider {
       view.show(edit draft)
