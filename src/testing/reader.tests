@@ -108,3 +108,10 @@ pub fn read_diagram(cells: [List<Char>], column: Int, row: Int) -> Text {
 
   if flags.size == 2 { standard.meaning(flags[0], flags[1]) } else { "?" }
 }
+
+// Returns the label, and the meaning, of each diagram in the screen's first columns.
+pub fn diagrams(frame: Frame, columns: Int) -> List<(Text, Text)> {
+  cells = cells_of(frame).map(line => copy line.first_items(columns))
+  read = labels(cells).map(((label, x, y)) => (label, read_diagram(cells, x, y)))
+  read.filter(((_, meaning)) => meaning != "?")
+}
