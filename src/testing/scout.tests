@@ -1,5 +1,6 @@
 // Plays the program as a scout would, by looking at the screen and pressing keys.
 import random
+import time
 import zone { Zone }
 import extra/term_ui as ui
 import extra/tui { Frame }
@@ -70,9 +71,9 @@ pub fn Scout.press(edit self, keys: Str) -> Text {
 }
 
 // Lets this much time go by, a frame at a time.
-pub fn Scout.wait(edit self, time: Duration) {
+pub fn Scout.wait(edit self, length: Duration) {
   _ = @look()
-  for _ in 0..time.ms() / 20 {
+  for _ in 0..length.ms() / 20 {
     @session.advance(20ms)
     _ = @look()
   }
@@ -140,6 +141,10 @@ pub fn Scout.read_words(edit self, count: Int, is_watched: Bool = false) {
   }
 }
 
+// The menu's rows for the first two lessons.
+pub const seven_letters = "7 letters: A B C D E F G"
+pub const thirteen_letters = "13 letters: add H I K L M N"
+
 // Returns the menu's highlighted row and the pace that it offers, after these keys.
 pub fn Scout.choice(edit self, keys: Str = "") -> (Text, Text) {
   rows = @press(keys)
@@ -158,3 +163,16 @@ pub fn Scout.progress(edit self) -> (List<Text>, List<Text>) {
   expect @press(escape).contains("Starting pace")
   (copy rows[..at], copy rows[at + 1..])
 }
+
+pub fn today() -> time.Date { time.date(Clock.now()) }
+
+// Returns the clean words, checked words and sustained pace of each session that's on the disk.
+pub fn saved_sessions(name: Name) -> List<(Int, Int, Pace?)> {
+  sessions = file_of(name).load().sessions
+  sessions.map(session => (session.words_clean, session.words_checked, session.sustained))
+}
+
+pub fn words_saved(name: Name) -> Int { saved_sessions(name).sum(((_, checked, _)) => checked) }
+
+// Every screen says this while the record is behind.
+pub const saving_failed = "Saving failed"
