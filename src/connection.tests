@@ -10,7 +10,7 @@ import ./testing/fake_terminal {
   screen_at, send_over, uneven,
 }
 import ./testing/key_codes { escape }
-import ./testing/paces { at_30, at_60, at_75, at_85, at_100, at_120, at_150 }
+import ./testing/paces { at_25, at_30, at_60, at_75, at_85, at_100, at_120, at_150 }
 import ./testing/sample { sending }
 
 with Camera = Film {},
@@ -33,6 +33,13 @@ test "a word counts over a distant link, but not over one too slow for it" {
   sent = send_over(link, Practice.new(:first, fastest, 1))
   expect sent.signal.is_finished() and sent.signal.was_held_up() == is_too_slow
   expect_each_letter_was_held(sent)
+}
+
+test "a narrow connection holds words up as README.md says" {
+  (kbits_per_second, pace, is_held_up) =
+    each((1000, at_60, false), (500, at_60, true), (256, at_25, true))
+  sent = send_over(Link { bytes_per_ms: kbits_per_second / 8 }, sending("CAFE", pace))
+  expect sent.signal.is_finished() and sent.signal.was_held_up() == is_held_up
 }
 
 test "a pace can be earned over an uneven connection" {

@@ -2,12 +2,15 @@
 import tasks
 import extra/tui
 import server/scenarios { CommandResult, HostProcess, becomes_true, run_command, start_command }
+import ./alphabet { capitals, spell }
+import ./lesson { Lesson }
 import ./main
 import ./record_file
 import ./testing/key_codes { ctrl_c, escape, right }
+import ./testing/reader
 
-fn on_machine(scene: fn()) {
-  scenarios.run(main.main, autostart: false, settings: ["HOME=home"], scene)
+fn on_machine(variables: [Str] = ["HOME=home"], scene: fn()) {
+  scenarios.run(main.main, autostart: false, settings: variables, scene)
 }
 
 fn screen_of(program: HostProcess) -> Text {
@@ -135,6 +138,86 @@ test "a bad name creates nothing, and nor does a session with no name" with scen
     press(nobody, escape, "0 of 1 word")
     quit(nobody)
     expect disk_contents() == before
+  })
+}
+
+// Returns the files that are in this folder, or below it.
+fn files_in(folder: Str) -> List<Text> {
+  var paths = List<Text>()
+  scenarios.main_host().edit_disk(disk => { paths = disk.files.keys() })
+  paths.filter(path => path.starts_with("{folder}/")).sorted()
+}
+
+test "records go in the folder that --data names, or else in the first usual one that's set"
+    with scenarios {
+  all_set = ["XDG_DATA_HOME=xdg", "LOCALAPPDATA=local", "HOME=home"]
+  (unset, option, folder) = each(
+    (0, "", "xdg/semaphore"),
+    (1, "", "local/semaphore"),
+    (2, "", "home/.local/share/semaphore"),
+    (each(0..=3), "--data club", "club"),
+  )
+
+  on_machine(all_set[unset..], () => {
+    scenarios.main_host()
+      .edit_disk(disk => for empty in ["xdg", "local", "home"] { disk.folders[empty] = true })
+    ann = launch("Ann {option}")
+    start_at_top_speed(ann)
+    miss_word(ann)
+    quit(ann)
+    expect files_in(folder) == ["{folder}/ann.lock", "{folder}/ann.record"]
+    for other in ["xdg", "local", "home", "club"] {
+      if folder.starts_with(other) { continue }
+      expect not disk_contents().any(path => path.starts_with("{other}/"))
+    }
+  })
+}
+
+test "a name is refused if there's no folder for its record" with scenarios {
+  on_machine([], () => {
+    expect run_command("Ann")
+      == CommandResult { exit_code: 2, stderr: "semaphore: HOME: it isn't set\n" }
+  })
+}
+
+test "an unknown time zone stops a scout who gave a name, and nobody else" with scenarios {
+  on_machine(["TZ=Nowhere/Land"], () => {
+    before = disk_contents()
+    refused = run_command("Ann --data club")
+    expect refused.exit_code == 2 and refused.stderr.contains("Nowhere/Land")
+    expect disk_contents() == before
+    quit(launch(""))
+  })
+}
+
+// Watches the word as `watch_word` does, and reads it off the screen.
+fn read_word(program: HostProcess) -> Text {
+  var pane = tui.Pane.new(80, 24, 0), played = 0, word = "", last = "", still = 0
+  while not pane.frame(0).text().contains("Take your time") {
+    scenarios.wait(20ms)
+    output = program.terminal_output()
+    _ = pane.push(output.bytes[played..])
+    played = output.size
+    pose = reader.read_pose(pane.frame(0), reader.usual_signaler)
+    still = if pose == last { still + 1 } else { 1 }
+    if still == 6 { word += pose }
+    last = pose
+  }
+
+  word.replace("_", "")
+}
+
+test "Ctrl-C in place of Enter leaves no report and no record" with scenarios {
+  // The reader knows the flags by their colors.
+  on_machine(["TERM=xterm-256color"], () => {
+    ann = launch("Ann --data club")
+    start_at_top_speed(ann)
+    word = read_word(ann)
+    expect Lesson.first.words().has(spell(word))
+    press(ann, word, capitals(spell(word), " "))
+    quit(ann)
+    expect screen_of(ann).is_blank() and not ann.terminal_output().contains("Report")
+    expect files_in("club") == ["club/ann.lock"]
   })
 }
 

@@ -1,6 +1,10 @@
 // These tests type and check answers, and read what the verdict says of the pace.
-import ./testing/paces { at_150, at_200 }
+import system { FakeDisk }
+import ./testing/paces { at_10, at_150, at_200, at_250 }
+import ./testing/sample { sending }
 import ./testing/scout { Scout }
+
+with Fs, Disk, FileInfo, FileControl = FakeDisk.new()
 
 test "keys appear as they're pressed, and can be erased" {
   var scout = Scout.practicing(at_150)
@@ -69,4 +73,28 @@ test "a clean reading speeds the signaler up, and a mistake eases off" {
   expect scout.press("\r").starts_with("Word 2  175 letters a minute")
   _ = scout.watch()
   expect scout.press("q\r").contains("Easing off to 150.")
+}
+
+test "the pace stays at the fastest after a clean word, and at the slowest after a miss" {
+  (word, pace, keys, verdict, next) = each(
+    ("BEEF", at_250, "beef", "BEEF is right! Staying at 250.", "Word 2  250 letters"),
+    ("FADE", at_10, "", "It was FADE. Staying at 10.", "Word 2  10 letters"),
+  )
+
+  var scout = Scout.during(sending(word, pace))
+  expect scout.answer(keys).contains(verdict) and scout.press("\r").starts_with(next)
+}
+
+test "q doesn't quit from a verdict, and keys pressed there reach neither answer" {
+  var ann = Scout.named("Ann")
+  _ = ann.press("\r")
+  expect ann.answer("j").contains("It was")
+  verdict = ann.look()
+  for key in ["q", "a", " ", "\x7f", "\x7f"] {
+    _ = ann.press(key)
+    expect ann.look().runs() == verdict.runs() and not ann.session.has_quit()
+    expect ann.practice().answer == [some(:j)]
+  }
+
+  expect ann.press("\r").starts_with("Word 2") and ann.practice().answer.is_empty()
 }

@@ -57,3 +57,10 @@ test "the arrows scroll through every letter and session, worst and newest first
   expect ann.press(up.repeat(100)) == first
   expect ann.press("{escape}p{down}") != first
 }
+
+test "q does nothing on the progress screen" {
+  var ann = Scout.named("Ann")
+  progress = ann.press("p")
+  expect progress.contains("Progress for Ann")
+  expect ann.press("q") == progress and not ann.session.has_quit()
+}

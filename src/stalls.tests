@@ -15,7 +15,7 @@ import ./testing/fake_terminal {
   run_over, screen_at, send_over, uneven,
 }
 import ./testing/key_codes { ctrl_c, ctrl_z, escape }
-import ./testing/paces { at_60 }
+import ./testing/paces { at_60, at_175 }
 import ./testing/sample { sending }
 
 with Camera = Film {},
@@ -178,4 +178,32 @@ test "Ctrl-Z during a stall doesn't let the word go by unseen" {
   sent = send_over(Link { stops: 500ms, stall: 20s }, sending("BED", fastest))
   expect sent.signal.was_held_up()
   expect_each_letter_was_held(sent)
+}
+
+test "a terminal that stops confirming draws makes one word wait, and holds up all that follow" {
+  start = Clock.monotonic()
+  practice = Practice.new(:first, at_175, 1)
+
+  // A copy of the session says which words will be sent. Each verdict is up for two seconds.
+  var ahead = copy practice
+  checked = [8s, 46s, 54s, 62s]
+  for at, time in checked {
+    Stdin.after(time, "{capitals(ahead.word)}\r")
+    Stdin.after(time + 2s, if at < 3 { "\r" } else { escape })
+    sample.answer(edit ahead)
+  }
+
+  app = run_over(Link { replies_until: 10s }, practice)
+  expect screen_at(start + 9s).contains("is right! Speeding up to 200.")
+  expect screen_at(start + 39s) == screen_at(start + 10100ms)
+  for at, time in checked[1..] {
+    expect screen_at(start + time - 100ms).contains("Take your time")
+    verdict = screen_at(start + time + 1s)
+    expect verdict.starts_with("Word {at + 2}  200 letters")
+    expect verdict.contains("is right! The word was held up, so it doesn't count toward your pace.")
+    expect verdict.contains("The connection can't keep up. Start again slower.") == (at == 2)
+  }
+
+  expect app.last_report[0].starts_with("No sustained pace yet")
+  expect app.last_report[1] == "4 of 4 words read cleanly, using 7 letters."
 }

@@ -3,7 +3,7 @@ import ./lesson { Lesson }
 import ./pace { fastest }
 import ./practice { Practice }
 import ./testing/key_codes { down, escape, left, right, up }
-import ./testing/paces { at_150 }
+import ./testing/paces { at_150, at_250 }
 import ./testing/reader { Area }
 import ./testing/sample { sending }
 import ./testing/scout { Scout }
@@ -50,6 +50,19 @@ test "a letter that's looked up and typed while the chart covers the signaler is
   screen = scout.press("a?bc")
   expect scout.press("?").lines()[21].trim() == "A B C"
   expect screen.contains("──R──") and screen.lines()[22].trim() == "A B C"
+}
+
+test "in a window too small for the chart, the word waits and the answer can still be typed" {
+  var scout = Scout.during(Practice.new(:whole, at_250, 1), (40, 14))
+  scout.wait(500ms)
+  screen = scout.press("?")
+  expect screen.contains("Make the window larger to see the chart.")
+  expect not screen.contains("enter") and not screen.contains("tab")
+
+  _ = scout.press("ab")
+  scout.wait(6s)
+  expect scout.press("?").lines()[11].trim() == "A B"
+  scout.expect_to_read_word(Area { left: 0, top: 1, columns: 40, rows: 10 })
 }
 
 test "every key reaches the answer, in any window, with the chart open or closed" {
