@@ -1,4 +1,4 @@
-// Compares what the scout typed with what was sent.
+// Compares what the scout typed with what was sent. A slip is a wrong, missing or added key.
 part marking_proofs
 
 import ./alphabet { Letter }
@@ -117,42 +117,6 @@ fn first_steps(word: [Letter], answer: [Letter?], blank_cost: Int) -> List<Step>
   steps
 }
 
-// Returns the fewest wrong, missing or added keys that explain answer[j..] as a reading of
-// word[i..]. It knows nothing of the costs above.
-pub spec fn fewest_slips(word: [Letter], answer: [Letter?], i: Int, j: Int) -> Int {
-  decreases word.size + answer.size - i - j
-  claim result >= 0
-
-  if not 0 <= i <= word.size or not 0 <= j <= answer.size { return 0 }
-  if j == answer.size { return word.size - i }
-  added = fewest_slips(word, answer, i, j + 1) + if answer[j] is none { 0 } else { 1 }
-  if i == word.size { return added }
-  missing = fewest_slips(word, answer, i + 1, j) + 1
-  paired = fewest_slips(word, answer, i + 1, j + 1) + if answer[j] == word[i] { 0 } else { 1 }
-  min(paired, min(missing, added))
-}
-
-// Like `fewest_slips`, but every blank is a wrong or added key.
-spec fn fewest_edits(word: [Letter], answer: [Letter?], i: Int, j: Int) -> Int {
-  decreases word.size + answer.size - i - j
-  claim 0 <= result
-
-  if not 0 <= i <= word.size or not 0 <= j <= answer.size { return 0 }
-  if i == word.size or j == answer.size { return (word.size - i) + (answer.size - j) }
-  added = fewest_edits(word, answer, i, j + 1) + 1
-  missing = fewest_edits(word, answer, i + 1, j) + 1
-  paired = fewest_edits(word, answer, i + 1, j + 1) + if answer[j] == word[i] { 0 } else { 1 }
-  min(paired, min(missing, added))
-}
-
-// Whether there's a key for each letter, and no other lining-up has fewer wrong, missing and added
-// keys than pairing them off in order.
-spec fn is_best_in_order(word: [Letter], answer: [Letter?]) -> Bool {
-  answer.size == word.size
-    and range_list(0, word.size).count(at => answer[at] != word[at])
-      <= fewest_edits(word, answer, 0, 0)
-}
-
 // Lines the answer up with the word in the likeliest way, so that one dropped letter doesn't make
 // all of those after it wrong.
 pub fn mark(word: [Letter], answer: [Letter?]) -> List<Mark> {
@@ -162,11 +126,11 @@ pub fn mark(word: [Letter], answer: [Letter?]) -> List<Mark> {
   claim result.filter_map(each => each.typed()) == letters_in(answer)
   claim every each in result { each.is_mistake() == (each.sent() != each.typed()) }
 
-  // Calling every letter skipped would meet those claims too. But a right answer has no mistakes,
+  // Calling every letter skipped would meet those claims too. But only a wrong answer has mistakes,
   // and one without blanks has at most four for every three slips, so one or two aren't inflated.
-  claim if letters_in(answer) == word { mistakes_in(result) == 0 }
+  claim (mistakes_in(result) == 0) == (letters_in(answer) == word)
   claim if not answer.has(none) {
-    3 * mistakes_in(result) <= 4 * fewest_slips(word, answer, 0, 0)
+    3 * mistakes_in(result) <= 4 * spec_slips_ignoring_spare_blanks(word, answer, 0, 0)
   }
 
   // Unless a shift explains the answer better, each letter is judged by the key in its place. So
@@ -177,48 +141,55 @@ pub fn mark(word: [Letter], answer: [Letter?]) -> List<Mark> {
     }
   }
 
-  if answer.size == word.size {
-    in_order = mark_in_order(word, answer)
-    proof edits_without_blanks(word, answer, 0, 0)
-    proof blanks_are_not_letters(answer)
-    proof right_answer_has_no_slips(word, answer, 0, 0)
-    if in_order.count(each => each.is_mistake()) <= count_edits(word, answer) { return in_order }
+  marks = if needs_no_shift(word, answer) {
+    mark_in_order(word, answer)
+  } else {
+    mark_by_cost(word, answer)
   }
 
-  // costs[i][j] is the least cost of lining up word[i..] with answer[j..].
-  var costs = List.filled(word.size + 1, List.filled(answer.size + 1, 0))
-  for i in reverse 0..word.size + 1 {
-    invariant is_filled_from(word, answer, costs, i, 0)
-
-    for j in reverse 0..answer.size + 1 {
-      invariant is_filled_from(word, answer, costs, i, j)
-
-      if best_step(word, answer, costs, i, j) is some(step) {
-        costs[i][j] = step.cost + costs[i + step.letters][j + step.keys]
-      }
-    }
-  }
-
-  var marks = List<Mark>(), letters = 0, keys = 0
-  while best_step(word, answer, costs, letters, keys) is some(step) {
-    invariant 0 <= letters <= word.size and 0 <= keys <= answer.size
-    invariant marks.filter_map(each => each.sent()) == word[..letters]
-    invariant marks.filter_map(each => each.typed()) == letters_in(answer[..keys])
-    invariant (answer.size == word.size and answer.has(none))
-      or mistakes_in(marks) + least_cost(word, answer, letters, keys)
-        <= least_cost(word, answer, 0, 0)
-    invariant answer.has(none)
-      or 3 * mistakes_in(marks) + least_cost(word, answer, letters, keys)
-        <= least_cost(word, answer, 0, 0)
-
-    if step.mark is some(next) { marks.push(next) }
-    (letters, keys) = (letters + step.letters, keys + step.keys)
-  }
-
+  proof slips_agree_without_blanks(word, answer, 0, 0)
   proof cost_follows_slips(word, answer, 0, 0)
   proof right_answer_has_no_slips(word, answer, 0, 0)
   proof blanks_are_not_letters(answer)
+  proof right_marks_spell_both(marks)
   marks
+}
+
+// Whether the answer has a key for each letter, and no shift explains it with fewer slips. A tie
+// goes to the keys as they stand, since the costs could favor a shift that blames a right letter.
+fn needs_no_shift(word: [Letter], answer: [Letter?]) -> Bool {
+  claim result == is_best_in_order(word, answer)
+
+  if answer.size != word.size { return false }
+  var slips_in_order = 0
+  for at, sent in word {
+    if answer[at] != sent { slips_in_order += 1 }
+  }
+
+  slips_in_order <= slips_counting_blanks(word, answer)
+}
+
+// Returns the fewest slips in any lining-up, with every blank among them.
+fn slips_counting_blanks(word: [Letter], answer: [Letter?]) -> Int {
+  claim result == spec_slips_counting_blanks(word, answer, 0, 0)
+
+  // later[j] is the count for answer[j..], and the letters after this one.
+  var later = List.filled_by(answer.size + 1, j => answer.size - j)
+  for i in reverse 0..word.size {
+    invariant every j in 0..answer.size + 1 {
+      later[j] == spec_slips_counting_blanks(word, answer, i, j)
+    }
+
+    var row = List.filled(answer.size + 1, word.size - i)
+    for j in reverse 0..answer.size {
+      paired = later[j + 1] + if answer[j] == word[i] { 0 } else { 1 }
+      row[j] = min(paired, min(later[j], row[j + 1]) + 1)
+    }
+
+    later = row
+  }
+
+  later[0]
 }
 
 // Marks each letter by the key in its place.
@@ -249,25 +220,55 @@ fn mark_in_order(word: [Letter], answer: [Letter?]) -> List<Mark> {
   marks
 }
 
-// Returns the fewest wrong, missing and added keys in any lining-up, with every blank among them.
-fn count_edits(word: [Letter], answer: [Letter?]) -> Int {
-  claim result == fewest_edits(word, answer, 0, 0)
+// Marks the answer by the lining-up that costs least.
+fn mark_by_cost(word: [Letter], answer: [Letter?]) -> List<Mark> {
+  claim result.filter_map(each => each.sent()) == word
+  claim result.filter_map(each => each.typed()) == letters_in(answer)
+  claim every each in result { each.is_mistake() == (each.sent() != each.typed()) }
 
-  // later[j] is the count for answer[j..], and the letters after this one.
-  var later = List.filled_by(answer.size + 1, j => answer.size - j)
-  for i in reverse 0..word.size {
-    invariant every j in 0..answer.size + 1 { later[j] == fewest_edits(word, answer, i, j) }
+  // Each mistake costs something, unless it's a blank that's taken at its word.
+  claim (answer.size == word.size and answer.has(none))
+    or mistakes_in(result) <= least_cost(word, answer, 0, 0)
+  claim answer.has(none) or similar_cost * mistakes_in(result) <= least_cost(word, answer, 0, 0)
 
-    var row = List.filled(answer.size + 1, word.size - i)
-    for j in reverse 0..answer.size {
-      paired = later[j + 1] + if answer[j] == word[i] { 0 } else { 1 }
-      row[j] = min(paired, min(later[j], row[j + 1]) + 1)
-    }
+  costs = cost_table(word, answer)
+  var marks = List<Mark>(), letters = 0, keys = 0
+  while best_step(word, answer, costs, letters, keys) is some(step) {
+    invariant 0 <= letters <= word.size and 0 <= keys <= answer.size
+    invariant marks.filter_map(each => each.sent()) == word[..letters]
+    invariant marks.filter_map(each => each.typed()) == letters_in(answer[..keys])
+    invariant (answer.size == word.size and answer.has(none))
+      or mistakes_in(marks) + least_cost(word, answer, letters, keys)
+        <= least_cost(word, answer, 0, 0)
+    invariant answer.has(none)
+      or similar_cost * mistakes_in(marks) + least_cost(word, answer, letters, keys)
+        <= least_cost(word, answer, 0, 0)
 
-    later = row
+    if step.mark is some(next) { marks.push(next) }
+    (letters, keys) = (letters + step.letters, keys + step.keys)
   }
 
-  later[0]
+  marks
+}
+
+// Returns a table whose cell [i][j] is the least cost of lining up word[i..] with answer[j..].
+fn cost_table(word: [Letter], answer: [Letter?]) -> List<List<Int>> {
+  claim is_filled_from(word, answer, result, 0, 0)
+
+  var costs = List.filled(word.size + 1, List.filled(answer.size + 1, 0))
+  for i in reverse 0..word.size + 1 {
+    invariant is_filled_from(word, answer, costs, i, 0)
+
+    for j in reverse 0..answer.size + 1 {
+      invariant is_filled_from(word, answer, costs, i, j)
+
+      if best_step(word, answer, costs, i, j) is some(step) {
+        costs[i][j] = step.cost + costs[i + step.letters][j + step.keys]
+      }
+    }
+  }
+
+  costs
 }
 
 // Returns none at the end of both the word and the answer. In a tie, the key goes with the letter.
@@ -278,8 +279,15 @@ fn best_step(word: [Letter], answer: [Letter?], costs: [List<Int>], i: Int, j: I
     i == word.size and j == answer.size
   }
 
+  // Apart from a blank, the cheapest mistake is a similar pose. No slip costs more than
+  // `usual_cost`, so this is where `mark` gets its limit of four mistakes for every three slips.
   claim if result is some(step) and step.mark is some(mark) and mark.is_mistake() {
-    step.cost >= if step.keys == 1 and answer[j] is none { cost_of_blank(word, answer) } else { 3 }
+    step.cost
+      >= if step.keys == 1 and answer[j] is none {
+        cost_of_blank(word, answer)
+      } else {
+        similar_cost
+      }
   }
 
   claim if result is some(step) { step.cost >= 0 }
@@ -296,9 +304,10 @@ fn best_step(word: [Letter], answer: [Letter?], costs: [List<Int>], i: Int, j: I
   steps.min_by(step => step.cost + costs[i + step.letters][j + step.keys])
 }
 
-pub fn grade(word: [Letter], answer: [Letter?]) -> Grade {
-  claim (result == :clean) == (answer.filter_map(key => key) == word)
+pub fn grade(marks: [Mark]) -> Grade {
+  claim (result == :clean) == (mistakes_in(marks) == 0)
 
-  if answer.filter_map(key => key) == word { return :clean }
-  if mark(word, answer).count(each => each.is_mistake()) * 2 > word.size { :lost } else { :slip }
+  mistakes = marks.count(each => each.is_mistake())
+  letters = marks.count(each => each.sent() is not none)
+  if mistakes == 0 { :clean } else if mistakes * 2 > letters { :lost } else { :slip }
 }

@@ -36,8 +36,9 @@ test "a blank isn't passed over to credit the wrong letter beside it" {
 }
 
 test "a word is lost if more than half of it is wrong" {
-  grades =
-    ["camp", "camp_", "cam", "ca", "c", "camps"].map(keys => grade(spell("camp"), answer_of(keys)))
+  grades = ["camp", "camp_", "cam", "ca", "c", "camps"].map(
+    keys => grade(mark(spell("camp"), answer_of(keys)))
+  )
   expect grades == [:clean, :clean, :slip, :slip, :lost, :slip]
 }
 
@@ -46,7 +47,8 @@ test "the marks spell out the word and the answer" (word: List<Letter>, answer: 
   expect marks.filter_map(found => found.sent()) == word
   expect marks.filter_map(found => found.typed()) == answer.filter_map(key => key)
   expect marks.all(found => found.is_mistake() == (found.sent() != found.typed()))
-  expect marks.any(found => found.is_mistake()) == (grade(word, answer) != :clean)
+  expect marks.any(found => found.is_mistake()) == (answer.filter_map(key => key) != word)
+  expect marks.any(found => found.is_mistake()) == (grade(marks) != :clean)
 }
 
 test "one wrong key blames just that letter" (

@@ -286,7 +286,7 @@ pub fn Practice.check(edit self) {
   proof slow_words_are_noticed(@signal, @word, @sending_pace())
   if not @can_check() { return }
   marks = marking.mark(@word, @answer)
-  grade = marking.grade(@word, @answer)
+  grade = marking.grade(marks)
   prove every letter: Letter {
     if marks.count(mark => mark.blames(letter)) > 0 { @word.has(letter) and not @is_right() }
   }
