@@ -31,7 +31,7 @@ test "a word counts over a distant link, but not over one too slow for it" {
   )
 
   sent = send_over(link, Practice.new(:first, fastest, 1))
-  expect sent.signal.is_finished() and sent.signal.was_held_up() == is_too_slow
+  expect sent.attempt.signal.is_finished() and sent.attempt.signal.was_held_up() == is_too_slow
   expect_each_letter_was_held(sent)
 }
 
@@ -39,7 +39,7 @@ test "a narrow connection holds words up as README.md says" {
   (kbits_per_second, pace, is_held_up) =
     each((1000, at_60, false), (500, at_60, true), (256, at_25, true))
   sent = send_over(Link { bytes_per_ms: kbits_per_second / 8 }, sending("CAFE", pace))
-  expect sent.signal.is_finished() and sent.signal.was_held_up() == is_held_up
+  expect sent.attempt.signal.is_finished() and sent.attempt.signal.was_held_up() == is_held_up
 }
 
 test "a pace can be earned over an uneven connection" {
@@ -49,7 +49,7 @@ test "a pace can be earned over an uneven connection" {
   // A copy of the session says which words will be sent. Each is given 20 seconds.
   var ahead = copy practice
   for count in 1..=5 {
-    Stdin.after(20s * count - 2s, "{capitals(ahead.word)}\r")
+    Stdin.after(20s * count - 2s, "{capitals(ahead.attempt.word)}\r")
     Stdin.after(20s * count, if count < 5 { "\r" } else { escape })
     sample.answer(edit ahead)
   }
@@ -68,7 +68,7 @@ fn expect_no_pause(practice: Practice, jitter: Duration) {
   var unpaused = copy practice
   sent = send_over(Link { one_way: each(1ms, 150ms), jitter, seed: practice.pace }, practice)
   _ = sample.watch(edit unpaused)
-  expect sent.signal == unpaused.signal and not sent.signal.was_held_up()
+  expect sent.attempt.signal == unpaused.attempt.signal and not sent.attempt.signal.was_held_up()
 }
 
 test "100 ms of unevenness never pauses a word at 60 or slower" {
@@ -96,7 +96,7 @@ test "a repeat bears as much unevenness as its own pace does" {
     practice.ask_again()
   }
 
-  expect practice.sending_pace() == at_60
+  expect practice.attempt.sending_pace() == at_60
   expect_no_pause(practice, 125ms)
 }
 

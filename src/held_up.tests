@@ -49,7 +49,7 @@ test "a miss counts if the chart or a small window held the word up" {
   }
 
   scout.wait(3s)
-  expect scout.practice().signal.was_held_up()
+  expect scout.practice().attempt.signal.was_held_up()
   expect scout.press("heln\r").contains("It was HELM. Easing off to 85.")
   _ = scout.press(escape)
   expect scout.app.last_report.last() == "  M: missed 1 of 1, read as N"
@@ -72,14 +72,14 @@ test "in any window, a word is noted as hidden just if it has to wait there" {
     scout.session.resize((columns, rows))
     _ = scout.look()
     is_waiting = scout.is_waiting()
-    expect scout.practice().was_hidden == is_waiting
+    expect scout.practice().attempt.was_hidden == is_waiting
     if has_chart { continue }
 
     // Each later word is judged afresh, even if no frame is drawn between the keys that start it.
     for keys in ["\r\r", "\r\r", "{escape}\r\r"] {
       scout.skip_to_end()
       _ = scout.press(keys)
-      expect scout.is_waiting() == is_waiting and scout.practice().was_hidden == is_waiting
+      expect scout.is_waiting() == is_waiting and scout.practice().attempt.was_hidden == is_waiting
     }
   }
 }
@@ -89,9 +89,9 @@ test "a repeat that begins in a window that's too small is noted as hidden" {
   _ = scout.watch()
   scout.session.resize((80, 8))
   scout.wait(1s)
-  expect not scout.practice().was_hidden
+  expect not scout.practice().attempt.was_hidden
   _ = scout.press("\t")
-  expect scout.is_waiting() and scout.practice().was_hidden
+  expect scout.is_waiting() and scout.practice().attempt.was_hidden
 }
 
 const advice = "The connection can't keep up. Start again slower."

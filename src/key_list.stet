@@ -18,7 +18,7 @@ pub fn KeyList.in_view(app: App) -> KeyList {
     :progress => []
     :report(_) => [("enter", "practice again")]
     :practice(practice) => {
-      verdict = practice.verdict else return while_sending(app, ("escape", "finish"))
+      verdict = practice.attempt.verdict else return while_sending(app, ("escape", "finish"))
       count = verdict.marks.count(mark => mark.is_mistake())
       step = "next mistake ({app.shown_mistake + 1} of {count})"
       if count > 1 { [("right", step), ("enter", "next word")] } else { [("enter", "next word")] }
@@ -30,7 +30,7 @@ pub fn KeyList.in_view(app: App) -> KeyList {
 
 // Returns the keys that work while the chart covers the screen.
 pub fn KeyList.covered(app: App) -> KeyList {
-  is_typing = app.screen is :practice(practice) and practice.verdict is none
+  is_typing = app.screen is :practice(practice) and practice.attempt.verdict is none
   typing: List<(Text, Text)> = if is_typing {
     [("space", "don't know"), ("backspace", "erase")]
   } else {

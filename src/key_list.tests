@@ -65,8 +65,8 @@ fn outcome_of(keys: Str, app: App, window: (Int, Int)) -> Text {
   _ = scout.press(keys)
   if scout.session.has_quit() { return "quit" }
   :practice(practice) = scout.app.screen else return "at menu: {scout.app.screen is :menu}"
-  progress = (practice.word_number, practice.answer.size, practice.sending_pace())
-  "{progress} checked: {practice.verdict is not none}, mistake {scout.app.shown_mistake}"
+  progress = (practice.word_number, practice.attempt.answer.size, practice.attempt.sending_pace())
+  "{progress} checked: {practice.attempt.verdict is not none}, mistake {scout.app.shown_mistake}"
 }
 
 test "in any window with the chart open, each key that's listed works as in a large one" {

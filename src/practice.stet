@@ -1,23 +1,15 @@
 // One session: words are sent, typed and checked, one after another.
 import ./alphabet { Letter }
+import ./attempt { Attempt, Verdict }
 import ./deck { Deck }
-import ./lesson { Lesson, Word }
-import ./marking { Answer, Mark }
+import ./lesson { Lesson }
+import ./marking
 import ./pace { Grade, Pace, Reading, next_pace, per_minute, slower }
 import ./signal { Signal, slow_words_are_noticed }
 import ./tally { Tally }
 
 // This many words in a row that the terminal alone held up show that the pace is too fast for it.
 const too_many_held_up = 3
-
-pub data Verdict {
-  marks: List<Mark>,
-  grade: Grade,
-  // The pace of the word's first sending.
-  sent_at: Pace,
-  // This is false for a word that was held up, unless the scout hid the signaler and missed it.
-  is_counted: Bool,
-}
 
 pub type Practice {
   pub readonly lesson: Lesson,
@@ -34,53 +26,24 @@ pub type Practice {
   pub readonly words_with_chart: Int = 0,
   pub readonly words_repeated: Int = 0,
   is_chart_open: Bool = false,
-  has_chart_helped: Bool = false,
-  // Whether the chart or a small window hid the signaler before this word's last letter, in any of
-  // its sendings.
-  pub readonly was_hidden: Bool = false,
-  // Whether this word was held up in a way that the stopwatch in `signal` doesn't show: in an
-  // earlier sending, or by going on while the terminal was silent.
-  was_held_up_earlier: Bool = false,
   // How many words in a row the terminal alone has held up.
   held_up_run: Int = 0,
-  // The pace at which this word was first sent, or that of the next one once it's been checked.
+  // The pace for a new word. Checking a word moves it on, ready for the next.
   pub readonly pace: Pace,
-  // The pace of this word's latest repeat, if it's been asked for again.
-  pub readonly repeat_pace: Pace? = none,
-  pub readonly word: Word,
-  pub readonly signal: Signal,
-  pub readonly answer: Answer = [],
-  pub readonly verdict: Verdict? = none,
+  // All that's about the present word. Each word gets a new one.
+  pub readonly attempt: Attempt,
 }
   // The signal is always the one for this word, at the pace that's shown for it.
-  claim @signal.sends(@word, @sending_pace())
-  claim @sending_pace() <= (@verdict?.sent_at else @pace)
+  claim @attempt.signal.sends(@attempt.word, @attempt.sending_pace())
+  claim @attempt.sending_pace() <= @attempt.first_pace
+  claim if @attempt.verdict is none { @attempt.first_pace == @pace }
 
   // Only the letters that the scout chose are ever sent.
-  claim @deck.lesson == @lesson and @lesson.allows(@word)
+  claim @deck.lesson == @lesson and @lesson.allows(@attempt.word)
   claim every method { @lesson == old @lesson }
 
   // No word is recorded twice.
   claim @readings.size <= @words_checked
-
-spec fn Practice.is_at_new_word(self) -> Bool {
-  @signal.is_at_start()
-    and @answer.is_empty()
-    and @verdict is none
-    and not @was_hidden
-    and @repeat_pace is none
-    and not @was_held_up_earlier
-}
-
-// Returns the pace of this word's latest sending.
-pub fn Practice.sending_pace(self) -> Pace { @repeat_pace else @verdict?.sent_at else @pace }
-
-// What was typed during a stall stays in the answer, so a repeat that's on time doesn't undo one.
-fn Practice.was_held_up(self) -> Bool {
-  claim result == (@was_held_up_earlier or @signal.was_held_up())
-
-  @was_held_up_earlier or @signal.was_held_up()
-}
 
 pub fn Practice.new(
   lesson: Lesson,
@@ -89,150 +52,145 @@ pub fn Practice.new(
   earlier: Tally = Tally.new(),
 ) -> Practice {
   claim result.lesson == lesson and result.pace == pace and result.readings.is_empty()
-  claim result.is_at_new_word() and result.tally == Tally.new()
+  claim result.attempt.is_new() and result.tally == Tally.new()
   claim result.overall == earlier and result.words_checked == 0
 
   var deck = Deck.new(lesson, seed)
   word = deck.draw(earlier)
-  Practice {
-    lesson,
-    deck,
-    tally: Tally.new(),
-    overall: earlier,
-    pace,
-    word,
-    signal: Signal.new(word, pace),
-  }
+  attempt = Attempt.new(word, pace)
+  Practice { lesson, deck, tally: Tally.new(), overall: earlier, pace, attempt }
 }
 
 // This is the only way that time reaches a session.
 pub fn Practice.tick(edit self, now: Duration) {
   // Time moves the flags and nothing else, and once they're down it changes nothing at all.
-  claim identical(self, Practice { ..old self, signal: @signal })
-  claim if (old @signal).is_finished() { identical(self, old self) }
+  claim identical(self, Practice { ..old self, attempt: @attempt })
+  claim identical(@attempt, Attempt { ..old @attempt, signal: @attempt.signal })
+  claim if (old @attempt.signal).is_finished() { identical(self, old self) }
 
   // It never plays extra frames to catch up.
-  claim @signal == (old @signal).after_tick(now)
+  claim @attempt.signal == (old @attempt.signal).after_tick(now)
 
-  @signal.tick(now)
+  @attempt.signal.tick(now)
 }
 
 // The scout can type while the word is being sent, or afterward. A blank is none.
 pub fn Practice.type_key(edit self, key: Letter?) {
-  claim identical(self, Practice { ..old self, answer: @answer })
-  claim @answer == if @verdict is none { old @answer + [key] } else { old @answer }
+  claim identical(self, Practice { ..old self, attempt: @attempt })
+  claim identical(@attempt, Attempt { ..old @attempt, answer: @attempt.answer })
+  claim @attempt.answer
+    == if @attempt.verdict is none { old @attempt.answer + [key] } else { old @attempt.answer }
 
-  if @verdict is none { @answer.push(key) }
+  if @attempt.verdict is none { @attempt.answer.push(key) }
 }
 
 pub fn Practice.erase_key(edit self) {
-  claim identical(self, Practice { ..old self, answer: @answer })
-  claim @answer == (old @answer)[..@answer.size]
-  claim @answer.size == max((old @answer).size - if @verdict is none { 1 } else { 0 }, 0)
+  claim identical(self, Practice { ..old self, attempt: @attempt })
+  claim identical(@attempt, Attempt { ..old @attempt, answer: @attempt.answer })
+  claim @attempt.answer == (old @attempt.answer)[..@attempt.answer.size]
+  claim @attempt.answer.size
+    == max((old @attempt.answer).size - if @attempt.verdict is none { 1 } else { 0 }, 0)
 
-  if @verdict is none { _ = @answer.pop() }
+  if @attempt.verdict is none { _ = @attempt.answer.pop() }
 }
 
 pub fn Practice.note_chart(edit self, is_open: Bool) {
-  claim identical(self, Practice {
-    ..old self,
-    is_chart_open: is_open,
-    has_chart_helped: @has_chart_helped,
-  })
+  claim identical(self, Practice { ..old self, is_chart_open: is_open, attempt: @attempt })
+  claim identical(@attempt, Attempt { ..old @attempt, has_chart_helped: @attempt.has_chart_helped })
 
   @is_chart_open = is_open
-  if is_open { @has_chart_helped = true }
+  if is_open { @attempt.has_chart_helped = true }
 }
 
 pub fn Practice.note_hidden(edit self) {
-  claim identical(self, Practice { ..old self, was_hidden: @was_hidden })
+  claim identical(self, Practice { ..old self, attempt: @attempt })
+  claim identical(@attempt, Attempt { ..old @attempt, was_hidden: @attempt.was_hidden })
 
   // Once Enter works it makes no difference, so that a scout can take their time with the chart.
-  claim @was_hidden == if @signal.has_shown_word() { old @was_hidden } else { true }
+  claim @attempt.was_hidden
+    == if @attempt.signal.has_shown_word() { old @attempt.was_hidden } else { true }
 
-  if not @signal.has_shown_word() { @was_hidden = true }
+  if not @attempt.signal.has_shown_word() { @attempt.was_hidden = true }
 }
 
 // Call this if a frame is played that may not reach the screen. That holds the word up.
 pub fn Practice.note_unseen(edit self) {
-  claim identical(self, Practice { ..old self, was_held_up_earlier: @was_held_up_earlier })
+  claim identical(self, Practice { ..old self, attempt: @attempt })
+  claim identical(@attempt, Attempt { ..old @attempt, went_on_unseen: @attempt.went_on_unseen })
 
   // Once Enter works it makes no difference, so that it never matters when that's pressed.
-  claim if @signal.has_shown_word() { identical(self, old self) } else { @was_held_up() }
+  claim if @attempt.signal.has_shown_word() {
+    identical(self, old self)
+  } else {
+    @attempt.was_held_up()
+  }
 
-  if not @signal.has_shown_word() { @was_held_up_earlier = true }
+  if not @attempt.signal.has_shown_word() { @attempt.went_on_unseen = true }
 }
-
-// A word that's guessed from its first letters, and cut short, wouldn't have been read at its pace.
-pub fn Practice.can_check(self) -> Bool { @verdict is none and @signal.has_shown_word() }
 
 // Starts the word again, two steps slower than it was last sent.
 pub fn Practice.ask_again(edit self) {
-  spec is_ready = (old @verdict) is none and (old @signal).has_shown_word()
-  spec last_pace = (old @repeat_pace) else (old @pace)
+  spec is_ready = (old @attempt.verdict) is none and (old @attempt.signal).has_shown_word()
+  spec last_pace = (old @attempt.repeat_pace) else (old @pace)
   claim if is_ready {
-    @repeat_pace is some(repeat)
+    @attempt.repeat_pace is some(repeat)
       and repeat == max(last_pace - 2, 0)
-      and @signal.sends(old @word, repeat)
-      and @signal.is_at_start()
-      and not @can_check()
+      and @attempt.signal.sends(old @attempt.word, repeat)
+      and @attempt.signal.is_at_start()
+      and not @attempt.can_check()
   } else {
     identical(self, old self)
   }
 
   // Asking never makes the word faster, loses what was typed or counts anything.
-  claim per_minute(@sending_pace()) <= per_minute((old self).sending_pace())
-  claim identical(self, Practice {
-    ..old self,
-    signal: @signal,
-    repeat_pace: @repeat_pace,
-    was_held_up_earlier: @was_held_up_earlier,
+  claim per_minute(@attempt.sending_pace()) <= per_minute((old @attempt).sending_pace())
+  claim identical(self, Practice { ..old self, attempt: @attempt })
+  claim identical(@attempt, Attempt {
+    ..old @attempt,
+    signal: @attempt.signal,
+    repeat_pace: @attempt.repeat_pace,
+    was_held_up_earlier: @attempt.was_held_up_earlier,
   })
 
   // A stall is neither forgotten nor made up.
   claim if is_ready {
-    @was_held_up_earlier == (old @was_held_up_earlier or (old @signal).was_held_up())
+    @attempt.was_held_up_earlier
+      == (old @attempt.was_held_up_earlier or (old @attempt.signal).was_held_up())
   }
 
-  if not @can_check() { return }
-  pace = slower(slower(@sending_pace()))
-  @was_held_up_earlier = @was_held_up()
-  @repeat_pace = pace
-  @signal = Signal.new(@word, pace)
-}
-
-spec fn Practice.is_right(self) -> Bool { @answer.filter_map(key => key) == @word }
-
-// Whether the last sending was at this pace and kept to it, and nothing else held it up.
-spec fn Practice.went_by_at(self, pace: Pace) -> Bool {
-  @signal.sends(@word, pace) and @signal.kept_pace(@word, pace) and not @was_held_up_earlier
+  if not @attempt.can_check() { return }
+  pace = slower(slower(@attempt.sending_pace()))
+  if @attempt.signal.was_held_up() { @attempt.was_held_up_earlier = true }
+  @attempt.repeat_pace = pace
+  @attempt.signal = Signal.new(@attempt.word, pace)
 }
 
 pub fn Practice.check(edit self) {
-  spec is_ready = (old @verdict) is none and (old @signal).has_shown_word()
-  claim @word == old @word and @answer == old @answer and @signal == old @signal
-  claim @repeat_pace == old @repeat_pace and @was_held_up_earlier == old @was_held_up_earlier
-  claim if is_ready { @verdict is not none } else { identical(self, old self) }
+  spec is_ready = (old @attempt.verdict) is none and (old @attempt.signal).has_shown_word()
+  claim identical(@attempt, Attempt { ..old @attempt, verdict: @attempt.verdict })
+  claim if is_ready { @attempt.verdict is not none } else { identical(self, old self) }
 
   // A miss of a word that the terminal alone held up is shown, and only adds to the run of
   // such words.
-  spec is_excused = (old self).was_held_up() and not (old @was_hidden) and not (old self).is_right()
+  spec is_excused =
+    (old @attempt).was_held_up() and not (old @attempt.was_hidden) and not (old @attempt).is_right()
   claim if is_excused {
-    identical(self, Practice { ..old self, verdict: @verdict, held_up_run: @held_up_run })
+    identical(self, Practice { ..old self, attempt: @attempt, held_up_run: @held_up_run })
   }
 
   claim if is_ready {
-    @held_up_run == if @was_held_up() and not @was_hidden { old @held_up_run + 1 } else { 0 }
+    @held_up_run
+      == if @attempt.was_held_up() and not @attempt.was_hidden { old @held_up_run + 1 } else { 0 }
   }
 
   // Any other word is recorded once, unless it was clean and held up. It's recorded as clean only
   // if it was typed exactly, and then at the pace of its last sending. A miss is at its first.
-  claim if is_ready and not is_excused and not (@is_right() and @was_held_up()) {
+  claim if is_ready and not is_excused and not (@attempt.is_right() and @attempt.was_held_up()) {
     @readings.size == (old @readings).size + 1
       and @readings[..@readings.size - 1] == old @readings
       and @readings[@readings.size - 1].pace
-        == (if @is_right() { (old self).sending_pace() } else { old @pace })
-      and (@readings[@readings.size - 1].grade == :clean) == @is_right()
+        == (if @attempt.is_right() { (old @attempt).sending_pace() } else { old @pace })
+      and (@readings[@readings.size - 1].grade == :clean) == @attempt.is_right()
   } else {
     @readings == old @readings and @pace == old @pace
   }
@@ -241,14 +199,14 @@ pub fn Practice.check(edit self) {
   // they hid it themselves.
   claim every reading in @readings[(old @readings).size..] {
     if reading.grade == :clean {
-      @went_by_at(reading.pace)
+      @attempt.went_by_at(reading.pace)
     } else {
-      @was_hidden or @went_by_at(@repeat_pace else reading.pace)
+      @attempt.was_hidden or @attempt.went_by_at(@attempt.repeat_pace else reading.pace)
     }
   }
 
-  claim if @is_right() { @pace >= old @pace } else { @pace <= old @pace }
-  claim if @is_right() and @repeat_pace is not none { @pace == old @pace }
+  claim if @attempt.is_right() { @pace >= old @pace } else { @pace <= old @pace }
+  claim if @attempt.is_right() and @attempt.repeat_pace is not none { @pace == old @pace }
 
   // A miss eases off from the word's first pace, whether or not it was repeated.
   claim every reading in @readings[(old @readings).size..] {
@@ -256,61 +214,82 @@ pub fn Practice.check(edit self) {
   }
 
   // The marks that are shown are the ones that are tallied.
-  claim if is_ready { @verdict?.marks == marking.mark(@word, @answer) }
-  claim if is_ready and not is_excused {
-    @tally == (old @tally).after(marking.mark(@word, @answer))
-      and @overall == (old @overall).after(marking.mark(@word, @answer))
-      and @words_checked == old @words_checked + 1
-      and @words_clean == old @words_clean + (if @is_right() { 1 } else { 0 })
-      and @words_repeated == old @words_repeated + (if @repeat_pace is none { 0 } else { 1 })
+  claim if is_ready {
+    @attempt.verdict?.marks == marking.mark(@attempt.word, @attempt.answer)
   }
 
-  // The scout is told that a word counted just if it did.
+  claim if is_ready and not is_excused {
+    @tally == (old @tally).after(marking.mark(@attempt.word, @attempt.answer))
+      and @overall == (old @overall).after(marking.mark(@attempt.word, @attempt.answer))
+      and @words_checked == old @words_checked + 1
+      and @words_clean == old @words_clean + (if @attempt.is_right() { 1 } else { 0 })
+      and @words_repeated
+        == old @words_repeated + (if @attempt.repeat_pace is none { 0 } else { 1 })
+  }
+
+  // The scout is told that a word counted, or was excused, just if it did or was.
   claim if is_ready {
-    @verdict?.is_counted == (@readings.size > (old @readings).size)
+    @attempt.verdict is some(verdict)
+      and (verdict.outcome == :counted) == (@readings.size > (old @readings).size)
+      and (verdict.outcome == :excused) == is_excused
   }
 
   // A letter is never counted as missed unless it was in the word, and the word was misread.
   claim every letter: Letter {
     if @tally.of(letter).missed != (old @tally).of(letter).missed {
-      @word.has(letter) and not @is_right()
+      @attempt.word.has(letter) and not @attempt.is_right()
     }
   }
 
   claim every letter: Letter {
     if @overall.of(letter).missed != (old @overall).of(letter).missed {
-      @word.has(letter) and not @is_right()
+      @attempt.word.has(letter) and not @attempt.is_right()
     }
   }
 
-  proof slow_words_are_noticed(@signal, @word, @sending_pace())
-  if not @can_check() { return }
-  marks = marking.mark(@word, @answer)
-  grade = marking.grade(marks)
+  proof slow_words_are_noticed(@attempt.signal, @attempt.word, @attempt.sending_pace())
+  if not @attempt.can_check() { return }
+  verdict = @attempt.judge()
   prove every letter: Letter {
-    if marks.count(mark => mark.blames(letter)) > 0 { @word.has(letter) and not @is_right() }
+    if verdict.marks.count(mark => mark.blames(letter)) > 0 {
+      @attempt.word.has(letter) and not @attempt.is_right()
+    }
   }
 
-  // A stall can freeze a swing in another letter's pose, so a miss may not be the scout's doing.
-  // But one who stops the word to look poses up still needs the signaler to ease off.
-  is_counted = not @was_held_up() or (grade != :clean and @was_hidden)
-  @verdict = Verdict { marks, grade, sent_at: @pace, is_counted }
-  @held_up_run = if @was_held_up() and not @was_hidden { @held_up_run + 1 } else { 0 }
-  if grade != :clean and not is_counted { return }
+  @attempt.verdict = verdict
+  @held_up_run = if @attempt.was_held_up_by_terminal() { @held_up_run + 1 } else { 0 }
+  match verdict.outcome {
+    :counted => {
+      @keep(verdict)
+      @count_toward_pace(verdict.grade)
+    }
+    :only_kept => @keep(verdict)
+    :excused => {}
+  }
+}
 
-  @tally = @tally.after(marks)
-  @overall = @overall.after(marks)
+// Adds the word to the report and the letters' records.
+fn Practice.keep(edit self, verdict: Verdict) {
+  @tally = @tally.after(verdict.marks)
+  @overall = @overall.after(verdict.marks)
   @words_checked += 1
-  if grade == :clean { @words_clean += 1 }
-  if @has_chart_helped { @words_with_chart += 1 }
-  if @repeat_pace is not none { @words_repeated += 1 }
+  if verdict.grade == :clean { @words_clean += 1 }
+  if @attempt.has_chart_helped { @words_with_chart += 1 }
+  if @attempt.repeat_pace is not none { @words_repeated += 1 }
+}
 
-  if not is_counted { return }
-  if grade == :clean and @repeat_pace is some(pace) {
+fn Practice.count_toward_pace(edit self, grade: Grade) {
+  // The word has been checked and kept.
+  proved require @attempt.verdict is not none and @readings.size < @words_checked
+
+  claim @readings.size == (old @readings).size + 1
+    and @readings[..@readings.size - 1] == old @readings
+
+  if grade == :clean and @attempt.repeat_pace is some(pace) {
     // The word was only read at the repeat's pace, so it earns no more than that, and no step up.
     @readings.push(Reading { pace, grade, needed_repeat: true })
   } else {
-    latest = Reading { pace: @pace, grade }
+    latest = Reading { pace: @attempt.first_pace, grade }
     @pace = next_pace(@readings, latest)
     @readings.push(latest)
   }
@@ -335,20 +314,14 @@ pub fn Practice.left_from_before(self) -> List<Letter> {
 
 // A word can't be passed over without being checked.
 pub fn Practice.next_word(edit self) {
-  claim if old @verdict is none { identical(self, old self) } else { @is_at_new_word() }
+  claim if old @attempt.verdict is none { identical(self, old self) } else { @attempt.is_new() }
   claim @pace == old @pace and @readings == old @readings and @tally == old @tally
   claim @overall == old @overall
 
-  if @verdict is none { return }
+  if @attempt.verdict is none { return }
   @word_number += 1
-  @word = @deck.draw(@overall)
-  @signal = Signal.new(@word, @pace)
-  @answer = []
-  @verdict = none
-  @has_chart_helped = @is_chart_open
-  @was_hidden = false
-  @was_held_up_earlier = false
-  @repeat_pace = none
+  word = @deck.draw(@overall)
+  @attempt = Attempt.new(word, @pace, has_chart_helped: @is_chart_open)
 }
 
 // The next three functions are only here for their claims. Each puts a key off by one frame,
@@ -373,7 +346,7 @@ pub fn typing_later_costs_nothing(
 
 // Once Enter works, pressing it later gives the same outcome.
 pub fn checking_later_costs_nothing(practice: Practice, now: Duration) -> Bool {
-  require practice.can_check()
+  require practice.attempt.can_check()
 
   claim result
 
@@ -381,7 +354,7 @@ pub fn checking_later_costs_nothing(practice: Practice, now: Duration) -> Bool {
   quick.check()
   slow.tick(now)
   slow.check()
-  slow.verdict == quick.verdict
+  slow.attempt.verdict == quick.attempt.verdict
     and slow.readings == quick.readings
     and slow.pace == quick.pace
     and slow.tally == quick.tally
@@ -390,7 +363,7 @@ pub fn checking_later_costs_nothing(practice: Practice, now: Duration) -> Bool {
 
 // Once Tab works, pressing it later gives the same repeat.
 pub fn asking_later_costs_nothing(practice: Practice, now: Duration) -> ProofOnly<Bool> {
-  require practice.can_check()
+  require practice.attempt.can_check()
 
   claim result
 

@@ -1,4 +1,5 @@
 import random
+import ./lesson { Word }
 import ./pace { fastest, slowest, sustained }
 import ./signal { frame_time }
 import ./testing/paces {
@@ -11,16 +12,17 @@ test "a clean word speeds the next one up, and a mistake slows it down" {
   _ = watch(edit practice)
   type_word(edit practice)
   practice.check()
-  expect practice.verdict?.grade == :clean and practice.pace == at_100
+  expect practice.attempt.verdict?.grade == :clean and practice.pace == at_100
 
   practice.next_word()
-  expect practice.signal == Signal.new(practice.word, at_100) and practice.answer.is_empty()
+  expect practice.attempt.signal == Signal.new(practice.attempt.word, at_100)
+    and practice.attempt.answer.is_empty()
   _ = watch(edit practice)
   type_word(edit practice)
   practice.erase_key()
   practice.check()
-  expect practice.verdict?.grade == :slip and practice.pace == at_85
-  expect practice.tally.needing_work() == practice.word.last_items(1)
+  expect practice.attempt.verdict?.grade == :slip and practice.pace == at_85
+  expect practice.tally.needing_work() == practice.attempt.word.last_items(1)
   expect (practice.words_checked, practice.words_clean) == (2, 1)
 }
 
@@ -30,7 +32,7 @@ fn words_sent(blind_to: Letter?) -> List<Word> {
   for seed in 0..20 {
     var practice = Practice.new(:first, fastest, u64(seed))
     for _ in 0..10 {
-      words.push(practice.word)
+      words.push(practice.attempt.word)
       sample.answer(edit practice, blind_to)
       expect practice.tally.needing_work().all(letter => letter == blind_to)
     }
@@ -53,9 +55,9 @@ test "a word can't be checked early, checked twice or passed over" {
   typed = copy practice
   practice.check()
   practice.next_word()
-  expect practice.verdict is none
-    and practice.word == typed.word
-    and practice.answer == typed.answer
+  expect practice.attempt.verdict is none
+    and practice.attempt.word == typed.attempt.word
+    and practice.attempt.answer == typed.attempt.answer
 
   _ = watch(edit practice)
   practice.check()
@@ -68,7 +70,7 @@ test "a word that the terminal slowed down can't raise the pace, and only eases 
   _ = watch(edit practice, 2 * frame_time)
   type_word(edit practice)
   practice.check()
-  expect practice.verdict?.is_counted == false
+  expect practice.attempt.verdict?.outcome == :only_kept
     and practice.readings.is_empty()
     and practice.pace == at_85
 
@@ -90,7 +92,7 @@ fn session_with_delay(is_right: [Bool], delay: Duration) -> Practice {
   var practice = Practice.new(:first, at_120, 1)
   for right in is_right {
     var now = watch(edit practice)
-    for letter in copy practice.word {
+    for letter in copy practice.attempt.word {
       now += delay
       practice.tick(now)
       practice.type_key(letter)
@@ -129,13 +131,13 @@ fn Practice.type_along(edit self, keys: [Letter], frames_per_key: Int, late_fram
     @type_key(key)
   }
 
-  while not @can_check() { frames.show(edit self, 1) }
+  while not @attempt.can_check() { frames.show(edit self, 1) }
   @check()
 }
 
 test "typing along with the word ends the same at any speed, whichever frame is late" {
   start = Practice.new(:first, at_200, 1)
-  keys = each(copy start.word, start.word.reversed())
+  keys = each(copy start.attempt.word, start.attempt.word.reversed())
   var counted = 0
   for late_frame in 0..200 {
     var quick = copy start
@@ -144,7 +146,7 @@ test "typing along with the word ends the same at any speed, whichever frame is 
     for frames_per_key in [1, 15, 20, 25, 200] {
       var slow = copy start
       slow.type_along(keys, frames_per_key, late_frame)
-      expect slow.verdict == quick.verdict and slow.readings == quick.readings
+      expect slow.attempt.verdict == quick.attempt.verdict and slow.readings == quick.readings
       expect slow.tally == quick.tally and slow.pace == quick.pace
     }
   }
@@ -177,8 +179,8 @@ test "an earlier session's miss is drilled and worked off, but isn't this sessio
   var practice = Practice.new(:whole, fastest, seed, one_miss(:j))
   var deck = Deck.new(:whole, seed), as_one = one_miss(:j)
   while practice.tally.of(:j).sent < 4 {
-    expect practice.word == deck.draw(as_one) and practice.overall.needing_work() == [:j]
-    for letter in practice.word { as_one.add(:right(letter)) }
+    expect practice.attempt.word == deck.draw(as_one) and practice.overall.needing_work() == [:j]
+    for letter in practice.attempt.word { as_one.add(:right(letter)) }
     sample.answer(edit practice)
     expect practice.overall == as_one and practice.tally.of(:j).missed == 0
   }
@@ -225,8 +227,8 @@ test "each repeat is the same word from rest, two steps slower, and the word cou
     // These come too soon.
     practice.ask_again()
     practice.check()
-    expect practice.signal == Signal.new(once.word, max(first - 2 * times, slowest))
-    expect practice.answer == once.answer and practice.verdict is none
+    expect practice.attempt.signal == Signal.new(once.attempt.word, max(first - 2 * times, slowest))
+    expect practice.attempt.answer == once.attempt.answer and practice.attempt.verdict is none
   }
 
   (_, _) = (watch(edit practice), watch(edit once))

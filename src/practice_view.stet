@@ -2,25 +2,26 @@
 import extra/term_ui as ui
 import extra/tui { Run }
 import ./alphabet { Letter, capitals, rest }
+import ./attempt { Verdict }
 import ./figure { Arms }
 import ./mistakes_view
 import ./output { Output }
 import ./pace { per_minute, sustained }
-import ./practice { Practice, Verdict }
+import ./practice { Practice }
 import ./signal { frame_time, slack }
 import ./widgets { bad, good, muted, pace_text, signaler, strong }
 
 const save_warning = "Saving failed!"
 
 pub fn status_line(practice: Practice, is_saved: Bool) {
-  pace = pace_text(practice.sending_pace())
+  pace = pace_text(practice.attempt.sending_pace())
   ui.row(gap: 2, () => {
     // On a row of its own, this could leave too little room for the signaler or a mistake.
     if not is_saved {
       ui.label(save_warning, style: bad, width: :fixed(save_warning.size))
     }
 
-    if practice.repeat_pace is none {
+    if practice.attempt.repeat_pace is none {
       ui.label("Word {practice.word_number}", style: strong)
       ui.label(pace)
     } else {
@@ -39,7 +40,7 @@ pub fn status_line(practice: Practice, is_saved: Bool) {
 
 // Returns true if a word has just been checked.
 pub fn show(edit practice: Practice, edit shown_mistake: Size) -> Bool {
-  if practice.verdict is some(verdict) {
+  if practice.attempt.verdict is some(verdict) {
     ui.with_size((columns, _) => show_verdict(practice, verdict, edit shown_mistake, columns))
     if ui.is_pressed(:enter) {
       practice.next_word()
@@ -51,7 +52,7 @@ pub fn show(edit practice: Practice, edit shown_mistake: Size) -> Bool {
     show_signal(edit practice)
     if ui.is_pressed(:enter) { practice.check() }
     if ui.is_pressed(:tab) { practice.ask_again() }
-    practice.verdict is not none
+    practice.attempt.verdict is not none
   }
 }
 
@@ -68,11 +69,11 @@ fn show_signal(edit practice: Practice) {
       return ui.text("Make the window larger to see the signaler.", align: :center)
     }
 
-    if not practice.signal.is_finished() and ui.every("frame", frame_time) {
+    if not practice.attempt.signal.is_finished() and ui.every("frame", frame_time) {
       play_frame(edit practice)
     }
 
-    motion = practice.signal.motion()
+    motion = practice.attempt.signal.motion()
     signaler(Arms.swinging(motion.from, motion.to, motion.progress))
     answer_line(practice, columns)
   })
@@ -81,8 +82,8 @@ fn show_signal(edit practice: Practice) {
 // The pause waits only until it's on the screen. If it also waited for the draw of a key, typing
 // could keep a stall off the stopwatch, which starts with the first letter.
 fn play_frame(edit practice: Practice) {
-  if not practice.signal.is_pausing() or Output.is_pause_unseen() {
-    (now, allowed) = (Clock.monotonic(), slack(practice.sending_pace()))
+  if not practice.attempt.signal.is_pausing() or Output.is_pause_unseen() {
+    (now, allowed) = (Clock.monotonic(), slack(practice.attempt.sending_pace()))
     if Output.is_behind(now, allowed) { return }
     if Output.is_silent(now, allowed) { practice.note_unseen() }
   }
@@ -94,14 +95,14 @@ fn play_frame(edit practice: Practice) {
 // so this waits a moment, to be sure that the screen really was drawn that way.
 pub fn note_hidden(edit practice: Practice) {
   // The timer only fires once, so it mustn't be used up before a repeat begins.
-  if practice.signal.has_shown_word() { return }
-  if not practice.was_hidden and ui.after("hidden", 1ms) { practice.note_hidden() }
+  if practice.attempt.signal.has_shown_word() { return }
+  if not practice.attempt.was_hidden and ui.after("hidden", 1ms) { practice.note_hidden() }
 }
 
 // Nothing here gives away how long the word is, or whether a letter is right.
 pub fn answer_line(practice: Practice, columns: Int) {
-  if practice.answer.is_empty() {
-    hint = if practice.signal.is_finished() {
+  if practice.attempt.answer.is_empty() {
+    hint = if practice.attempt.signal.is_finished() {
       "Type the word. Take your time."
     } else {
       "Type as you read, or afterward."
@@ -110,7 +111,7 @@ pub fn answer_line(practice: Practice, columns: Int) {
     return ui.label(hint, style: muted, align: :center)
   }
 
-  keys = practice.answer.last_items(columns / 2).map(key => key?.capital() else "_")
+  keys = practice.attempt.answer.last_items(columns / 2).map(key => key?.capital() else "_")
   ui.label(keys.join(" "), style: strong, align: :center)
 }
 
@@ -129,7 +130,7 @@ pub fn read_answer(edit practice: Practice) {
 }
 
 fn show_verdict(practice: Practice, verdict: Verdict, edit shown_mistake: Size, columns: Int) {
-  word = capitals(practice.word)
+  word = capitals(practice.attempt.word)
   outcome = if verdict.grade == :clean {
     signaler(Arms.holding(rest))
     Run { text: "{word} is right!", style: good }
@@ -146,15 +147,16 @@ fn show_verdict(practice: Practice, verdict: Verdict, edit shown_mistake: Size, 
 const columns_for_long_message = 40
 
 fn what_comes_next(practice: Practice, verdict: Verdict, columns: Int) -> Text {
-  if not verdict.is_counted {
-    scope = if verdict.grade == :clean { " toward your pace" } else { "" }
+  if verdict.outcome != :counted {
+    scope = if verdict.outcome == :only_kept { " toward your pace" } else { "" }
     held_up = "The word was held up, so it doesn't count{scope}."
     if not practice.has_outrun_connection() { return held_up }
     advice = "The connection can't keep up. Start again slower."
     return if columns < columns_for_long_message { advice } else { "{held_up}\n{advice}" }
   }
 
-  if practice.pace > verdict.sent_at { return "Speeding up to {per_minute(practice.pace)}." }
-  if practice.pace < verdict.sent_at { return "Easing off to {per_minute(practice.pace)}." }
+  sent_at = practice.attempt.first_pace
+  if practice.pace > sent_at { return "Speeding up to {per_minute(practice.pace)}." }
+  if practice.pace < sent_at { return "Easing off to {per_minute(practice.pace)}." }
   "Staying at {per_minute(practice.pace)}."
 }

@@ -55,7 +55,7 @@ test "keys that are pressed between frames don't disturb the flags or the verdic
 test "a stall on the last letter doesn't cost a slow typist the word" {
   var scout = Scout.practicing(at_200)
   _ = scout.press(scout.word())
-  while not scout.practice().can_check() {
+  while not scout.practice().attempt.can_check() {
     scout.session.advance(20ms)
     _ = scout.look()
   }
@@ -93,8 +93,8 @@ test "q doesn't quit from a verdict, and keys pressed there reach neither answer
   for key in ["q", "a", " ", "\x7f", "\x7f"] {
     _ = ann.press(key)
     expect ann.look().runs() == verdict.runs() and not ann.session.has_quit()
-    expect ann.practice().answer == [some(:j)]
+    expect ann.practice().attempt.answer == [some(:j)]
   }
 
-  expect ann.press("\r").starts_with("Word 2") and ann.practice().answer.is_empty()
+  expect ann.press("\r").starts_with("Word 2") and ann.practice().attempt.answer.is_empty()
 }

@@ -53,7 +53,7 @@ table Fault | step: Str {
 fn has_only(fault: Fault?, start: Practice, clean_words: Int) -> Bool {
   var practice = copy start
   for _ in 0..clean_words { sample.answer(edit practice) }
-  if practice.word.count(letter => letter == :d) != if fault == :two_ds { 2 } else { 1 } {
+  if practice.attempt.word.count(letter => letter == :d) != if fault == :two_ds { 2 } else { 1 } {
     return false
   }
 

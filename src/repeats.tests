@@ -8,7 +8,7 @@ import ./testing/scout { Scout }
 // Watches until Enter works, and returns how long that took.
 fn Scout.time_to_last_letter(edit self) -> Duration {
   var taken = 0s
-  while not @practice().can_check() {
+  while not @practice().attempt.can_check() {
     @wait(20ms)
     taken += 20ms
   }
@@ -54,7 +54,7 @@ test "repeats slow down as far as 10, each with its dip, and a miss eases off fr
 test "Tab and Enter wait for the last letter of each sending, and typing and erasing don't" {
   var scout = Scout.during(sending("BED", fastest))
   for title in ["Word 1  250", "Word 1 again  175", "Word 1 again  120"] {
-    while not scout.practice().can_check() {
+    while not scout.practice().attempt.can_check() {
       screen = scout.press("\t\rb")
       expect screen.starts_with(title) and screen.lines()[22].trim() == "B"
       _ = scout.press("\x7f")

@@ -42,7 +42,7 @@ test "the terminal's replies aren't taken for keys, or left for the shell" {
     expect tasks.limit_waits(5s, () => ScreenIo.read(100)) is :timed_out
   })
 
-  expect app.screen is :practice(practice) and practice.answer == [some(:a)]
+  expect app.screen is :practice(practice) and practice.attempt.answer == [some(:a)]
 }
 
 test "Ctrl-Z leaves no reply for the shell, and the word then goes on" {
@@ -51,7 +51,7 @@ test "Ctrl-Z leaves no reply for the shell, and the word then goes on" {
   Stdin.after(each(1100ms, 1210ms, 1400ms, 2150ms), ctrl_z)
   sent = send_over(Link { one_way: 100ms }, sending("CAFE", at_60))
   expect Shell.all() == [0]
-  expect sent.answer == [some(:a)] and sent.signal.is_finished()
+  expect sent.attempt.answer == [some(:a)] and sent.attempt.signal.is_finished()
   expect_each_letter_was_held(sent)
 }
 
@@ -60,7 +60,7 @@ test "nor does a second Ctrl-Z, however soon it follows the first" {
   Stdin.after(1210ms, ctrl_z)
   Stdin.after(6s + 100ms * each(5..15), ctrl_z)
   sent = send_over(Link { one_way: 100ms }, sending("CAFE", at_60))
-  expect Shell.all() == [0, 0] and sent.signal.is_finished()
+  expect Shell.all() == [0, 0] and sent.attempt.signal.is_finished()
 }
 
 // The second word has finished by 20 seconds, when the scout types C and the replies stop.
@@ -74,7 +74,8 @@ test "a reply that pauses isn't taken for keys" {
   (cut, pause) = each((1, 200ms), (2, 1500ms), (3, 1500ms))
   Stdin.after(20002ms, reply[..cut])
   Stdin.after(20002ms + pause, reply[cut..])
-  expect type_c_unconfirmed().screen is :practice(practice) and practice.answer == [some(:c)]
+  expect type_c_unconfirmed().screen is :practice(practice)
+    and practice.attempt.answer == [some(:c)]
 }
 
 test "the rest of a reply is no key, even after its draw has been given up" {
@@ -83,13 +84,14 @@ test "the rest of a reply is no key, even after its draw has been given up" {
   Stdin.after(each(21s, 60s), "a")
   Stdin.after(100s, reply[cut..])
   expect type_c_unconfirmed().screen is :practice(practice)
-    and practice.answer == [some(:c), some(:a)]
+    and practice.attempt.answer == [some(:c), some(:a)]
 }
 
 test "the terminal's very first reply may pause too" {
   Stdin.after(2ms, reply[..1])
   Stdin.after(200ms, reply[1..])
-  expect send_over(Link { replies_until: 0s }, sending("BED", fastest)).answer.is_empty()
+  sent = send_over(Link { replies_until: 0s }, sending("BED", fastest))
+  expect sent.attempt.answer.is_empty()
 }
 
 test "Alt-Backspace erases, and Esc with another key still ends the session" {
@@ -183,5 +185,5 @@ test "the answer is just what was typed, however keys and replies are mixed and 
   }
 
   sent = send_over(Link { replies_until: 5s }, sending("BED", fastest))
-  expect sent.answer.map(key => key?.capital() else "_").join("") == typed
+  expect sent.attempt.answer.map(key => key?.capital() else "_").join("") == typed
 }

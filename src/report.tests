@@ -5,8 +5,8 @@ import ./testing/sample
 // Reads the word perfectly, and returns how long its first letter took, by a count of the frames.
 fn Practice.read_word(edit self) -> Duration {
   var taken = 0s
-  while @signal.motion().to != @word[0].pose() { @tick(0s) }
-  while @signal.motion().to == @word[0].pose() {
+  while @attempt.signal.motion().to != @attempt.word[0].pose() { @tick(0s) }
+  while @attempt.signal.motion().to == @attempt.word[0].pose() {
     taken += frame_time
     @tick(0s)
   }

@@ -102,10 +102,10 @@ type Action = word | press(Key) | resize(u8, u8) | fill_disk | free_disk
 
 // Presses a key once the word has gone by, and returns whether that checked the word.
 fn Scout.press_late(edit self, key: Key) -> Bool {
-  is_unchecked = @app.screen is :practice(before) and before.verdict is none
+  is_unchecked = @app.screen is :practice(before) and before.attempt.verdict is none
   if is_unchecked { @skip_to_end() }
   if key != :finish or @app.screen is :practice(_) | :progress { _ = @press(key.sends) }
-  is_unchecked and @app.screen is :practice(after) and after.verdict is not none
+  is_unchecked and @app.screen is :practice(after) and after.attempt.verdict is not none
 }
 
 test "whatever a scout does, each word is saved once, or there's a warning" (

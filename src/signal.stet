@@ -54,13 +54,13 @@ spec fn is_paced(cues: [Cue], pace: Pace) -> Bool {
 }
 
 // Returns how many letters are the same as the one before.
-spec fn repeats(word: [Letter]) -> Int {
+spec fn doubled_letters(word: [Letter]) -> Int {
   range_list(1, max(word.size, 1)).count(at => word[at - 1] == word[at])
 }
 
-// The cues are the word's letters, with a rest at each end and one for each repeat.
+// The cues are the word's letters, with a rest at each end and one between doubled letters.
 spec fn spells(cues: [Cue], word: [Letter]) -> Bool {
-  cues.filter_map(cue => cue.letter) == word and cues.size == word.size + repeats(word) + 2
+  cues.filter_map(cue => cue.letter) == word and cues.size == word.size + doubled_letters(word) + 2
 }
 
 // The flags come down between doubled letters. That takes time of its own, so both letters are held
@@ -211,7 +211,7 @@ pub fn Signal.was_held_up(self) -> Bool {
 // The time that the pace allows for reaching the last letter is a letter's time for each letter and
 // dip before it, and a third of that for its swing. The stopwatch shows at most a tenth more.
 pub spec fn Signal.kept_pace(self, word: [Letter], pace: Pace) -> Bool {
-  thirds = 3 * (word.size - 1 + repeats(word)) + 1
+  thirds = 3 * (word.size - 1 + doubled_letters(word)) + 1
   @taken.micros() * per_minute(pace) * 10 <= thirds * 20_000_000 * 11
 }
 

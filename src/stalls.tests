@@ -39,12 +39,12 @@ test "the word waits for a terminal that stops taking output" {
     with ScreenIo = StallingScreen { stops, resumes: stops + 10s } { main.run_view(edit app) }
   })
 
-  expect letters_seen(Camera.all()) == capitals(practice.word)
+  expect letters_seen(Camera.all()) == capitals(practice.attempt.word)
 }
 
 test "the word waits for a connection that stalls but keeps taking output" {
   sent = send_over(Link { stops: 500ms, stall: 5s }, Practice.new(:first, fastest, 1))
-  expect letters_seen(Camera.all()) == capitals(sent.word)
+  expect letters_seen(Camera.all()) == capitals(sent.attempt.word)
 }
 
 test "each letter and dip is held on the screen, whenever a link stalls" {
@@ -65,7 +65,7 @@ test "a stall on an uneven link makes the word wait, at every pace" {
   letter = 1m / per_minute(pace)
   link = Link { ..uneven, stops: 1s + letter * 3 / 2, stall: max(3s, letter * 3) }
   sent = send_over(link, sending("GAFFE", pace))
-  expect sent.signal.was_held_up()
+  expect sent.attempt.signal.was_held_up()
   expect_each_letter_was_held(sent)
   if pace <= at_60 { expect letters_seen(Camera.all(), letter / 2) == "GAFFE" }
 }
@@ -126,7 +126,7 @@ fn is_held_up(link: Link, strokes: [(Duration, Stroke)]) -> Bool {
   with Camera = Film {}, Output = Backlog.new() {
     var sent = send_over(link, sending("BED", fastest))
     sent.check()
-    sent.verdict?.is_counted == false
+    sent.attempt.verdict?.outcome == :excused
   }
 }
 
@@ -176,7 +176,7 @@ test "Ctrl-Z during a stall doesn't let the word go by unseen" {
   Stdin.after(500ms, "q")
   Stdin.after(each(600ms, 1100ms), ctrl_z)
   sent = send_over(Link { stops: 500ms, stall: 20s }, sending("BED", fastest))
-  expect sent.signal.was_held_up()
+  expect sent.attempt.signal.was_held_up()
   expect_each_letter_was_held(sent)
 }
 
@@ -188,7 +188,7 @@ test "a terminal that stops confirming draws makes one word wait, and holds up a
   var ahead = copy practice
   checked = [8s, 46s, 54s, 62s]
   for at, time in checked {
-    Stdin.after(time, "{capitals(ahead.word)}\r")
+    Stdin.after(time, "{capitals(ahead.attempt.word)}\r")
     Stdin.after(time + 2s, if at < 3 { "\r" } else { escape })
     sample.answer(edit ahead)
   }

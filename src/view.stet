@@ -23,13 +23,13 @@ pub fn show(edit app: App) {
 
   ui.with_size((columns, rows) => show_with_keys(edit app, columns, rows))
 
-  is_pausing = app.screen is :practice(current) and current.signal.is_pausing()
+  is_pausing = app.screen is :practice(current) and current.attempt.signal.is_pausing()
   if ui.has_changed("pause", "{is_pausing}") and is_pausing {
     Output.begin_pause(Clock.monotonic())
   }
 
   // This is outside the layout, so that no key is lost when the chart covers the signaler.
-  if edit app.screen is :practice(practice) and practice.verdict is none {
+  if edit app.screen is :practice(practice) and practice.attempt.verdict is none {
     practice_view.read_answer(edit practice)
   }
 
@@ -67,7 +67,7 @@ fn show_with_keys(edit app: App, columns: Size, rows: Size) {
 // The keys are shortened only if that's what makes room for the signaler.
 fn keys_in_view(app: App, columns: Size, rows: Size) -> KeyList {
   usual = KeyList.in_view(app)
-  is_sending = app.screen is :practice(practice) and practice.verdict is none
+  is_sending = app.screen is :practice(practice) and practice.attempt.verdict is none
   if not is_sending or can_send_in(columns, rows - usual.rows(columns)) { return usual }
   short = KeyList.shortened(app)
   if can_send_in(columns, rows - short.rows(columns)) { short } else { usual }
@@ -87,7 +87,7 @@ fn cover_with_chart(edit app: App, columns: Int, rows: Int) {
 
   // The answer goes below the chart, if that can spare the row.
   has_spare_row = chart_fits(app, columns, rows - 1)
-  if edit app.screen is :practice(practice) and practice.verdict is none {
+  if edit app.screen is :practice(practice) and practice.attempt.verdict is none {
     practice_view.note_hidden(edit practice)
     if has_spare_row { practice_view.answer_line(practice, columns) }
   }

@@ -73,7 +73,7 @@ test "every key reaches the answer, in any window, with the chart open or closed
       var scout = Scout.during(start, (columns, rows))
       if has_chart { _ = scout.press("?") }
       _ = scout.press("aQ x\x7fz")
-      expect scout.practice().answer == [some(:a), some(:q), none, some(:z)]
+      expect scout.practice().attempt.answer == [some(:a), some(:q), none, some(:z)]
     }
   }
 }

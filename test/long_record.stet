@@ -24,9 +24,9 @@ fn long_history() -> History {
     lesson = Lesson.all[number % Lesson.all.size]
     var practice = Practice.new(lesson, at_250, u64(number), history.tally)
     for _ in 0..5 {
-      keys = practice.word.map(letter => {
+      keys = practice.attempt.word.map(letter => {
         letters += 1
-        some(if letters % 10 == 0 { practice.word[0] } else { letter })
+        some(if letters % 10 == 0 { practice.attempt.word[0] } else { letter })
       })
 
       sample.answer_with(edit practice, keys)

@@ -181,7 +181,7 @@ pub fn poses_read(draws: [(MonotonicTime, Text)]) -> Text {
 pub fn expect_each_letter_was_held(sent: Practice) {
   hold = 30s / per_minute(sent.pace)
   seen = letters_seen(Camera.all(), hold)
-  var unseen = capitals(sent.word)
+  var unseen = capitals(sent.attempt.word)
   for letter in seen.chars { unseen = unseen.trim_prefix("{letter}") }
   expect unseen == ""
 }

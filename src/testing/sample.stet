@@ -23,7 +23,7 @@ pub fn seed_where(is_wanted: fn(u64) -> Bool) -> u64 {
 
 // Returns a new session whose first word passes this test.
 pub fn sending_where(lesson: Lesson, pace: Pace, is_wanted: fn(Str) -> Bool) -> Practice {
-  start = seed_where(seed => is_wanted(capitals(Practice.new(lesson, pace, seed).word)))
+  start = seed_where(seed => is_wanted(capitals(Practice.new(lesson, pace, seed).attempt.word)))
   Practice.new(lesson, pace, start)
 }
 
@@ -34,7 +34,10 @@ pub fn sending(word: Str, pace: Pace, lesson: Lesson = :first) -> Practice {
 
 // Returns a session on the first lesson that has had two words held up, and is sending this one.
 pub fn twice_held_up(word: Str, pace: Pace) -> Practice {
-  after_two_held_up(pace, seed_where(seed => capitals(after_two_held_up(pace, seed).word) == word))
+  after_two_held_up(
+    pace,
+    seed_where(seed => capitals(after_two_held_up(pace, seed).attempt.word) == word),
+  )
 }
 
 fn after_two_held_up(pace: Pace, seed: u64) -> Practice {
@@ -51,7 +54,7 @@ pub fn app_during(take practice: Practice) -> App {
 // Plays the whole word with this long between frames, and returns the time at its end.
 pub fn watch(edit practice: Practice, gap: Duration = frame_time) -> Duration {
   var now = 0s
-  while not practice.signal.is_finished() {
+  while not practice.attempt.signal.is_finished() {
     now += gap
     practice.tick(now)
   }
@@ -62,7 +65,7 @@ pub fn watch(edit practice: Practice, gap: Duration = frame_time) -> Duration {
 // Plays the word only until it can be checked.
 pub fn watch_to_last_letter(edit practice: Practice, gap: Duration = frame_time) {
   var now = 0s
-  while not practice.can_check() {
+  while not practice.attempt.can_check() {
     now += gap
     practice.tick(now)
   }
@@ -70,7 +73,7 @@ pub fn watch_to_last_letter(edit practice: Practice, gap: Duration = frame_time)
 
 // Returns the keys for the word, with a blank wherever it has this letter.
 fn keys_for(practice: Practice, blind_to: Letter?) -> List<Letter?> {
-  practice.word.map(letter => if letter == blind_to { none } else { some(letter) })
+  practice.attempt.word.map(letter => if letter == blind_to { none } else { some(letter) })
 }
 
 pub fn type_word(edit practice: Practice) {

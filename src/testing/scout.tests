@@ -57,7 +57,7 @@ pub fn Scout.practice(self) -> read Practice {
   practice
 }
 
-pub fn Scout.word(self) -> Text { capitals(@practice().word) }
+pub fn Scout.word(self) -> Text { capitals(@practice().attempt.word) }
 
 pub fn Scout.look(edit self) -> Frame {
   edit app = @app
