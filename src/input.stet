@@ -25,36 +25,75 @@ pub data Sorted { keys: List<u8> = [], replies: Int = 0 }
 
 pub fn InputSorter.new() -> InputSorter { InputSorter {} }
 
+// What a byte is, given those before it.
+type Role =
+  | next_in_reply
+  | end_of_alt_backspace
+  | key_in_paused_reply     // The rest of the reply may still come.
+  | escape_in_paused_reply  // The rest is given up, and this may begin another.
+  | fresh_escape            // Any bytes that were held back are keys, and this may begin a reply.
+  | key                     // Any bytes that were held back are keys too.
+
 // What may be the start of a reply is held back, until more input or `release` settles it.
 pub fn InputSorter.sort(edit self, input: [u8], now: MonotonicTime) -> Sorted {
   var sorted = Sorted {}
   for byte in input {
-    if byte != reply[@matched] {
-      has_paused = @last_matched is some(last) and now - last >= together
-      if @matched == 1 and byte is 0x7f | 0x08 and not has_paused {
-        sorted.keys.extend(@start_over() + backspace_after_escape.bytes)
-        continue
+    match @role_of(byte, now) {
+      :next_in_reply => @advance(edit sorted, now)
+      :end_of_alt_backspace => sorted.keys.extend(@start_over() + backspace_after_escape.bytes)
+      :key_in_paused_reply => sorted.keys.push(byte)
+      :escape_in_paused_reply => {
+        _ = @start_over()
+        @advance(edit sorted, now)
       }
-
-      // Two bytes and a pause are a reply's, unless a number makes them a paste's marker. So a key
-      // doesn't end the wait for the rest, but another Esc does.
-      if @matched >= 2 and has_paused and not @is_passed_on and not byte.is_digit() {
-        if byte == escape { _ = @start_over() }
-      } else {
+      :fresh_escape => {
         sorted.keys.extend(@start_over())
+        @advance(edit sorted, now)
       }
-    }
-
-    is_match = byte == reply[@matched]
-    if not is_match or @is_passed_on { sorted.keys.push(byte) }
-    if is_match { (@matched, @last_matched) = (@matched + 1, now) }
-    if @matched == reply.size {
-      sorted.replies += 1
-      _ = @start_over()
+      :key => {
+        sorted.keys.extend(@start_over())
+        sorted.keys.push(byte)
+      }
     }
   }
 
   sorted
+}
+
+fn InputSorter.role_of(self, byte: u8, now: MonotonicTime) -> Role {
+  if byte == reply[@matched] { return :next_in_reply }
+  if @ends_alt_backspace(byte, now) { return :end_of_alt_backspace }
+
+  // A paste's markers begin as a reply does, and then have another number.
+  if @is_in_paused_reply(now) and not byte.is_digit() {
+    return if byte == escape { :escape_in_paused_reply } else { :key_in_paused_reply }
+  }
+
+  if byte == escape { :fresh_escape } else { :key }
+}
+
+// Alt-Backspace is an Esc and either of Backspace's codes, with no pause between them.
+fn InputSorter.ends_alt_backspace(self, byte: u8, now: MonotonicTime) -> Bool {
+  @matched == 1 and byte is 0x7f | 0x08 and not @has_paused(now)
+}
+
+// A key's bytes come together, so two that were held back and then a pause are a reply's.
+fn InputSorter.is_in_paused_reply(self, now: MonotonicTime) -> Bool {
+  @matched >= 2 and not @is_passed_on and @has_paused(now)
+}
+
+fn InputSorter.has_paused(self, now: MonotonicTime) -> Bool {
+  @last_matched is some(last) and now - last >= together
+}
+
+// Takes in the next byte of a reply. If its start was passed on as keys, the rest has to follow.
+fn InputSorter.advance(edit self, edit sorted: Sorted, now: MonotonicTime) {
+  if @is_passed_on { sorted.keys.push(reply[@matched]) }
+  (@matched, @last_matched) = (@matched + 1, now)
+  if @matched == reply.size {
+    sorted.replies += 1
+    _ = @start_over()
+  }
 }
 
 // Returns the bytes that were held back, to be taken as keys. If they turn out to begin a reply,
