@@ -4,6 +4,8 @@ import ./signal { frame_time }
 // A confirmation that takes longer than this is given up for lost.
 const patience = 30s
 
+// Some terminals never reply, and Esc is slow for as long as a reply is awaited. So one that hasn't
+// replied yet only gets this long, which is enough for a distant connection's round trip.
 const first_reply_wait = 1s
 
 // The usual round trip is the quickest of this many, so that it follows a link that changes.
@@ -84,13 +86,15 @@ pub fn Backlog.is_silent(self, now: MonotonicTime, slack: Duration) -> Bool {
   @has_given_up and @usual_trip() is some(usual) and @longest_wait(now) > usual + slack
 }
 
-// Nothing is expected of a terminal that has never confirmed a draw.
-pub fn Backlog.expects_confirmation(self) -> Bool {
+// Whether to wait for replies before giving the terminal back. One that has never replied isn't
+// waited for, or quitting would always be slow there.
+pub fn Backlog.has_replies_to_drain(self) -> Bool {
   not @unconfirmed.is_empty() and not @round_trips.is_empty()
 }
 
-// A terminal that has never replied is only awaited at first, since it may never reply at all.
-pub fn Backlog.awaits_reply(self, now: MonotonicTime) -> Bool {
+// Whether input that looks like the start of a reply may really be one. That includes the
+// terminal's very first reply.
+pub fn Backlog.should_hold_back_input(self, now: MonotonicTime) -> Bool {
   is_new = not @has_given_up and @longest_wait(now) <= first_reply_wait
   not @unconfirmed.is_empty() and (is_new or not @round_trips.is_empty())
 }

@@ -12,7 +12,7 @@ test "a terminal that never confirms a draw is behind only while one is blocked"
   expect backlog.is_behind(start, slack)
   backlog.end_draw()
   expect not backlog.is_behind(start + each(0s, 1s, 1h), slack)
-    and not backlog.expects_confirmation()
+    and not backlog.has_replies_to_drain()
 }
 
 test "a lost confirmation holds the word up for half a minute, and never again" {

@@ -22,8 +22,8 @@ pub shared port Output = Backlog {
   is_pause_unseen,
   is_behind,
   is_silent,
-  expects_confirmation,
-  awaits_reply,
+  has_replies_to_drain,
+  should_hold_back_input,
 }
 
 default Output = Backlog.new()
@@ -70,14 +70,14 @@ fn take_replies(bytes: [u8]) -> List<u8> {
   now = Clock.monotonic()
   Sorted { keys, replies } = Input.sort(bytes, now)
   for _ in 0..replies { Output.confirm(now) }
-  if Output.awaits_reply(now) { keys } else { keys + Input.release() }
+  if Output.should_hold_back_input(now) { keys } else { keys + Input.release() }
 }
 
 // Reads the replies that are still on their way, which would otherwise be typed at the shell.
 pub fn settle() {
   tasks.limit_waits(
     time_to_settle,
-    () => while Output.expects_confirmation() {
+    () => while Output.has_replies_to_drain() {
       match ScreenIo.read(1) {
         :bytes(bytes) => _ = take_replies(bytes)
         :closed | :timed_out | :canceled | :malformed => break

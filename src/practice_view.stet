@@ -2,6 +2,7 @@
 import extra/term_ui as ui
 import extra/tui { Run }
 import ./alphabet { Letter, capitals, rest }
+import ./app { App }
 import ./attempt { Verdict }
 import ./figure { Arms }
 import ./mistakes_view
@@ -77,6 +78,15 @@ fn show_signal(edit practice: Practice) {
     signaler(Arms.swinging(motion.from, motion.to, motion.progress))
     answer_line(practice, columns)
   })
+}
+
+// Tells Output when the pause before a sending begins, so that `play_frame` can wait for its first
+// draw. Call this in every pass, on every screen, since it compares each with the one before.
+pub fn watch_for_pause(app: App) {
+  is_pausing = app.screen is :practice(practice) and practice.attempt.signal.is_pausing()
+  if ui.has_changed("pause", "{is_pausing}") and is_pausing {
+    Output.begin_pause(Clock.monotonic())
+  }
 }
 
 // The pause waits only until it's on the screen. If it also waited for the draw of a key, typing

@@ -4,7 +4,6 @@ import ./app { App }
 import ./chart
 import ./key_list { KeyList }
 import ./menu_view
-import ./output { Output }
 import ./practice_view { can_send_in }
 import ./progress_view
 import ./report_view
@@ -23,12 +22,14 @@ pub fn show(edit app: App) {
 
   ui.with_size((columns, rows) => show_with_keys(edit app, columns, rows))
 
-  is_pausing = app.screen is :practice(current) and current.attempt.signal.is_pausing()
-  if ui.has_changed("pause", "{is_pausing}") and is_pausing {
-    Output.begin_pause(Clock.monotonic())
-  }
+  // This comes after the screen, whose Enter or Tab may just have begun a sending.
+  practice_view.watch_for_pause(app)
+  handle_keys(edit app)
+}
 
-  // This is outside the layout, so that no key is lost when the chart covers the signaler.
+// Handles the keys that work whether or not the chart covers the screen.
+fn handle_keys(edit app: App) {
+  // The answer is read here, so that no key is lost when the chart covers the signaler.
   if edit app.screen is :practice(practice) and practice.attempt.verdict is none {
     practice_view.read_answer(edit practice)
   }
