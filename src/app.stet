@@ -66,6 +66,16 @@ pub fn App.start(edit self, now: Moment) {
   @shown_mistake = 0
 }
 
+// Returns the session, if a word of it is being answered: from its first sending until it's
+// checked.
+pub fn App.answering(self) -> edit Practice? {
+  if edit @screen is :practice(practice) and practice.attempt.verdict is none {
+    practice
+  } else {
+    none
+  }
+}
+
 pub fn App.toggle_chart(edit self) {
   @is_chart_open = not @is_chart_open
   if edit @screen is :practice(practice) { practice.note_chart(@is_chart_open) }

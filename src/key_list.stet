@@ -30,8 +30,7 @@ pub fn KeyList.in_view(app: App) -> KeyList {
 
 // Returns the keys that work while the chart covers the screen.
 pub fn KeyList.covered(app: App) -> KeyList {
-  is_typing = app.screen is :practice(practice) and practice.attempt.verdict is none
-  typing: List<(Text, Text)> = if is_typing {
+  typing: List<(Text, Text)> = if app.answering() is not none {
     [("space", "don't know"), ("backspace", "erase")]
   } else {
     []

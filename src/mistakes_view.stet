@@ -20,11 +20,8 @@ pub fn show(marks: [Mark], edit shown: Size) {
   current = mistakes[shown]
   ui.with_size((columns, rows) => {
     // Each pose has a row below it for its caption.
-    if figure.rows_within(columns / 2, rows - letter_rows - 1) >= figure.min_rows {
-      figures(marks[current])
-    } else {
-      diagrams(marks[current], columns / 2)
-    }
+    figures_fit = figure.rows_within(columns / 2, rows - letter_rows - 1) >= figure.min_rows
+    poses(marks[current], if figures_fit { :figure } else { :diagram }, columns / 2)
 
     if rows >= diagram_rows + letter_rows {
       letter_row("Sent ", marks, current, mark => mark.sent())
@@ -38,52 +35,46 @@ pub fn show(marks: [Mark], edit shown: Size) {
   }
 }
 
-fn figures(mistake: Mark) {
-  ui.row(() => {
-    figure_with_caption(mistake.sent(), "Sent", good)
-    figure_with_caption(mistake.typed(), "You typed", bad)
-  })
-}
+type Drawing = figure | diagram
 
-fn figure_with_caption(letter: Letter?, caption: Str, style: Style) {
-  ui.column(width: :fill, () => {
-    if letter is some(known) {
-      signaler(Arms.holding(known.pose()))
-      ui.label("{caption} {known.capital()}", style: style, align: :center)
-    } else {
-      ui.spacer()
-      ui.label("{caption} nothing here", style: muted, align: :center)
-    }
-  })
-}
-
-// Each diagram has this many columns.
-fn diagrams(mistake: Mark, columns: Int) {
+// Each pose has this many columns.
+fn poses(mistake: Mark, drawing: Drawing, columns: Int) {
   typed = if columns >= "You typed A".size { "You typed" } else { "Typed" }
   ui.row(height: :fill, () => {
-    diagram_with_caption(mistake.sent(), "Sent", good)
-    diagram_with_caption(mistake.typed(), typed, bad)
+    pose_with_caption(mistake.sent(), drawing, "Sent", good)
+    pose_with_caption(mistake.typed(), drawing, typed, bad)
   })
 }
 
-fn diagram_with_caption(letter: Letter?, caption: Str, style: Style) {
+fn pose_with_caption(letter: Letter?, drawing: Drawing, caption: Str, style: Style) {
   ui.column(width: :fill, () => {
-    if letter is some(known) {
-      // A diagram that lost a line would show the wrong pose. The caption takes the place of its
-      // gap.
-      ui.canvas((edit frame) => {
-        if frame.columns < diagram_columns or frame.rows < diagram_rows - 1 {
-          return say_too_small(edit frame)
-        }
-
-        chart.draw_diagram(edit frame, frame.columns / 2, frame.rows - 2, known)
-      })
-
-      ui.label("{caption} {known.capital()}", style: style, align: :center)
-    } else {
-      ui.spacer()
-      ui.text("{caption} nothing here", style: muted, align: :center)
+    known = letter else return no_pose(drawing, "{caption} nothing here")
+    match drawing {
+      :figure => signaler(Arms.holding(known.pose()))
+      :diagram => diagram(known)
     }
+
+    ui.label("{caption} {known.capital()}", style: style, align: :center)
+  })
+}
+
+// Beside a diagram the caption wraps, since the window may be too narrow to show much of it.
+fn no_pose(drawing: Drawing, caption: Str) {
+  ui.spacer()
+  match drawing {
+    :figure => ui.label(caption, style: muted, align: :center)
+    :diagram => ui.text(caption, style: muted, align: :center)
+  }
+}
+
+// A diagram that lost a line would show the wrong pose. The caption takes the place of its gap.
+fn diagram(letter: Letter) {
+  ui.canvas((edit frame) => {
+    if frame.columns < diagram_columns or frame.rows < diagram_rows - 1 {
+      return say_too_small(edit frame)
+    }
+
+    chart.draw_diagram(edit frame, frame.columns / 2, frame.rows - 2, letter)
   })
 }
 

@@ -12,14 +12,15 @@ import ./practice { Practice }
 import ./signal { frame_time, slack }
 import ./widgets { bad, good, muted, pace_text, signaler, strong }
 
-const save_warning = "Saving failed!"
+// The other screens have room for `App.save_warning`, which gives the cause too.
+const unsaved_label = "Saving failed!"
 
 pub fn status_line(practice: Practice, is_saved: Bool) {
   pace = pace_text(practice.attempt.sending_pace())
   ui.row(gap: 2, () => {
     // On a row of its own, this could leave too little room for the signaler or a mistake.
     if not is_saved {
-      ui.label(save_warning, style: bad, width: :fixed(save_warning.size))
+      ui.label(unsaved_label, style: bad, width: :fixed(unsaved_label.size))
     }
 
     if practice.attempt.repeat_pace is none {

@@ -30,9 +30,7 @@ pub fn show(edit app: App) {
 // Handles the keys that work whether or not the chart covers the screen.
 fn handle_keys(edit app: App) {
   // The answer is read here, so that no key is lost when the chart covers the signaler.
-  if edit app.screen is :practice(practice) and practice.attempt.verdict is none {
-    practice_view.read_answer(edit practice)
-  }
+  if edit app.answering() is some(practice) { practice_view.read_answer(edit practice) }
 
   if ui.is_pressed(:char('?')) { app.toggle_chart() }
   if app.screen is :practice(_) {
@@ -68,8 +66,7 @@ fn show_with_keys(edit app: App, columns: Size, rows: Size) {
 // The keys are shortened only if that's what makes room for the signaler.
 fn keys_in_view(app: App, columns: Size, rows: Size) -> KeyList {
   usual = KeyList.in_view(app)
-  is_sending = app.screen is :practice(practice) and practice.attempt.verdict is none
-  if not is_sending or can_send_in(columns, rows - usual.rows(columns)) { return usual }
+  if app.answering() is none or can_send_in(columns, rows - usual.rows(columns)) { return usual }
   short = KeyList.shortened(app)
   if can_send_in(columns, rows - short.rows(columns)) { short } else { usual }
 }
@@ -88,7 +85,7 @@ fn cover_with_chart(edit app: App, columns: Int, rows: Int) {
 
   // The answer goes below the chart, if that can spare the row.
   has_spare_row = chart_fits(app, columns, rows - 1)
-  if edit app.screen is :practice(practice) and practice.attempt.verdict is none {
+  if edit app.answering() is some(practice) {
     practice_view.note_hidden(edit practice)
     if has_spare_row { practice_view.answer_line(practice, columns) }
   }
