@@ -5,6 +5,19 @@ import ./testing/paces { at_60, at_120 }
 import ./testing/reader { Area }
 import ./testing/scout { Scout }
 
+test "the first session in README.md goes as it's shown there" {
+  var scout = Scout.new()
+  expect scout.press("?\r").starts_with("Word 1  25 letters a minute")
+  scout.read_words(3)
+  _ = scout.press("{escape}q")
+  expect scout.session.has_quit()
+    and scout.app.last_report == [
+      "Sustained pace: 25 letters a minute",
+      "3 of 3 words read cleanly, using 7 letters. The chart was open for 3.",
+      "No letters stood out as needing work.",
+    ]
+}
+
 test "a session ends with the pace that was sustained, and the letters that need work" {
   var scout = Scout.practicing(at_120)
   scout.read_words(4, is_watched: true)
