@@ -257,8 +257,6 @@ fn cost_table(word: [Letter], answer: [Letter?]) -> List<List<Int>> {
 
   var costs = List.filled(word.size + 1, List.filled(answer.size + 1, 0))
   for i in reverse 0..word.size + 1 {
-    invariant is_filled_from(word, answer, costs, i, 0)
-
     for j in reverse 0..answer.size + 1 {
       invariant is_filled_from(word, answer, costs, i, j)
 
